@@ -21,6 +21,7 @@ pub table StandIn | label: Str {
 // Why data isn't on the laptop, where fetching it would help.
 pub table Absence | label: Str {
   hollow          | "hollow, with no stored data"
+  partly_stored   | "only partly stored"
 }
 
 // A dead end that no download would mend.

@@ -1,0 +1,38 @@
+import system { FakeDisk }
+import unix { FileControl, FileInfo }
+import ./laptop { WithHoles, given_folders, put, put_hollow, put_link }
+
+with Fs, Disk, FileInfo, FileControl = FakeDisk.new()
+
+test "a file is told from a placeholder by what's stored" with FileInfo = WithHoles {} {
+  put("/school/notes", "real")
+  put_hollow("/school/video", 100_000)
+  put_hollow("/school/tiny", 1)
+  put_hollow("/school/half", 100_000, blocks: 195)
+  folders = given_folders()
+  expect folders.look("/school/notes") == :stored(4)
+  expect folders.look("/school/video") is :placeholder(:hollow, some(100_000), _)
+  expect folders.look("/school/tiny") is :placeholder(:hollow, some(1), _)
+  expect folders.look("/school/half") is :placeholder(:partly_stored, some(100_000), _)
+}
+
+test "a link isn't followed, and nothing outside the given folders is seen" {
+  put("/schoolbag/notes", "real")
+  put_link("/school/notes", "/schoolbag/notes")
+  folders = given_folders()
+  expect folders.list("/school") == ["/school/notes"]
+  expect folders.look("/school/notes") == :link
+  expect folders.link_target("/school/notes") == "/schoolbag/notes"
+  expect folders.look("/schoolbag/notes") == :outside
+  expect folders.look("/usb") == :folder
+  expect folders.look("/usb/notes") == :missing
+}
+
+test "a folder that was named through a link is known by both names" {
+  put("/disk/term/notes", "real")
+  put_link("/home/term", "/disk/term")
+  var folders = Folders.new()
+  expect folders.add("/home/term/") == "/disk/term"
+  expect folders.respell("/home/term/notes") == "/disk/term/notes"
+  expect folders.respell("/home/terms") == "/home/terms"
+}

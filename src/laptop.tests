@@ -1,0 +1,63 @@
+// Helpers that put files on a test's disk.
+import file_details
+import io
+import system
+import unix { FileInfo, Metadata }
+import ./given { Folders }
+
+fn with_folders_made(path: Str) -> Path {
+  io.make_folders(system.any_path(path.cut_last('/').0))
+  system.any_path(path)
+}
+
+pub fn put(path: Str, contents: [u8]) { io.save(with_folders_made(path), contents) }
+
+// Makes a file of `size` bytes, of which `WithHoles` says that only `blocks` are stored.
+pub fn put_hollow(path: Str, size: Size, blocks: u8 = 0) {
+  put(path, List.filled(size, u8('?')))
+  file_details.chown(system.any_path(path), none, first_hole_group + blocks)
+}
+
+const first_hole_group = 1000
+
+// The fake disk counts a hole as stored, so a hollow file's group stands for its count of blocks.
+pub data WithHoles {}
+
+fn with_holes(take details: Metadata) -> Metadata {
+  if details.group >= first_hole_group { details.blocks = details.group - first_hole_group }
+  details
+}
+
+pub WithHoles is FileInfo {
+  fn stat(self, at: system.At, follow: Bool) -> FileInfo.stat {
+    match FileInfo.stat(at, follow) {
+      :ok(details) => :ok(with_holes(details))
+      :failed(reason) => :failed(reason)
+    }
+  }
+
+  fn stat_of(self, f: system.OpenFile) -> FileInfo.stat_of {
+    match FileInfo.stat_of(f) {
+      :ok(details) => :ok(with_holes(details))
+      :failed(reason) => :failed(reason)
+    }
+  }
+
+  forward id_of, open_parent, read_folder, read_names, read_link_in, disk_space, get_attribute
+  forward read_attributes, check_access, has_writer_in, real_path_of, take_cause, forget_causes
+  forward are_new_files_private
+}
+
+pub fn put_link(path: Str, target: Str) {
+  file_details.make_symlink(system.any_path(target), with_folders_made(path))
+}
+
+// Gives the survey /school and /usb, and nothing else.
+pub fn given_folders() -> Folders {
+  io.make_folders("/school")
+  io.make_folders("/usb")
+  var folders = Folders.new()
+  _ = folders.add("/school")
+  _ = folders.add("/usb")
+  folders
+}
