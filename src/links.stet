@@ -1,0 +1,65 @@
+// Follows a path through symbolic links as Linux would, but only within the given folders.
+import ./chains { Fault }
+import ./given { Folders }
+import ./places
+
+const max_links = 40  // Linux gives up after this many, so no program could open the file.
+
+// A path that's `found` has no links in it.
+pub type Destination = found(path: Text) | dead_end(path: Text, Fault)
+
+// Where `target` leads from the folder `base`, whose own path has no links in it.
+pub fn resolve(folders: Folders, base: Str, target: Str) -> Destination {
+  var walk = Walk { current: base, pending: [] }, links_followed = 0
+  walk.turn_toward(folders, target)
+  while walk.pending.pop() is some(name) {
+    if name == "" or name == "." { continue }
+    if name == ".." {
+      walk.current = Text(places.parent(walk.current))
+      continue
+    }
+
+    path = places.join(walk.current, name)
+    if folders.is_on_the_way(path) {
+      walk.current = path
+      continue
+    }
+
+    entry = folders.look(path) catch e { return walk.dead_end(path, :unreadable("{e.reason}")) }
+    match entry {
+      :folder => walk.current = path
+      :missing => return walk.dead_end(path, :missing)
+      :outside => return walk.dead_end(path, :outside)
+      :stored(_) | :placeholder(_, _, _) | :special => {
+        return if walk.pending.is_empty() { :found(path) } else { walk.dead_end(path, :missing) }
+      }
+      :link => {
+        links_followed += 1
+        if links_followed > max_links { return :dead_end(path, :loops) }
+        next = folders.link_target(path) catch e {
+          return walk.dead_end(path, :unreadable("{e.reason}"))
+        }
+
+        walk.turn_toward(folders, next)
+      }
+    }
+  }
+
+  :found(walk.current)
+}
+
+// `current` is a folder, and `pending` has the names still to take from there, last first.
+type Walk { current: Text, pending: List<Text> }
+
+fn Walk.turn_toward(edit self, folders: Folders, target: Str) {
+  if target.starts_with("/") { @current = "/" }
+  spelled = folders.respell(target)
+  for name in reverse spelled.split('/').list() { @pending.push(name) }
+}
+
+// The dead end names the whole path that was wanted, and not only the part that was reached.
+fn Walk.dead_end(self, reached: Str, take fault: Fault) -> Destination {
+  var path = Text(reached)
+  for name in reverse @pending { path = places.join(path, name) }
+  :dead_end(path, fault)
+}
