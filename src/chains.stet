@@ -16,6 +16,7 @@ pub type Role =
 
 pub table StandIn | label: Str {
   link            | "link"
+  hard_link       | "hard link"
 }
 
 // Why data isn't on the laptop, where fetching it would help.

@@ -1,0 +1,69 @@
+// Finds out what one thing is, and where it leads if it's a stand-in.
+import ./chains { Absence, Fault, StandIn }
+import ./given { FileId, Folders }
+import ./links
+import ./places
+import ./plan { ByteCount }
+
+// What a stand-in or the timetable names. Equal Targets are the same thing.
+pub type Target = path(Text) | dead_end(Text, Fault)
+
+pub fn Target.place(self) -> Text {
+  match self {
+    :path(place) | :dead_end(place, _) => place
+  }
+}
+
+pub type Finding =
+  | local_data
+  | folder(entries: List<Text>)
+  | stand_in(StandIn, Target)
+  | placeholder(Absence, bytes: ByteCount?, FileId)
+  | fault(Fault)
+
+pub fn at_path(folders: Folders, path: Str) -> Finding {
+  examine(folders, path) catch e { :fault(:unreadable("{e.reason}")) }
+}
+
+fn examine(folders: Folders, path: Str) -> Finding {
+  match folders.look(path) {
+    :stored(_) => :local_data
+    :placeholder(absence, bytes, file) => :placeholder(absence, bytes, file)
+    :folder => :folder(materials_in(folders, path))
+    :link => :stand_in(:link, follow(folders, places.parent(path), places.name(path)))
+    :special => :fault(:not_a_file)
+    :missing => :fault(:missing)
+    :outside => :fault(:outside)
+  }
+}
+
+// Git's own files aren't part of a lesson.
+fn materials_in(folders: Folders, folder: Str) -> List<Text> {
+  folders.list(folder).filter(path => places.name(path) != ".git")
+}
+
+// What the path `written` names, starting from the folder `base`.
+pub fn follow(folders: Folders, base: Str, written: Str) -> Target {
+  match links.resolve(folders, base, written) {
+    :dead_end(path, fault) => :dead_end(path, fault)
+    :found(path) => {
+      // This is how a memory stick looks when it's been unplugged.
+      is_empty = is_empty_folder(folders, path) catch e {
+        return :dead_end(path, :unreadable("{e.reason}"))
+      }
+
+      if is_empty { :dead_end(path, :empty_folder) } else { :path(path) }
+    }
+  }
+}
+
+// Whether there's nothing but folders at `top` and below it.
+fn is_empty_folder(folders: Folders, top: Str) -> Bool {
+  var pending: List<Text> = [top]
+  while pending.pop() is some(path) {
+    if folders.look(path) is not :folder { return false }
+    pending.append(materials_in(folders, path))
+  }
+
+  true
+}

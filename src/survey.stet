@@ -1,0 +1,91 @@
+// Builds the graph of all that the lessons lead to. Each thing is inspected once, and has one node.
+import ./chains { Graph, NodeId, Role, StandIn }
+import ./given { FileId, Folders }
+import ./inspect { Finding, Target }
+
+pub type Survey {
+  folders: Folders,
+  pub readonly graph: Graph = Graph.new(),
+  nodes: Map<Target, NodeId> = Map(),
+  placeholders: Map<FileId, NodeId> = Map(),
+  // Folders whose entries haven't been traced yet.
+  unopened: List<(NodeId, List<Text>)> = [],
+}
+
+pub fn Survey.new(take folders: Folders) -> Survey { Survey { folders } }
+
+// Surveys all that the path `written` leads to from the folder `base`, and returns its node.
+pub fn Survey.explore(edit self, base: Str, written: Str) -> NodeId {
+  start = @trace(inspect.follow(@folders, base, written))
+  while @unopened.pop() is some((folder, paths)) {
+    var entries = List<NodeId>()
+    for path in paths { entries.push(@trace(:path(path))) }
+    @graph.set_role(folder, :folder(entries))
+  }
+
+  start
+}
+
+// Follows a chain of stand-ins to its end, and then adds them from the last to the first.
+fn Survey.trace(edit self, take start: Target) -> NodeId {
+  var stand_ins = Map<Target, StandIn>()
+  var id = @follow_to_end(start, edit stand_ins)
+  for stand_in in reverse stand_ins.entry_list() {
+    id = @graph.add(stand_in.key.place(), :stand_in(stand_in.value, id))
+    @nodes[stand_in.key] = id
+  }
+
+  id
+}
+
+fn Survey.follow_to_end(
+  edit self,
+  take start: Target,
+  edit passed: Map<Target, StandIn>,
+) -> NodeId {
+  var target = start
+  loop {
+    if @nodes.get(target) is some(known) { return known }
+    if passed.has(target) { return @graph.add(target.place(), :fault(:loops)) }
+
+    place = target.place()
+    id = match @examine(target) {
+      :stand_in(kind, next) => {
+        passed[target] = kind
+        target = next
+        continue
+      }
+      :local_data => @graph.add(place, :local_data)
+      :fault(fault) => @graph.add(place, :fault(fault))
+      :folder(entries) => @add_folder(place, entries)
+      :placeholder(absence, bytes, file) => @add_placeholder(place, :absent(absence, bytes), file)
+    }
+
+    @nodes[target] = id
+    return id
+  }
+}
+
+fn Survey.examine(self, target: Target) -> Finding {
+  match target {
+    :path(path) => inspect.at_path(@folders, path)
+    :dead_end(_, fault) => :fault(fault)
+  }
+}
+
+fn Survey.add_folder(edit self, place: Str, take entries: List<Text>) -> NodeId {
+  id = @graph.add(place, :folder([]))
+  @unopened.push((id, entries))
+  id
+}
+
+// A second name for a placeholder stands in for the first, so that the file is fetched once.
+fn Survey.add_placeholder(edit self, place: Str, role: Role, file: FileId) -> NodeId {
+  if @placeholders.get(file) is some(first) {
+    return @graph.add(place, :stand_in(:hard_link, first))
+  }
+
+  id = @graph.add(place, role)
+  @placeholders[file] = id
+  id
+}

@@ -1,0 +1,72 @@
+import file_details
+import io
+import system { FakeDisk }
+import unix { FileControl, FileInfo }
+import ./laptop { WithHoles, given_folders, put, put_hollow, put_link }
+
+with Fs, Disk, FileInfo, FileControl = FakeDisk.new()
+
+// What the lessons at `paths` lack between them, as the place and role of each such node.
+fn lacks(paths: [Str]) -> List<Text> {
+  var survey = Survey.new(given_folders()), starts = List<NodeId>()
+  for path in paths { starts.push(survey.explore("/school", path)) }
+  survey.graph.reach(starts)
+    .filter_map(id => {
+      node = survey.graph.nodes[id]
+      match node.role {
+        :absent(absence, bytes) => "{node.place}: {absence} {bytes else -1}"
+        :fault(fault) => "{node.place}: {fault}"
+        :local_data | :folder(_) | :stand_in(_, _) => none
+      }
+    })
+    .sorted()
+}
+
+test "a link to a folder brings in all that the folder lacks" with FileInfo = WithHoles {} {
+  put("/school/art/notes", "real")
+  put_link("/school/art/films", "/usb/films")
+  put_link("/usb/films/back", "/school/art")
+  put_link("/usb/films/old/gone", "nowhere")
+  put_hollow("/usb/films/reef", 5000)
+  put_hollow("/usb/unwanted", 5000)
+  expect lacks(["art"]) == ["/usb/films/old/nowhere: missing", "/usb/films/reef: hollow 5000"]
+}
+
+test "a placeholder with several names is one download" with FileInfo = WithHoles {} {
+  put_hollow("/school/art/reef", 5000)
+  put_link("/school/music/reef", "../art/./reef")
+  file_details.make_hard_link("/school/art/reef", "/school/music/same")
+  expect lacks(["art", "music", "art/reef"]) == ["/school/art/reef: hollow 5000"]
+}
+
+test "an empty folder is a dead end only if something points to it" {
+  put("/school/art/notes", "real")
+  io.make_folders("/school/art/my work/drafts")
+  expect lacks(["art"]).is_empty()
+  expect lacks(["art/my work"]) == ["/school/art/my work: empty_folder"]
+
+  put_link("/school/art/stick", "/usb")
+  expect lacks(["art"]) == ["/usb: empty_folder"]
+}
+
+test "what can't be checked isn't taken for real data" {
+  put("/school/art/locked", "real")
+  put("/elsewhere/notes", "real")
+  put_link("/school/art/notes", "/elsewhere/notes")
+  put_link("/school/art/top", "/")
+  file_details.make_pipe("/school/art/pipe", 0o600)
+  Fs.denied = ["/school/art/locked"]
+  expect lacks(["art", "music"]) == [
+    "/: outside",
+    "/elsewhere/notes: outside",
+    `/school/art/locked: unreadable("access is denied")`,
+    "/school/art/pipe: not_a_file",
+    "/school/music: missing",
+  ]
+}
+
+test "git's own files are left out" {
+  put("/school/art/notes", "real")
+  put_link("/school/art/.git/gone", "nowhere")
+  expect lacks(["art"]).is_empty()
+}
