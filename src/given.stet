@@ -86,3 +86,10 @@ pub fn Folders.link_target(self, path: Str) -> Text {
   root = @root_of(path) else panic("only what `look` found is followed")
   system.decode_file_name(file_details.link_target_in(root.folder, root.relative(path)))
 }
+
+// Reads a file that the command line names, or returns none if it may be a placeholder.
+pub fn read_named_file(path: Path) -> Text? {
+  details = file_details.metadata(path, follow: true) else fail io.error(path, :missing)
+  if details.kind is :file and placeholders.suspicion(details) is not none { return none }
+  io.read_text(path)
+}

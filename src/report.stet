@@ -1,0 +1,106 @@
+// Puts an Assessment into words.
+import printf
+import ./assessment { Assessment }
+import ./chains { NodeId }
+import ./places
+import ./plan { Download, Fetch, Outcome }
+import ./sizes
+import ./timetable { Lesson }
+
+// Paths inside `lessons_folder` are shown from there.
+type Report { found: read Assessment, lessons_folder: Str, text: Text = "" }
+
+pub fn write(found: Assessment, lessons_folder: Str) -> Text {
+  var report = Report { found, lessons_folder }
+  report.add_lessons()
+  report.add_fetches()
+  report.add_summary()
+  report.text
+}
+
+// Names come from other people's files, so they mustn't start a line or move the cursor.
+fn Report.line(edit self, line: Str) { @text.add("{printf.replace_control_chars(line)}\n") }
+
+fn Report.place(self, id: NodeId) -> Text {
+  place = @found.graph.nodes[id].place
+  relative = places.below(@lessons_folder, place) else place
+  if relative.is_empty() { "." } else { relative }
+}
+
+fn Report.add_lessons(edit self) {
+  @line("Lessons")
+  for at, surveyed in @found.lessons {
+    @line("  {title(surveyed.lesson)}: {verdict(@found.plan.outcomes[at])}")
+  }
+}
+
+fn title(lesson: Lesson) -> Text {
+  time = lesson.starts_at else return "{lesson.date} {lesson.name}"
+  "{lesson.date} {time.hour.zero_pad(2)}:{time.minute.zero_pad(2)} {lesson.name}"
+}
+
+fn verdict(outcome: Outcome) -> Text {
+  match outcome {
+    :ready => "ready"
+    :ready_after_fetch => "NOT READY until fetched"
+    :over_allowance(shortfall) => "NOT READY, and {sizes.show(shortfall)} over the allowance"
+    :blocked => "NOT READY, and fetching alone won't mend it"
+  }
+}
+
+fn Report.add_fetches(edit self) {
+  var lesson_counts = Map<Download, Int>(), left_over = List<Fetch>()
+  planned = Set.of(@found.plan.fetches.map(fetch => fetch.download))
+  for lesson, demand in @found.demands {
+    for download in demand.downloads {
+      if not planned.has(download) and not lesson_counts.has(download) {
+        left_over.push(Fetch { download, lesson })
+      }
+
+      lesson_counts.increment(download)
+    }
+  }
+
+  @add_ranking("Fetch, most urgent first", @found.plan.fetches, 1, lesson_counts)
+  @add_ranking("Still lacking after that", left_over, planned.size + 1, lesson_counts)
+}
+
+fn Report.add_ranking(
+  edit self,
+  heading: Str,
+  fetches: [Fetch],
+  first_rank: Int,
+  lesson_counts: Map<Download, Int>,
+) {
+  if fetches.is_empty() { return }
+  @line("")
+  @line(heading)
+  for at, fetch in fetches {
+    rank = "{first_rank + at}.".pad_start(4)
+    size = sizes.show(fetch.download.bytes).pad_start(9)
+    @line("{rank} {size}  {@place(fetch.download.id)}")
+
+    others = lesson_counts[fetch.download] - 1
+    sharing = if others > 0 {
+      ", and {others.with_noun("other lesson", "other lessons")}"
+    } else {
+      ""
+    }
+
+    @line("{detail_indent}for {title(@found.lessons[fetch.lesson].lesson)}{sharing}")
+  }
+}
+
+const detail_indent = "                "
+
+fn Report.add_summary(edit self) {
+  plan = @found.plan
+  ready = plan.outcomes.count(outcome => outcome is :ready)
+  completed = plan.outcomes.count(outcome => outcome is :ready_after_fetch)
+  @line("")
+  @line("Ready now: {ready} of {plan.outcomes.size.with_noun("lesson", "lessons")}.")
+  if completed > 0 {
+    cost = "{sizes.show(plan.spent)} of the {sizes.show(@found.allowance)} allowance"
+    @line("Fetching takes {cost}, and completes {completed} more.")
+  }
+}
