@@ -1,5 +1,6 @@
 // Joins the survey's findings to the timetable and the allowance.
-import ./chains { Graph, NodeId }
+import ./chains { Graph, Node, NodeId }
+import ./places
 import ./plan { ByteCount, Demand, Plan }
 import ./timetable { Lesson }
 
@@ -26,3 +27,30 @@ pub fn assess(
 }
 
 pub fn Assessment.is_all_ready(self) -> Bool { @plan.outcomes.all(outcome => outcome is :ready) }
+
+// The things in a lesson that aren't plain local files or folders, sorted by place. A link to real
+// data in the lesson's own folder isn't one of them.
+pub fn Assessment.stand_ins(self, starts: [NodeId]) -> List<NodeId> {
+  var members = Set.of(starts)
+  for id in @graph.reach(starts) {
+    if @graph.nodes[id].role is :folder(entries) { members.extend(entries) }
+  }
+
+  own_folders = starts.filter_map(start => {
+    end = @graph.nodes[@graph.end_of(start)]
+    if end.role is :folder(_) { end.place } else { none }
+  })
+
+  members.keys()
+    .filter(id => match @graph.nodes[id].role {
+      :local_data | :folder(_) => false
+      :stand_in(:link, next) => starts.has(id) or not is_own_data(@graph.nodes[next], own_folders)
+      :stand_in(_, _) | :absent(_, _) | :fault(_) => true
+    })
+    .sorted_by(id => @graph.nodes[id].place[..])
+}
+
+fn is_own_data(node: Node, own_folders: [Str]) -> Bool {
+  if node.role is not (:local_data | :folder(_)) { return false }
+  own_folders.any(folder => places.below(folder, node.place) is not none)
+}

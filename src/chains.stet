@@ -57,15 +57,11 @@ pub fn Graph.set_role(edit self, id: NodeId, take role: Role) {
   @nodes[id].role = role
 }
 
-// The nodes from `start` to the first that isn't a stand-in.
-pub fn Graph.chain(self, start: NodeId) -> List<NodeId> {
-  var chain: List<NodeId> = [start], id = start
-  while @nodes[id].role is :stand_in(_, next) {
-    chain.push(next)
-    id = next
-  }
-
-  chain
+// The first node from `start` on that isn't a stand-in.
+pub fn Graph.end_of(self, start: NodeId) -> NodeId {
+  var id = start
+  while @nodes[id].role is :stand_in(_, next) { id = next }
+  id
 }
 
 // Every node that `starts` lead to, themselves included, with the nearest first.

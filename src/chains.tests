@@ -3,7 +3,7 @@ test "a chain that ends at local data lacks nothing" {
   notes = graph.add("notes", :local_data)
   inner = graph.add("inner", :stand_in(:link, notes))
   outer = graph.add("outer", :stand_in(:link, inner))
-  expect graph.chain(outer) == [outer, inner, notes]
+  expect graph.end_of(outer) == notes
   expect graph.demand([outer], 9) == Demand { downloads: Set() }
 }
 

@@ -11,6 +11,20 @@ pub fn parent(path: Str) -> Str {
 
 pub fn name(path: Str) -> Str { path.cut_last('/').1 else path }
 
+// Where `written` would lead from `folder` if there were no links on the way.
+pub fn as_written(folder: Str, written: Str) -> Text {
+  var path = Text(if written.starts_with("/") { "/" } else { folder })
+  for step in written.split('/') {
+    match step {
+      "" | "." => {}
+      ".." => path = Text(parent(path))
+      else => path = join(path, step)
+    }
+  }
+
+  path
+}
+
 // The part of `path` that's below `folder`, which is empty for the folder itself.
 pub fn below(folder: Str, path: Str) -> Str? {
   rest = try path.strip_prefix(folder)
@@ -20,5 +34,6 @@ pub fn below(folder: Str, path: Str) -> Str? {
 expect join("/", "a") == "/a" and join("/a", "b") == "/a/b"
 expect parent("/a/b") == "/a" and parent("/a") == "/" and parent("/") == "/"
 expect name("/a/b.txt") == "b.txt"
+expect as_written("/a/b", "../c/./d/") == "/a/c/d" and as_written("/a", "/b") == "/b"
 expect below("/a", "/a/b/c") == "b/c" and below("/a", "/a") == "" and below("/", "/a") == "a"
 expect below("/a", "/ab") is none

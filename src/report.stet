@@ -1,7 +1,7 @@
 // Puts an Assessment into words.
 import printf
 import ./assessment { Assessment }
-import ./chains { NodeId }
+import ./chains { Fault, NodeId }
 import ./places
 import ./plan { Download, Fetch, Outcome }
 import ./sizes
@@ -31,6 +31,42 @@ fn Report.add_lessons(edit self) {
   @line("Lessons")
   for at, surveyed in @found.lessons {
     @line("  {title(surveyed.lesson)}: {verdict(@found.plan.outcomes[at])}")
+    for id in @found.stand_ins(surveyed.starts) { @line("    {@chain(id)}") }
+  }
+}
+
+const max_steps_shown = 4
+
+fn Report.chain(self, start: NodeId) -> Text {
+  graph = @found.graph
+  var text = "", id = start
+  for _ in 0..max_steps_shown {
+    :stand_in(kind, next) = graph.nodes[id].role else break
+    text.add("{@place(id)} ({kind.label}) -> ")
+    id = next
+  }
+
+  end = graph.end_of(id)
+  if end != id { text.add("... -> ") }
+  state = match graph.nodes[end].role {
+    :local_data => "here"
+    :folder(_) => "a folder"
+    :absent(absence, _) => Text(absence.label)
+    :fault(fault) => explain(fault)
+    :stand_in(_, _) => panic("a chain doesn't end at a stand-in")
+  }
+
+  "{text}{@place(end)}: {state}"
+}
+
+fn explain(fault: Fault) -> Text {
+  match fault {
+    :missing => "missing"
+    :outside => "outside the given folders (see --also)"
+    :loops => "goes round in a loop"
+    :empty_folder => "a folder with no files"
+    :not_a_file => "a pipe, socket or device"
+    :unreadable(reason) => "can't be checked: {reason}"
   }
 }
 

@@ -2,6 +2,7 @@
 import ./chains { Graph, NodeId, Role, StandIn }
 import ./given { FileId, Folders }
 import ./inspect { Finding, Target }
+import ./places
 
 pub type Survey {
   folders: Folders,
@@ -16,14 +17,18 @@ pub fn Survey.new(take folders: Folders) -> Survey { Survey { folders } }
 
 // Surveys all that the path `written` leads to from the folder `base`, and returns its node.
 pub fn Survey.explore(edit self, base: Str, written: Str) -> NodeId {
-  start = @trace(inspect.follow(@folders, base, written))
+  target = inspect.follow(@folders, base, written)
+  start = @trace(target)
   while @unopened.pop() is some((folder, paths)) {
     var entries = List<NodeId>()
     for path in paths { entries.push(@trace(:path(path))) }
     @graph.set_role(folder, :folder(entries))
   }
 
-  start
+  // If the path itself goes through a link, that's the lesson's first stand-in.
+  named = places.as_written(base, written)
+  if named == places.as_written(base, target.place()) { return start }
+  @graph.add(named, :stand_in(:link, start))
 }
 
 // Follows a chain of stand-ins to its end, and then adds them from the last to the first.

@@ -31,9 +31,13 @@ END
 expect_report 1 term.csv school --also usb --allowance 100MB <<END
 Lessons
   2027-02-01 09:00 Maths: NOT READY until fetched
+    maths/fractions.mp4: hollow, with no stored data
   2027-02-01 11:00 Art: NOT READY, and 870.0 MB over the allowance
+    art/gallery.mp4: hollow, with no stored data
   2027-02-02 09:00 Science: NOT READY until fetched
+    science/fractions.mp4 (link) -> maths/fractions.mp4: hollow, with no stored data
   2027-02-03 09:00 Music: ready
+    music/song.txt (link) -> HERE/usb/song.txt: here
 
 Fetch, most urgent first
   1.   70.0 MB  maths/fractions.mp4
@@ -45,6 +49,28 @@ Still lacking after that
 
 Ready now: 1 of 4 lessons.
 Fetching takes 70.0 MB of the 100.0 MB allowance, and completes 2 more.
+END
+
+mkdir school/french usb/history
+echo "bonjour" > school/french/words.txt
+echo "1788" > usb/history/dates.txt
+ln -s words.txt school/french/inside.txt
+ln -s /etc/passwd school/french/outside.txt
+ln -s circle school/french/circle
+ln -s gone "school/french/$(printf 'two\nlines\377')"
+ln -s ../usb/history school/history
+printf 'date,lesson,path\n2027-02-01,French,french/\n2027-02-02,History,history\n' > links.csv
+
+expect_report 1 links.csv school --also usb --allowance 0 <<END
+Lessons
+  2027-02-01 French: NOT READY, and fetching alone won't mend it
+    french/circle (link) -> french/circle: goes round in a loop
+    french/outside.txt (link) -> /etc/passwd: outside the given folders (see --also)
+    french/two�lines� (link) -> french/gone: missing
+  2027-02-02 History: ready
+    history (link) -> HERE/usb/history: a folder
+
+Ready now: 1 of 2 lessons.
 END
 
 truncate -s 200 hollow.csv
