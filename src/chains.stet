@@ -23,6 +23,9 @@ pub table StandIn | label: Str {
 pub table Absence | label: Str {
   hollow          | "hollow, with no stored data"
   partly_stored   | "only partly stored"
+  empty           | "empty, which no such file should be"
+  sync_stub       | "a sync program's stub"
+  unfinished      | "an unfinished download"
 }
 
 // A dead end that no download would mend.
@@ -95,4 +98,8 @@ pub fn Graph.demand(self, starts: [NodeId], guess: ByteCount) -> Demand {
   // Folders and links alone don't make a lesson.
   if not has_data and demand.downloads.is_empty() { demand.is_blocked = true }
   demand
+}
+
+pub fn Graph.is_size_guessed(self, download: Download) -> Bool {
+  @nodes[download.id].role is :absent(_, none)
 }

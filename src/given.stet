@@ -68,8 +68,9 @@ pub fn Folders.look(self, path: Str) -> Entry {
     :folder => :folder
     :link => :link
     :pipe | :socket | :char_device | :block_device | :unknown => :special
-    :file => if placeholders.suspicion(details) is some(absence) {
-      :placeholder(absence, details.size, FileId { device: details.device, inode: details.inode })
+    :file => if placeholders.suspicion(path, details) is some(absence) {
+      file = FileId { device: details.device, inode: details.inode }
+      :placeholder(absence, placeholders.real_size(absence, details), file)
     } else {
       :stored(details.size)
     }
@@ -90,6 +91,9 @@ pub fn Folders.link_target(self, path: Str) -> Text {
 // Reads a file that the command line names, or returns none if it may be a placeholder.
 pub fn read_named_file(path: Path) -> Text? {
   details = file_details.metadata(path, follow: true) else fail io.error(path, :missing)
-  if details.kind is :file and placeholders.suspicion(details) is not none { return none }
+  if details.kind is :file and placeholders.suspicion(path.display(), details) is not none {
+    return none
+  }
+
   io.read_text(path)
 }

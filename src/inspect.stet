@@ -2,6 +2,7 @@
 import ./chains { Absence, Fault, StandIn }
 import ./given { FileId, Folders }
 import ./links
+import ./placeholders
 import ./places
 import ./plan { ByteCount }
 
@@ -45,6 +46,7 @@ fn materials_in(folders: Folders, folder: Str) -> List<Text> {
 // What the path `written` names, starting from the folder `base`.
 pub fn follow(folders: Folders, base: Str, written: Str) -> Target {
   match links.resolve(folders, base, written) {
+    :dead_end(path, :missing) => in_place_of(folders, path) else :dead_end(path, :missing)
     :dead_end(path, fault) => :dead_end(path, fault)
     :found(path) => {
       // This is how a memory stick looks when it's been unplugged.
@@ -55,6 +57,15 @@ pub fn follow(folders: Folders, base: Str, written: Str) -> Target {
       if is_empty { :dead_end(path, :empty_folder) } else { :path(path) }
     }
   }
+}
+
+// The stub that stands for a missing file, if there is one.
+fn in_place_of(folders: Folders, missing: Str) -> Target? {
+  for stub in placeholders.stubs_for(missing) {
+    if links.resolve(folders, "/", stub) is :found(path) { return :path(path) }
+  }
+
+  none
 }
 
 // Whether there's nothing but folders at `top` and below it.

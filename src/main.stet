@@ -16,6 +16,7 @@ data Options {
   lessons: cli.File,      // the folder that the timetable's paths start from
   also: List<cli.File>,   // another folder where the real files may be
   allowance: SizeOption,  // how much you may download, such as 500MB
+  guess: SizeOption?,     // what to charge for a download of unknown size (default: 10MB)
   from: time.Date?,       // leave out the lessons before this day
 }
 
@@ -24,8 +25,11 @@ Options is cli.Cli {
   lessons as "LESSONS"
   also as "--also FOLDER"
   allowance as "--allowance SIZE"
+  guess as "--guess SIZE"
   from as "--from DATE"
 }
+
+const default_guess = 10_000_000
 
 table Exit       | code: u8 {
   all_ready      | 0
@@ -62,7 +66,8 @@ fn run(options: Options) -> Exit {
     surveyed.push(Surveyed { lesson, starts })
   }
 
-  found = assessment.assess(survey.graph, surveyed, options.allowance.bytes, 0)
+  guess = options.guess?.bytes else default_guess
+  found = assessment.assess(survey.graph, surveyed, options.allowance.bytes, guess)
   io.with_stdout(add => add(report.write(found, lessons_folder))) catch e {
     complain("the report is incomplete: {e}")
     return :output_lost

@@ -34,6 +34,28 @@ test "the exit code says whether every lesson is ready" with scenarios {
   })
 }
 
+test "an unknown size is charged a guess, and marked" with scenarios {
+  with_laptop(() => {
+    scenarios.write_file("school/art/reef.mp4.nextcloud", " ")
+    expect run_command("term.csv school --allowance 1GB").stdout.contains("1.  ~10.0 MB")
+    expect run_command("term.csv school --allowance 1GB --guess 250MB").stdout == """
+      Lessons
+        2027-02-01 09:00 Maths: ready
+        2027-02-02 09:00 Art: NOT READY until fetched
+          art/reef.mp4.nextcloud: a sync program's stub
+
+      Fetch, most urgent first
+        1. ~250.0 MB  art/reef.mp4.nextcloud
+                      for 2027-02-02 09:00 Art
+
+      Ready now: 1 of 2 lessons.
+      Fetching takes 250.0 MB of the 1.0 GB allowance, and completes 1 more.
+      A size with ~ is a guess (see --guess), and the real download may be larger.
+
+      """
+  })
+}
+
 test "--from leaves out the lessons that are over" with scenarios {
   with_laptop(() => {
     stdout = run_command("term.csv school --allowance 0 --from 2027-02-02").stdout

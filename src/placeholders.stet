@@ -1,10 +1,39 @@
 // Decides whether a file may be a placeholder, without opening it.
 import unix { Metadata }
 import ./chains { Absence }
+import ./places
+import ./plan { ByteCount }
 
 // Why the file's data may not be on the laptop, or none if there's no sign of that.
-pub fn suspicion(file: Metadata) -> Absence? {
+pub fn suspicion(path: Str, file: Metadata) -> Absence? {
+  extension = places.extension(path)
+  if extension is "nextcloud" | "owncloud" | "icloud" { return :sync_stub }
+  if extension is "part" | "crdownload" { return :unfinished }
+  if file.size == 0 and never_empty.has(extension) { return :empty }
   if file.size > 0 and file.blocks == 0 { return :hollow }
   if file.blocks < file.size.ceil_div(512) { return :partly_stored }
   none
+}
+
+// An empty text file may be meant, but these formats all have a header.
+const never_empty: Set<Text> = Set.of(
+  """
+    pdf epub doc docx ppt pptx xls xlsx odt odp ods zip h5p sb3
+    mp4 m4v mkv mov avi webm mp3 m4a ogg opus wav flac jpg jpeg png gif webp svg
+    """.words()
+    .map(word => Text(word))
+)
+
+// The size of the real file, if the placeholder's own size tells it.
+pub fn real_size(absence: Absence, file: Metadata) -> ByteCount? {
+  match absence {
+    :hollow | :partly_stored => file.size
+    :empty | :sync_stub | :unfinished => none
+  }
+}
+
+// The paths where a placeholder would be, if it stood for the missing file at `path`.
+pub fn stubs_for(path: Str) -> List<Text> {
+  hidden = places.join(places.parent(path), ".{places.name(path)}.icloud")
+  ["{path}.nextcloud", "{path}.owncloud", hidden, "{path}.part", "{path}.crdownload"]
 }

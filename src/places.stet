@@ -11,6 +11,9 @@ pub fn parent(path: Str) -> Str {
 
 pub fn name(path: Str) -> Str { path.cut_last('/').1 else path }
 
+// In lower case, and empty if there's none.
+pub fn extension(path: Str) -> Text { (name(path).cut_last('.').1 else "").lower_ascii() }
+
 // Where `written` would lead from `folder` if there were no links on the way.
 pub fn as_written(folder: Str, written: Str) -> Text {
   var path = Text(if written.starts_with("/") { "/" } else { folder })
@@ -34,6 +37,7 @@ pub fn below(folder: Str, path: Str) -> Str? {
 expect join("/", "a") == "/a" and join("/a", "b") == "/a/b"
 expect parent("/a/b") == "/a" and parent("/a") == "/" and parent("/") == "/"
 expect name("/a/b.txt") == "b.txt"
+expect extension("/a/b.tar.GZ") == "gz" and extension("/a.b/c") == ""
 expect as_written("/a/b", "../c/./d/") == "/a/c/d" and as_written("/a", "/b") == "/b"
 expect below("/a", "/a/b/c") == "b/c" and below("/a", "/a") == "" and below("/", "/a") == "a"
 expect below("/a", "/ab") is none

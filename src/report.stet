@@ -113,7 +113,8 @@ fn Report.add_ranking(
   @line(heading)
   for at, fetch in fetches {
     rank = "{first_rank + at}.".pad_start(4)
-    size = sizes.show(fetch.download.bytes).pad_start(9)
+    mark = if @found.graph.is_size_guessed(fetch.download) { "~" } else { "" }
+    size = "{mark}{sizes.show(fetch.download.bytes)}".pad_start(9)
     @line("{rank} {size}  {@place(fetch.download.id)}")
 
     others = lesson_counts[fetch.download] - 1
@@ -138,5 +139,11 @@ fn Report.add_summary(edit self) {
   if completed > 0 {
     cost = "{sizes.show(plan.spent)} of the {sizes.show(@found.allowance)} allowance"
     @line("Fetching takes {cost}, and completes {completed} more.")
+  }
+
+  if @found.demands.any(
+    demand => demand.downloads.any(each => @found.graph.is_size_guessed(each))
+  ) {
+    @line("A size with ~ is a guess (see --guess), and the real download may be larger.")
   }
 }

@@ -70,3 +70,21 @@ test "git's own files are left out" {
   put_link("/school/art/.git/gone", "nowhere")
   expect lacks(["art"]).is_empty()
 }
+
+test "a stub is found by its name, even through a link to the file that it stands for" {
+  put("/school/art/reef.mp4.nextcloud", " ")
+  put("/school/art/.atlas.pdf.icloud", "bplist00")
+  put("/school/art/song.mp3.part", "half a song")
+  put_link("/school/music/reef.mp4", "../art/reef.mp4")
+  expect lacks(["art", "music", "art/atlas.pdf"]) == [
+    "/school/art/.atlas.pdf.icloud: sync_stub -1",
+    "/school/art/reef.mp4.nextcloud: sync_stub -1",
+    "/school/art/song.mp3.part: unfinished -1",
+  ]
+}
+
+test "an empty file is a placeholder if its format can't be empty" {
+  put("/school/art/my notes.txt", "")
+  put("/school/art/Atlas.PDF", "")
+  expect lacks(["art"]) == ["/school/art/Atlas.PDF: empty -1"]
+}
