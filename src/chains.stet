@@ -23,6 +23,7 @@ pub table StandIn | label: Str {
 pub table Absence | label: Str {
   hollow          | "hollow, with no stored data"
   partly_stored   | "only partly stored"
+  zeros           | "filled with zeros"
   empty           | "empty, which no such file should be"
   sync_stub       | "a sync program's stub"
   unfinished      | "an unfinished download"

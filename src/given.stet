@@ -17,7 +17,7 @@ pub type Folders { roots: List<Root> }
 pub data FileId { device: Int, inode: Int }
 
 pub type Entry =
-  | stored(bytes: ByteCount)
+  | stored(bytes: ByteCount, FileId)
   | placeholder(Absence, bytes: ByteCount?, FileId)
   | folder
   | link
@@ -68,13 +68,35 @@ pub fn Folders.look(self, path: Str) -> Entry {
     :folder => :folder
     :link => :link
     :pipe | :socket | :char_device | :block_device | :unknown => :special
-    :file => if placeholders.suspicion(path, details) is some(absence) {
+    :file => {
       file = FileId { device: details.device, inode: details.inode }
+      absence = placeholders.suspicion(path, details) else return :stored(details.size, file)
       :placeholder(absence, placeholders.real_size(absence, details), file)
-    } else {
-      :stored(details.size)
     }
   }
+}
+
+// The one way to open a file in the given folders. A sync program can hollow a file out at any
+// time, so this looks again just before it opens the file, and once more before it hands it over.
+fn Folders.open_stored(self, path: Str) -> io.File {
+  root = @root_of(path) else panic("only what `look` found is opened")
+  relative = root.relative(path)
+  before =
+    file_details.metadata_in(root.folder, relative) else fail root.folder.error(relative, :missing)
+  if placeholders.suspicion(path, before) is not none { fail root.folder.error(relative, :changed) }
+
+  file = root.folder.open(relative)
+  if placeholders.suspicion(path, file_details.metadata_of(file)) is not none {
+    fail file.error(:changed)
+  }
+
+  file
+}
+
+// The start of a file that `look` found to be stored.
+pub fn Folders.read_start(self, path: Str, bytes: Size) -> List<u8> {
+  file = @open_stored(path)
+  file.read_exact(0, bytes) else fail file.error(:changed)
 }
 
 // The paths of a folder's entries, sorted.

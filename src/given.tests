@@ -10,10 +10,19 @@ test "a file is told from a placeholder by what's stored" with FileInfo = WithHo
   put_hollow("/school/tiny", 1)
   put_hollow("/school/half", 100_000, blocks: 195)
   folders = given_folders()
-  expect folders.look("/school/notes") == :stored(4)
+  expect folders.look("/school/notes") is :stored(4, _)
   expect folders.look("/school/video") is :placeholder(:hollow, some(100_000), _)
   expect folders.look("/school/tiny") is :placeholder(:hollow, some(1), _)
   expect folders.look("/school/half") is :placeholder(:partly_stored, some(100_000), _)
+}
+
+test "a file that's hollowed out after the first look isn't read" with FileInfo = WithHoles {} {
+  put("/school/notes", "real")
+  folders = given_folders()
+  expect folders.read_start("/school/notes", 2) == "re".bytes
+
+  put_hollow("/school/notes", 4)
+  expect folders.read_start("/school/notes", 2) fails io.Error { reason: :changed, .. }
 }
 
 test "a link isn't followed, and nothing outside the given folders is seen" {

@@ -28,7 +28,7 @@ pub fn at_path(folders: Folders, path: Str) -> Finding {
 
 fn examine(folders: Folders, path: Str) -> Finding {
   match folders.look(path) {
-    :stored(_) => :local_data
+    :stored(bytes, file) => examine_contents(folders, path, bytes, file)
     :placeholder(absence, bytes, file) => :placeholder(absence, bytes, file)
     :folder => :folder(materials_in(folders, path))
     :link => :stand_in(:link, follow(folders, places.parent(path), places.name(path)))
@@ -36,6 +36,17 @@ fn examine(folders: Folders, path: Str) -> Finding {
     :missing => :fault(:missing)
     :outside => :fault(:outside)
   }
+}
+
+// This is enough to get past the 32 KiB of zeros that a disc image starts with.
+const start_size = 64 * 1024
+
+fn examine_contents(folders: Folders, path: Str, bytes: ByteCount, file: FileId) -> Finding {
+  start = folders.read_start(path, min(bytes, start_size))
+
+  // Space that's reserved for a download looks stored, and so does a plain copy of a hollow file.
+  if bytes > 0 and start.all(byte => byte == 0) { return :placeholder(:zeros, bytes, file) }
+  :local_data
 }
 
 // Git's own files aren't part of a lesson.

@@ -30,7 +30,7 @@ pub fn resolve(folders: Folders, base: Str, target: Str) -> Destination {
       :folder => walk.current = path
       :missing => return walk.dead_end(path, :missing)
       :outside => return walk.dead_end(path, :outside)
-      :stored(_) | :placeholder(_, _, _) | :special => {
+      :stored(_, _) | :placeholder(_, _, _) | :special => {
         return if walk.pending.is_empty() { :found(path) } else { walk.dead_end(path, :missing) }
       }
       :link => {

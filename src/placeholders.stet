@@ -27,7 +27,7 @@ const never_empty: Set<Text> = Set.of(
 // The size of the real file, if the placeholder's own size tells it.
 pub fn real_size(absence: Absence, file: Metadata) -> ByteCount? {
   match absence {
-    :hollow | :partly_stored => file.size
+    :hollow | :partly_stored | :zeros => file.size
     :empty | :sync_stub | :unfinished => none
   }
 }

@@ -88,3 +88,10 @@ test "an empty file is a placeholder if its format can't be empty" {
   put("/school/art/Atlas.PDF", "")
   expect lacks(["art"]) == ["/school/art/Atlas.PDF: empty -1"]
 }
+
+test "a file of zeros is a placeholder, but a disc image isn't" {
+  zeros = List.filled(32 * 1024, u8(0))
+  put("/school/art/reef.mp4", zeros)
+  put("/school/art/atlas.iso", concat([zeros, "\u{1}CD001"]))
+  expect lacks(["art"]) == ["/school/art/reef.mp4: zeros 32768"]
+}

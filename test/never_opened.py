@@ -1,0 +1,54 @@
+#!/usr/bin/env python3
+"""Has the kernel report each file that the built program opens, reads or changes."""
+import ctypes
+import os
+import struct
+import subprocess
+
+IN_ACCESS, IN_OPEN, IN_CLOSE_NOWRITE, IN_ALL_EVENTS, IN_ISDIR = 0x1, 0x20, 0x10, 0xFFF, 0x40000000
+
+
+def put(path, contents=b"", size=None):
+    os.makedirs(os.path.dirname(path), exist_ok=True)
+    with open(path, "wb") as file:
+        file.write(contents)
+        if size is not None:
+            file.truncate(size)
+
+
+def watch_run(folders, arguments):
+    """Returns what the program prints, and the files in `folders` that it touched."""
+    libc = ctypes.CDLL(None, use_errno=True)
+    inotify = libc.inotify_init1(os.O_NONBLOCK)
+    watches = {libc.inotify_add_watch(inotify, f.encode(), IN_ALL_EVENTS): f for f in folders}
+    assert inotify >= 0 and -1 not in watches, os.strerror(ctypes.get_errno())
+    run = subprocess.run([os.environ["PROGRAM"], *arguments], capture_output=True, text=True)
+    assert (run.returncode, run.stderr) == (1, ""), run
+
+    events, touched = os.read(inotify, 1 << 20), set()
+    while events:
+        watch, mask, _, size = struct.unpack("iIII", events[:16])
+        name, events = events[16 : 16 + size].rstrip(b"\0").decode(), events[16 + size :]
+        assert mask & ~(IN_ACCESS | IN_OPEN | IN_CLOSE_NOWRITE | IN_ISDIR) == 0, (name, mask)
+        if not mask & IN_ISDIR:
+            touched.add(f"{watches[watch]}/{name}")
+    return run.stdout, touched
+
+
+put("./term.csv", b"date,lesson,path\n2027-02-01,Art,art\n")
+put("school/art/notes.txt", b"real")
+put("school/art/reef.mp4", size=50_000_000)
+put("school/art/half.mp4", b"a start", size=50_000_000)
+put("school/art/shortcut.url", size=60)
+put("school/art/atlas.pdf.nextcloud", b" ")
+put("usb/song.mp3", size=3_000_000)
+os.symlink("../../usb/song.mp3", "school/art/song.mp3")
+os.mkfifo("school/art/pipe")
+
+report, touched = watch_run(
+    ["school/art", "usb"], ["term.csv", "school", "--also", "usb", "--allowance", "1GB"]
+)
+assert touched == {"school/art/notes.txt"}, touched
+assert "art/half.mp4: only partly stored" in report, report
+assert "art/shortcut.url: hollow" in report, report
+assert "usb/song.mp3: hollow" in report, report
