@@ -1,0 +1,155 @@
+// Recognizes the small files that only say where something else is.
+import html
+import json
+import system
+import ./places
+
+pub type Shortcut =
+  | web(address: Text)  // in the form that `web_address` gives
+  | path(Text)          // from the shortcut's own folder, unless it's absolute
+  | unreadable          // it's a shortcut, but it doesn't say where to in a way that's understood
+
+// Returns none for an ordinary file. Most kinds are known by their contents, whatever their name.
+pub fn read(path: Str, contents: [u8]) -> Shortcut? {
+  decoded = system.decode_file_name(contents)
+  text = decoded.trim_prefix("\u{feff}").trim()
+  found = internet_shortcut(text)
+    else desktop_entry(text)
+    else web_location(text)
+    else redirect_page(text)
+    else bare_address(text)
+  if found is some(shortcut) { return shortcut }
+  if is_google_document(path) { return google_document(text) else :unreadable }
+  if is_named_as_shortcut(path) { :unreadable } else { none }
+}
+
+pub fn is_named_as_shortcut(path: Str) -> Bool {
+  is_google_document(path) or places.extension(path) is "url" | "website" | "webloc"
+}
+
+fn is_google_document(path: Str) -> Bool {
+  places.extension(path) is "gdoc" | "gsheet" | "gslides" | "gdraw" | "gform" | "gsite"
+}
+
+// Windows' .url file.
+fn internet_shortcut(text: Str) -> Shortcut? {
+  if not text.starts_with("[") { return none }
+  to_address(try ini_value(text, "[InternetShortcut]", "URL"))
+}
+
+// Linux's .desktop file, if it's a link or starts a browser at an address.
+fn desktop_entry(text: Str) -> Shortcut? {
+  if not (text.starts_with("[") or text.starts_with("#")) { return none }
+  section = "[Desktop Entry]"
+  if ini_value(text, section, "Type") == "Link" {
+    address = ini_value(text, section, "URL")
+      else ini_value(text, section, "URL[$e]")
+      else return :unreadable
+    return to_address(address)
+  }
+
+  command = try ini_value(text, section, "Exec")
+  words = command.words().map(word => word.trim_chars(quotes).trim_prefix("--app="))
+  to_address(try words.first_where(word => is_http(word)))
+}
+
+const quotes = ascii_set(`"'`)
+
+fn ini_value(text: Str, section: Str, key: Str) -> Text? {
+  var is_in_section = false
+  for line in text.lines() {
+    if line.starts_with("[") { is_in_section = line.trim().equals_no_case_ascii(section) }
+    (name, some(value)) = line.cut('=') else continue
+    if is_in_section and name.trim().equals_no_case_ascii(key) { return value.trim() }
+  }
+
+  none
+}
+
+// A Mac's .webloc file, in its XML form.
+fn web_location(text: Str) -> Shortcut? {
+  if not (text.starts_with("<") and text.contains("<plist")) { return none }
+  after_key = try text.cut_text("<key>URL</key>").1
+  value = try after_key.trim_start().strip_prefix("<string>")
+  to_address(html.unescape_attribute(value.cut('<').0))
+}
+
+fn google_document(text: Str) -> Shortcut? {
+  document = json.parse(text) catch _ { return none }
+  if document.at("url").as_text() is some(address) { return to_address(address) }
+  id = try document.at("doc_id").as_text()
+  to_address("https://drive.google.com/open?id={id}")
+}
+
+// A longer page has something of its own to show.
+const max_redirect_size = 4096
+
+// A page with <meta http-equiv="refresh" content="0; url=ADDRESS">.
+fn redirect_page(text: Str) -> Shortcut? {
+  if text.size > max_redirect_size or not text.starts_with("<") { return none }
+  for piece in text.split('<') {
+    tag = piece.cut('>').0
+    lower = tag.lower_ascii()
+    if not (lower.starts_with("meta") and lower.contains("http-equiv")) { continue }
+    at = lower.find_bytes("url") else continue
+    after = tag[at + 3..].trim_start().strip_prefix("=") else continue
+    if not lower.contains("refresh") { continue }
+
+    written = after.trim_start().trim_prefix("'").split_in(quotes).first() else ""
+    address = html.unescape_attribute(written.trim())
+    return if address.contains(":") { to_address(address) } else { url_path(address) }
+  }
+
+  none
+}
+
+// A file that holds one address or path and nothing else, as a link does when git or a zip has put
+// it on a disk that has no links.
+fn bare_address(text: Str) -> Shortcut? {
+  if text.has('\n') { return none }
+  if (is_http(text) and not text.has(' ')) or text.starts_with("file://") {
+    return to_address(text)
+  }
+
+  is_absolute = text.starts_with("/") and (text.get(1) else 0).is_letter() and text.count("/") > 1
+  if is_absolute or text.starts_with("../") or text.starts_with("./") { :path(text) } else { none }
+}
+
+fn is_http(text: Str) -> Bool { text.starts_with("http://") or text.starts_with("https://") }
+
+fn to_address(written: Str) -> Shortcut {
+  if written.is_empty() { return :unreadable }
+  if written.starts_with("/") or not written.has(':') { return :path(written) }
+  (scheme, some(rest)) = written.cut(':') else panic("it has a colon")
+  if scheme.equals_no_case_ascii("file") {
+    local = rest.strip_prefix("//localhost") else rest.trim_prefix("//")
+    if local.starts_with("/") { return url_path(local) }
+  }
+
+  :web(web_address(written) else return :unreadable)
+}
+
+const path_ends = ascii_set("?#")
+
+fn url_path(written: Str) -> Shortcut {
+  path = written[..written.find_in(path_ends) else written.size]
+  if path.is_empty() { return :unreadable }
+
+  // As in a browser, a % that isn't an escape stands for itself.
+  :path(system.decode_file_name(path.bytes.percent_decode() else copy path.bytes))
+}
+
+const host_ends = ascii_set("/?#")
+
+// One spelling for the addresses that fetch the same thing. A fragment only names a part of it,
+// unless it's a web app's route.
+pub fn web_address(written: Str) -> Text? {
+  (scheme, some(rest)) = written.cut_text("://") else return none
+  host_size = rest.find_in(host_ends) else rest.size
+  if host_size == 0 { return none }
+
+  (path, fragment) = rest[host_size..].cut('#')
+  route = if fragment is some(part) and part.contains("/") { "#{part}" } else { "" }
+  site = "{scheme}://{rest[..host_size]}".lower_ascii()
+  "{site}/{path.trim_prefix("/").replace(" ", "%20")}{route}"
+}

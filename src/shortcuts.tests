@@ -1,0 +1,63 @@
+const reef = Shortcut.web("https://school.example/reef.mp4?a=1&b=2")
+
+fn url_file(address: Str) -> Shortcut? { read("/a.url", "[InternetShortcut]\r\nURL={address}\r\n") }
+
+table Sample | name: Str   | contents: Str {
+  windows    | "a.url"     | "\u{feff}[DEFAULT]\r\nURL=x\r\n[InternetShortcut]\r\nurl=https://school.example/reef.mp4?a=1&b=2\r\n"
+  linux      | "a.desktop" | "#!/usr/bin/env xdg-open\n[Desktop Entry]\nType=Link\nURL = https://school.example/reef.mp4?a=1&b=2"
+  browser    | "a.desktop" | "[Desktop Entry]\nType=Application\nExec=chromium \"--app=https://school.example/reef.mp4?a=1&b=2\""
+  mac        | "a.webloc"  | "<?xml?><plist><dict><key>URL</key>\n<string>https://school.example/reef.mp4?a=1&amp;b=2</string>"
+  google     | "a.gdoc"    | `{"url": "https:\/\/school.example\/reef.mp4?a=1&b=2"}`
+  page       | "a.html"    | `<html><META content="0; URL='https://school.example/reef.mp4?a=1&amp;b=2'" HTTP-EQUIV=Refresh>`
+  bare       | "reef.mp4"  | "https://school.example/reef.mp4?a=1&b=2\n"
+}
+
+test "each kind of shortcut gives its address" {
+  sample = each(Sample.all)
+  expect read(sample.name, sample.contents) == reef
+}
+
+test "a shortcut to a file on the laptop gives its path" {
+  expect url_file(
+    each("file:///a/b%20c", "FILE://localhost/a/b c", "file:/a/b%20c#page=2", "/a/b c")
+  ) == :path("/a/b c")
+  expect url_file("file:///a/100%") == :path("/a/100%")
+  expect url_file("file://server/a") == :web("file://server/a")
+  expect read("a.html", `<meta http-equiv="refresh" content="0;url=../b%20c.html?x">`)
+    == :path("../b c.html")
+  expect read("reef.mp4", "../films/reef.mp4") == :path("../films/reef.mp4")
+  expect read("reef.mp4", "/media/reef.mp4\n") == :path("/media/reef.mp4")
+}
+
+test "spellings of one address are the same, and different addresses aren't" {
+  expect web_address("HTTPS://School.Example/A b#page=2") == "https://school.example/A%20b"
+  expect web_address("https://school.example") == web_address("https://school.example/")
+  expect web_address("https://school.example/#/unit/1") == "https://school.example/#/unit/1"
+}
+
+test "a damaged shortcut isn't taken for real data" {
+  expect read(each("a.url", "a.webloc", "a.gdoc"), each("", "nonsense", "\{}")) == :unreadable
+  expect url_file(each("", "mailto:teacher@school.example", "https://")) == :unreadable
+  expect read("a.desktop", "[Desktop Entry]\nType=Link") == :unreadable
+}
+
+test "an ordinary file isn't a shortcut" {
+  contents = each(
+    "",
+    "https://school.example is where the videos are",
+    "https://school.example\nhttps://library.example",
+    "// a comment, with a / in it",
+    "[Desktop Entry]\nType=Application\nExec=calculator",
+    `<meta http-equiv="refresh" content="30"><a href="x?url=y">`,
+    `{"url": "https://school.example"}`,
+  )
+  expect read("notes.txt", contents) is none
+}
+
+test "damage doesn't make the reader panic" (sample: Sample, position: u8, new_byte: u8?) {
+  var contents = copy sample.contents.bytes
+  at = Int(position) % contents.size
+  if new_byte is some(byte) { contents[at] = byte } else { contents.truncate(at) }
+  shortcut = read(sample.name, contents)
+  if is_named_as_shortcut(sample.name) { expect shortcut is not none }
+}
