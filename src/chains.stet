@@ -17,6 +17,7 @@ pub type Role =
 pub table StandIn | label: Str {
   link            | "link"
   hard_link       | "hard link"
+  shortcut        | "shortcut"
 }
 
 // Why data isn't on the laptop, where fetching it would help.
@@ -27,6 +28,7 @@ pub table Absence | label: Str {
   empty           | "empty, which no such file should be"
   sync_stub       | "a sync program's stub"
   unfinished      | "an unfinished download"
+  online          | "only online"
 }
 
 // A dead end that no download would mend.

@@ -5,13 +5,14 @@ import ./links
 import ./placeholders
 import ./places
 import ./plan { ByteCount }
+import ./shortcuts
 
 // What a stand-in or the timetable names. Equal Targets are the same thing.
-pub type Target = path(Text) | dead_end(Text, Fault)
+pub type Target = path(Text) | web(address: Text) | dead_end(Text, Fault)
 
 pub fn Target.place(self) -> Text {
   match self {
-    :path(place) | :dead_end(place, _) => place
+    :path(place) | :web(place) | :dead_end(place, _) => place
   }
 }
 
@@ -20,6 +21,7 @@ pub type Finding =
   | folder(entries: List<Text>)
   | stand_in(StandIn, Target)
   | placeholder(Absence, bytes: ByteCount?, FileId)
+  | absent(Absence, bytes: ByteCount?)
   | fault(Fault)
 
 pub fn at_path(folders: Folders, path: Str) -> Finding {
@@ -46,7 +48,12 @@ fn examine_contents(folders: Folders, path: Str, bytes: ByteCount, file: FileId)
 
   // Space that's reserved for a download looks stored, and so does a plain copy of a hollow file.
   if bytes > 0 and start.all(byte => byte == 0) { return :placeholder(:zeros, bytes, file) }
-  :local_data
+  shortcut = shortcuts.read(path, start, is_whole: bytes <= start_size) else return :local_data
+  match shortcut {
+    :web(address) => :stand_in(:shortcut, :web(address))
+    :path(written) => :stand_in(:shortcut, follow(folders, places.parent(path), written))
+    :unreadable => :fault(:unreadable("it's a shortcut, but where it leads isn't clear"))
+  }
 }
 
 // Git's own files aren't part of a lesson.

@@ -56,6 +56,17 @@ test "an unknown size is charged a guess, and marked" with scenarios {
   })
 }
 
+test "a long chain is shortened, and its end is shown" with scenarios {
+  with_laptop(() => {
+    scenarios.write_file("school/art/reef", "../0")
+    for n in 0..9 { scenarios.write_file("school/{n}", "./{n + 1}") }
+    scenarios.write_file("school/9", "https://school.example/reef")
+    expect run_command("term.csv school --allowance 0").stdout.contains(
+      "    art/reef (shortcut) -> 0 (shortcut) -> 1 (shortcut) -> 2 (shortcut) -> ... -> https://school.example/reef: only online\n"
+    )
+  })
+}
+
 test "--from leaves out the lessons that are over" with scenarios {
   with_laptop(() => {
     stdout = run_command("term.csv school --allowance 0 --from 2027-02-02").stdout

@@ -10,7 +10,11 @@ pub type Shortcut =
   | unreadable          // it's a shortcut, but it doesn't say where to in a way that's understood
 
 // Returns none for an ordinary file. Most kinds are known by their contents, whatever their name.
-pub fn read(path: Str, contents: [u8]) -> Shortcut? {
+pub fn read(path: Str, contents: [u8], is_whole: Bool = true) -> Shortcut? {
+  if not is_whole {
+    return if is_named_as_shortcut(path) { :unreadable } else { none }
+  }
+
   decoded = system.decode_file_name(contents)
   text = decoded.trim_prefix("\u{feff}").trim()
   found = internet_shortcut(text)
@@ -23,7 +27,7 @@ pub fn read(path: Str, contents: [u8]) -> Shortcut? {
   if is_named_as_shortcut(path) { :unreadable } else { none }
 }
 
-pub fn is_named_as_shortcut(path: Str) -> Bool {
+fn is_named_as_shortcut(path: Str) -> Bool {
   is_google_document(path) or places.extension(path) is "url" | "website" | "webloc"
 }
 

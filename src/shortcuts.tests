@@ -38,6 +38,7 @@ test "spellings of one address are the same, and different addresses aren't" {
 test "a damaged shortcut isn't taken for real data" {
   expect read(each("a.url", "a.webloc", "a.gdoc"), each("", "nonsense", "\{}")) == :unreadable
   expect url_file(each("", "mailto:teacher@school.example", "https://")) == :unreadable
+  expect read("a.url", "https://school.example/cut-sho", is_whole: false) == :unreadable
   expect read("a.desktop", "[Desktop Entry]\nType=Link") == :unreadable
 }
 

@@ -61,6 +61,7 @@ fn Survey.follow_to_end(
         continue
       }
       :local_data => @graph.add(place, :local_data)
+      :absent(absence, bytes) => @graph.add(place, :absent(absence, bytes))
       :fault(fault) => @graph.add(place, :fault(fault))
       :folder(entries) => @add_folder(place, entries)
       :placeholder(absence, bytes, file) => @add_placeholder(place, :absent(absence, bytes), file)
@@ -74,6 +75,7 @@ fn Survey.follow_to_end(
 fn Survey.examine(self, target: Target) -> Finding {
   match target {
     :path(path) => inspect.at_path(@folders, path)
+    :web(_) => :absent(:online, none)
     :dead_end(_, fault) => :fault(fault)
   }
 }

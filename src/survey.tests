@@ -95,3 +95,30 @@ test "a file of zeros is a placeholder, but a disc image isn't" {
   put("/school/art/atlas.iso", concat([zeros, "\u{1}CD001"]))
   expect lacks(["art"]) == ["/school/art/reef.mp4: zeros 32768"]
 }
+
+fn put_shortcut(path: Str, address: Str) { put(path, "[InternetShortcut]\nURL={address}\n") }
+
+test "shortcuts to one address are one download" {
+  put_shortcut("/school/art/reef.url", "https://school.example/reef#start")
+  put("/school/music/reef.txt", "https://School.Example/reef")
+  expect lacks(["art", "music"]) == ["https://school.example/reef: online -1"]
+}
+
+test "a chain of several kinds is followed to its end" with FileInfo = WithHoles {} {
+  put_shortcut("/school/art/reef.url", "file:///usb/link")
+  put_link("/usb/link", "films/pointer")
+  put("/usb/films/pointer", "./reef.mp4")
+  put_hollow("/usb/films/reef.mp4", 5000)
+  expect lacks(["art"]) == ["/usb/films/reef.mp4: hollow 5000"]
+
+  io.remove("/usb/films/reef.mp4")
+  put("/usb/films/reef.mp4", "real")
+  expect lacks(["art"]).is_empty()
+}
+
+test "shortcuts that lead to each other are a dead end" {
+  put_shortcut("/school/art/ping.url", "file:///school/art/link")
+  put_link("/school/art/link", "pong.url")
+  put_shortcut("/school/art/pong.url", "ping.url")
+  expect lacks(["art"]) == ["/school/art/pong.url: loops"]
+}
