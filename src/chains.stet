@@ -18,6 +18,7 @@ pub table StandIn | label: Str {
   link            | "link"
   hard_link       | "hard link"
   shortcut        | "shortcut"
+  pointer         | "pointer"
 }
 
 // Why data isn't on the laptop, where fetching it would help.
@@ -29,6 +30,7 @@ pub table Absence | label: Str {
   sync_stub       | "a sync program's stub"
   unfinished      | "an unfinished download"
   online          | "only online"
+  no_copy         | "not in the given folders"
 }
 
 // A dead end that no download would mend.

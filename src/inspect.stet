@@ -5,14 +5,16 @@ import ./links
 import ./placeholders
 import ./places
 import ./plan { ByteCount }
+import ./pointers { Content }
 import ./shortcuts
 
 // What a stand-in or the timetable names. Equal Targets are the same thing.
-pub type Target = path(Text) | web(address: Text) | dead_end(Text, Fault)
+pub type Target = path(Text) | web(address: Text) | content(Content) | dead_end(Text, Fault)
 
 pub fn Target.place(self) -> Text {
   match self {
     :path(place) | :web(place) | :dead_end(place, _) => place
+    :content(content) => content.place()
   }
 }
 
@@ -48,6 +50,11 @@ fn examine_contents(folders: Folders, path: Str, bytes: ByteCount, file: FileId)
 
   // Space that's reserved for a download looks stored, and so does a plain copy of a hollow file.
   if bytes > 0 and start.all(byte => byte == 0) { return :placeholder(:zeros, bytes, file) }
+  if pointers.read(start) is some(pointer) {
+    :valid(content) = pointer else return :fault(:unreadable("it's a damaged pointer"))
+    return :stand_in(:pointer, :content(content))
+  }
+
   shortcut = shortcuts.read(path, start, is_whole: bytes <= start_size) else return :local_data
   match shortcut {
     :web(address) => :stand_in(:shortcut, :web(address))
@@ -77,8 +84,9 @@ pub fn follow(folders: Folders, base: Str, written: Str) -> Target {
   }
 }
 
-// The stub that stands for a missing file, if there is one.
+// What a missing file stands for in an annex, or else the stub that stands for it.
 fn in_place_of(folders: Folders, missing: Str) -> Target? {
+  if pointers.annex_content(missing) is some(content) { return :content(content) }
   for stub in placeholders.stubs_for(missing) {
     if links.resolve(folders, "/", stub) is :found(path) { return :path(path) }
   }

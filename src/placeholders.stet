@@ -28,7 +28,7 @@ const never_empty: Set<Text> = Set.of(
 pub fn real_size(absence: Absence, file: Metadata) -> ByteCount? {
   match absence {
     :hollow | :partly_stored | :zeros => file.size
-    :empty | :sync_stub | :unfinished | :online => none
+    :empty | :sync_stub | :unfinished | :online | :no_copy => none
   }
 }
 

@@ -76,6 +76,7 @@ fn Survey.examine(self, target: Target) -> Finding {
   match target {
     :path(path) => inspect.at_path(@folders, path)
     :web(_) => :absent(:online, none)
+    :content(content) => :absent(:no_copy, content.bytes)
     :dead_end(_, fault) => :fault(fault)
   }
 }

@@ -122,3 +122,15 @@ test "shortcuts that lead to each other are a dead end" {
   put_shortcut("/school/art/pong.url", "ping.url")
   expect lacks(["art"]) == ["/school/art/pong.url: loops"]
 }
+
+const real_hash = "aa33996d60e89311b4d1a920dae03c6d7fa3ae1956c52662e273aad4683e577f"  // of "real"
+
+fn put_pointer(path: Str) {
+  put(path, "version https://git-lfs.github.com/spec/v1\noid sha256:{real_hash}\nsize 4\n")
+}
+
+test "pointers to the same bytes are one download" {
+  put_pointer("/school/art/reef.mp4")
+  put_link("/school/music/coral.mp4", "../.git/annex/objects/a/b/SHA256E-s4--{real_hash}.mp4")
+  expect lacks(["art", "music"]) == ["sha256:{real_hash}: no_copy 4"]
+}
