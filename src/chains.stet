@@ -19,6 +19,7 @@ pub table StandIn | label: Str {
   hard_link       | "hard link"
   shortcut        | "shortcut"
   pointer         | "pointer"
+  local_copy      | "has a copy"
 }
 
 // Why data isn't on the laptop, where fetching it would help.

@@ -1,8 +1,11 @@
 // The folders that the user gave. Every look at the disk goes through here, and none follows a
 // link.
+import codec
 import file_details
 import io
+import sha256
 import system
+import unix { FileInfo }
 import ./chains { Absence }
 import ./placeholders
 import ./places
@@ -34,6 +37,8 @@ pub fn Folders.add(edit self, path: Path) -> Text {
   @roots.push(Root { path: real_path, spelling: path.display(), folder })
   real_path
 }
+
+pub fn Folders.paths(self) -> List<Text> { @roots.map(root => root.path) }
 
 // Whether `path` is on the way down to a given folder, and so is known to be a folder itself.
 pub fn Folders.is_on_the_way(self, path: Str) -> Bool {
@@ -97,6 +102,23 @@ fn Folders.open_stored(self, path: Str) -> io.File {
 pub fn Folders.read_start(self, path: Str, bytes: Size) -> List<u8> {
   file = @open_stored(path)
   file.read_exact(0, bytes) else fail file.error(:changed)
+}
+
+// In hexadecimal.
+pub fn Folders.sha256_of(self, path: Str) -> Text {
+  var hash = sha256.Sha256.new()
+  @open_stored(path).read_with(chunk => hash.add(chunk))
+  codec.hex(hash.digest())
+}
+
+// The address that a file was downloaded from, as `curl --xattr` and some browsers record it.
+pub fn Folders.origin_of(self, path: Str) -> Text? {
+  file = @open_stored(path)
+  match FileInfo.get_attribute(file.handle, "user.xdg.origin.url") {
+    :ok(address) => address.utf8_lossy()
+    :failed(:missing | :unsupported) => none
+    :failed(reason) => fail file.error(reason)
+  }
 }
 
 // The paths of a folder's entries, sorted.

@@ -1,5 +1,6 @@
 // Builds the graph of all that the lessons lead to. Each thing is inspected once, and has one node.
 import ./chains { Graph, NodeId, Role, StandIn }
+import ./copies { Copies }
 import ./given { FileId, Folders }
 import ./inspect { Finding, Target }
 import ./places
@@ -7,6 +8,7 @@ import ./places
 pub type Survey {
   folders: Folders,
   pub readonly graph: Graph = Graph.new(),
+  pub readonly copies: Copies = Copies.new(),
   nodes: Map<Target, NodeId> = Map(),
   placeholders: Map<FileId, NodeId> = Map(),
   // Folders whose entries haven't been traced yet.
@@ -72,11 +74,17 @@ fn Survey.follow_to_end(
   }
 }
 
-fn Survey.examine(self, target: Target) -> Finding {
+fn Survey.examine(edit self, target: Target) -> Finding {
   match target {
     :path(path) => inspect.at_path(@folders, path)
-    :web(_) => :absent(:online, none)
-    :content(content) => :absent(:no_copy, content.bytes)
+    :web(address) => {
+      path = @copies.downloaded_from(@folders, address) else return :absent(:online, none)
+      :stand_in(:local_copy, :path(path))
+    }
+    :content(content) => {
+      path = @copies.with_content(@folders, content) else return :absent(:no_copy, content.bytes)
+      :stand_in(:local_copy, :path(path))
+    }
     :dead_end(_, fault) => :fault(fault)
   }
 }

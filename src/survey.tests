@@ -134,3 +134,57 @@ test "pointers to the same bytes are one download" {
   put_link("/school/music/coral.mp4", "../.git/annex/objects/a/b/SHA256E-s4--{real_hash}.mp4")
   expect lacks(["art", "music"]) == ["sha256:{real_hash}: no_copy 4"]
 }
+
+test "a pointer ends at a copy with the right bytes, whatever its name" {
+  put_pointer("/school/art/reef.mp4")
+  put("/usb/reef.mp4", "fake")
+  expect lacks(["art"]) == ["sha256:{real_hash}: no_copy 4"]
+
+  put(each("/usb/old/renamed", "/school/.git/lfs/objects/aa/33/{real_hash}"), "real")
+  expect lacks(["art"]).is_empty()
+}
+
+test "a hollow file or one outside the given folders isn't a copy" with FileInfo = WithHoles {} {
+  put_pointer("/school/art/reef.mp4")
+  put_hollow("/usb/reef.mp4", 4)
+  put("/elsewhere/reef.mp4", "real")
+  put_link("/usb/more", "/elsewhere")
+  expect lacks(["art"]) == ["sha256:{real_hash}: no_copy 4"]
+}
+
+test "an annex key with no SHA-256 is found by its name and size" {
+  put("/school/art/reef.mp4", "/annex/objects/MD5-s4--abc")
+  put("/usb/cut/MD5-s4--abc", "re")
+  expect lacks(["art"]) == ["annex:MD5-s4--abc: no_copy 4"]
+
+  put("/usb/whole/MD5-s4--abc", "real")
+  expect lacks(["art"]).is_empty()
+}
+
+fn put_download(path: Str, contents: Str, origin: Str) {
+  put(path, contents)
+  file = io.open_to_write(system.any_path(path))
+  expect FileControl.set_attribute(file.handle, "user.xdg.origin.url", origin) == :done
+}
+
+test "a web shortcut ends at real data that was downloaded from its address" {
+  put_shortcut("/school/art/reef.url", "https://school.example/reef.mp4")
+  put("/usb/reef.mp4", "only the name is the same")
+  put_download("/usb/other.mp4", "real", "https://school.example/other.mp4")
+  put_download("/usb/redirect", "https://cache.example/reef.mp4", "https://school.example/reef.mp4")
+  expect lacks(["art"]) == ["https://school.example/reef.mp4: online -1"]
+
+  put_download("/usb/saved.mp4", "real", "https://SCHOOL.example/reef.mp4")
+  expect lacks(["art"]).is_empty()
+}
+
+test "a search goes on past a folder that it can't look at, and says so" {
+  put_pointer("/school/art/reef.mp4")
+  put("/usb/locked/notes", "mine")
+  put("/usb/open/reef.mp4", "real")
+  var survey = Survey.new(given_folders())
+  Fs.denied = ["/usb/locked"]
+  start = survey.explore("/school", "art/reef.mp4")
+  expect survey.graph.nodes[survey.graph.end_of(start)].place == "/usb/open/reef.mp4"
+  expect survey.copies.skipped.keys() == ["/usb/locked"]
+}

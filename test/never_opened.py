@@ -45,10 +45,15 @@ put("usb/song.mp3", size=3_000_000)
 os.symlink("../../usb/song.mp3", "school/art/song.mp3")
 os.mkfifo("school/art/pipe")
 
+# These make the program search for copies, and the pointer has the size of a hollow file.
+pointer = f"version https://git-lfs.github.com/spec/v1\noid sha256:{'ab' * 32}\nsize 3000000\n"
+put("school/art/pointer.mp3", pointer.encode())
+put("school/art/web.txt", b"https://school.example/song.mp3")
+
 report, touched = watch_run(
     ["school/art", "usb"], ["term.csv", "school", "--also", "usb", "--allowance", "1GB"]
 )
-assert touched == {"school/art/notes.txt"}, touched
+assert touched == {"school/art/notes.txt", "school/art/pointer.mp3", "school/art/web.txt"}, touched
 assert "art/half.mp4: only partly stored" in report, report
 assert "art/shortcut.url: hollow" in report, report
 assert "usb/song.mp3: hollow" in report, report

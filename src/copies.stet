@@ -1,0 +1,107 @@
+// Searches the given folders for the real thing that a pointer or a web shortcut stands for.
+import ./given { Folders }
+import ./inspect
+import ./places
+import ./plan { ByteCount }
+import ./pointers { Content }
+import ./shortcuts
+
+data StoredFile { path: Text, bytes: ByteCount }
+
+// An index of the stored files, which is filled in only as far as the searches need.
+pub type Copies {
+  by_name: Map<Text, List<StoredFile>> = Map(),
+  unhashed_by_size: Map<ByteCount, List<Text>> = Map(),
+  by_content: Map<Content, Text> = Map(),
+  by_origin: Map<Text, List<Text>> = Map(),
+  has_listed: Bool = false,
+  has_read_origins: Bool = false,
+  // Paths that couldn't be searched, so a copy there would be missed.
+  pub readonly skipped: Set<Text> = Set(),
+}
+
+pub fn Copies.new() -> Copies { Copies {} }
+
+fn Copies.list_files(edit self, folders: Folders) {
+  if @has_listed { return }
+  @has_listed = true
+
+  var paths = Set.of(folders.paths()), done = 0
+  while done < paths.size {
+    path = Text(paths.key_at(done))
+    done += 1
+    {
+      match folders.look(path) {
+        :folder => paths.extend(folders.list(path))
+        :stored(bytes, _) => {
+          @by_name.get_or_insert(places.name(path), []).push(StoredFile { path, bytes })
+          @unhashed_by_size.get_or_insert(bytes, []).push(path)
+        }
+        :placeholder(_, _, _) | :link | :special | :missing | :outside => {}
+      }
+    } catch _ {
+      @skipped.add(path)
+    }
+  }
+}
+
+// The path of a file that holds `content`.
+pub fn Copies.with_content(edit self, folders: Folders, content: Content) -> Text? {
+  @list_files(folders)
+  match content.name {
+    :sha256(_) => @with_hash(folders, content)
+    :annex_key(key) => @real_file_named(folders, key, content.bytes)
+  }
+}
+
+// Only files of the right size are hashed, and each at most once.
+fn Copies.with_hash(edit self, folders: Folders, content: Content) -> Text? {
+  bytes = try content.bytes
+  while not @by_content.has(content) {
+    edit candidates = try @unhashed_by_size.get(bytes)
+    path = try candidates.pop()
+    if inspect.at_path(folders, path) is :placeholder(_, _, _) { continue }
+    hex = folders.sha256_of(path) catch _ {
+      @skipped.add(path)
+      continue
+    }
+
+    @by_content[Content { name: :sha256(hex), bytes }] = path
+  }
+
+  @by_content[content]
+}
+
+fn Copies.real_file_named(self, folders: Folders, name: Str, bytes: ByteCount?) -> Text? {
+  files = try @by_name.get(name)
+  files.first_where(
+    file => (bytes is none or bytes == file.bytes) and is_real(folders, file.path)
+  )?.path
+}
+
+// The path of a file that says that it was downloaded from `address`.
+pub fn Copies.downloaded_from(edit self, folders: Folders, address: Str) -> Text? {
+  @list_files(folders)
+  @read_origins(folders)
+  paths = try @by_origin.get(address)
+  paths.first_where(path => is_real(folders, path))
+}
+
+fn Copies.read_origins(edit self, folders: Folders) {
+  if @has_read_origins { return }
+  @has_read_origins = true
+
+  for _, files in @by_name {
+    for file in files {
+      origin = folders.origin_of(file.path) catch _ {
+        @skipped.add(file.path)
+        continue
+      }
+
+      address = shortcuts.web_address(origin else continue) else continue
+      @by_origin.get_or_insert(address, []).push(file.path)
+    }
+  }
+}
+
+fn is_real(folders: Folders, path: Str) -> Bool { inspect.at_path(folders, path) is :local_data }
