@@ -47,15 +47,15 @@ fn Copies.list_files(edit self, folders: Folders) {
 
 // The path of a file that holds `content`.
 pub fn Copies.with_content(edit self, folders: Folders, content: Content) -> Text? {
-  @list_files(folders)
   match content.name {
     :sha256(_) => @with_hash(folders, content)
-    :annex_key(key) => @real_file_named(folders, key, content.bytes)
+    :annex_key(key) => @named(folders, key, content.bytes)
   }
 }
 
 // Only files of the right size are hashed, and each at most once.
 fn Copies.with_hash(edit self, folders: Folders, content: Content) -> Text? {
+  @list_files(folders)
   bytes = try content.bytes
   while not @by_content.has(content) {
     edit candidates = try @unhashed_by_size.get(bytes)
@@ -72,7 +72,9 @@ fn Copies.with_hash(edit self, folders: Folders, content: Content) -> Text? {
   @by_content[content]
 }
 
-fn Copies.real_file_named(self, folders: Folders, name: Str, bytes: ByteCount?) -> Text? {
+// The path of real data with this name, and with this size if that's known.
+pub fn Copies.named(edit self, folders: Folders, name: Str, bytes: ByteCount?) -> Text? {
+  @list_files(folders)
   files = try @by_name.get(name)
   files.first_where(
     file => (bytes is none or bytes == file.bytes) and is_real(folders, file.path)

@@ -66,11 +66,12 @@ fn run(options: Options) -> Exit {
     surveyed.push(Surveyed { lesson, starts })
   }
 
+  lookalikes = survey.lookalikes()
   for path in survey.copies.skipped { complain("{path}: couldn't be searched for copies") }
 
   guess = options.guess?.bytes else default_guess
   found = assessment.assess(survey.graph, surveyed, options.allowance.bytes, guess)
-  io.with_stdout(add => add(report.write(found, lessons_folder))) catch e {
+  io.with_stdout(add => add(report.write(found, lookalikes, lessons_folder))) catch e {
     complain("the report is incomplete: {e}")
     return :output_lost
   }

@@ -56,6 +56,27 @@ test "an unknown size is charged a guess, and marked" with scenarios {
   })
 }
 
+test "a file with the same name is suggested, but doesn't make the lesson ready" with scenarios {
+  with_laptop(() => {
+    scenarios.write_file("school/art/watch.txt", "https://school.example/the%20reef.mp4?hd")
+    scenarios.write_file("school/art/atlas.pdf.nextcloud", " ")
+    scenarios.write_file("school/old/the reef.mp4", "a film")
+    scenarios.write_file("school/old/atlas.pdf", "maps")
+    expect run_command("term.csv school --allowance 20MB").stdout.contains("""
+      Fetch, most urgent first
+        1.  ~10.0 MB  art/atlas.pdf.nextcloud
+                      for 2027-02-02 09:00 Art
+                      first check old/atlas.pdf, which may be a copy
+        2.  ~10.0 MB  https://school.example/the%20reef.mp4?hd
+                      for 2027-02-02 09:00 Art
+                      wanted by art/watch.txt
+                      first check old/the reef.mp4, which may be a copy
+
+      Ready now: 1 of 2 lessons.
+      """)
+  })
+}
+
 test "a long chain is shortened, and its end is shown" with scenarios {
   with_laptop(() => {
     scenarios.write_file("school/art/reef", "../0")

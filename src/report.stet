@@ -8,10 +8,15 @@ import ./sizes
 import ./timetable { Lesson }
 
 // Paths inside `lessons_folder` are shown from there.
-type Report { found: read Assessment, lessons_folder: Str, text: Text = "" }
+type Report {
+  found: read Assessment,
+  lookalikes: read Map<NodeId, Text>,
+  lessons_folder: Str,
+  text: Text = "",
+}
 
-pub fn write(found: Assessment, lessons_folder: Str) -> Text {
-  var report = Report { found, lessons_folder }
+pub fn write(found: Assessment, lookalikes: Map<NodeId, Text>, lessons_folder: Str) -> Text {
+  var report = Report { found, lookalikes, lessons_folder }
   report.add_lessons()
   report.add_fetches()
   report.add_summary()
@@ -21,8 +26,9 @@ pub fn write(found: Assessment, lessons_folder: Str) -> Text {
 // Names come from other people's files, so they mustn't start a line or move the cursor.
 fn Report.line(edit self, line: Str) { @text.add("{printf.replace_control_chars(line)}\n") }
 
-fn Report.place(self, id: NodeId) -> Text {
-  place = @found.graph.nodes[id].place
+fn Report.place(self, id: NodeId) -> Text { @shortened(@found.graph.nodes[id].place) }
+
+fn Report.shortened(self, place: Str) -> Text {
   relative = places.below(@lessons_folder, place) else place
   if relative.is_empty() { "." } else { relative }
 }
@@ -111,6 +117,7 @@ fn Report.add_ranking(
   if fetches.is_empty() { return }
   @line("")
   @line(heading)
+  pointers = @first_pointers()
   for at, fetch in fetches {
     rank = "{first_rank + at}.".pad_start(4)
     mark = if @found.graph.is_size_guessed(fetch.download) { "~" } else { "" }
@@ -125,7 +132,27 @@ fn Report.add_ranking(
     }
 
     @line("{detail_indent}for {title(@found.lessons[fetch.lesson].lesson)}{sharing}")
+    if pointers.get(fetch.download.id) is some(pointer) {
+      @line("{detail_indent}wanted by {@place(pointer)}")
+    }
+
+    if @lookalikes.get(fetch.download.id) is some(path) {
+      @line("{detail_indent}first check {@shortened(path)}, which may be a copy")
+    }
   }
+}
+
+// An address or a hash means little to a pupil, so this gives a file that names each of them.
+fn Report.first_pointers(self) -> Map<NodeId, NodeId> {
+  nodes = @found.graph.nodes
+  var pointers = Map<NodeId, NodeId>()
+  for id, node in reverse nodes {
+    if node.role is :stand_in(_, next) and not nodes[next].place.starts_with("/") {
+      pointers[next] = id
+    }
+  }
+
+  pointers
 }
 
 const detail_indent = "                "

@@ -1,5 +1,5 @@
 // Builds the graph of all that the lessons lead to. Each thing is inspected once, and has one node.
-import ./chains { Graph, NodeId, Role, StandIn }
+import ./chains { Absence, Graph, NodeId, Role, StandIn }
 import ./copies { Copies }
 import ./given { FileId, Folders }
 import ./inspect { Finding, Target }
@@ -104,4 +104,28 @@ fn Survey.add_placeholder(edit self, place: Str, role: Role, file: FileId) -> No
   id = @graph.add(place, role)
   @placeholders[file] = id
   id
+}
+
+// For each absent file, a real one with its name and size, if there is one. Nothing shows that
+// they're the same, so it's for the user to look.
+pub fn Survey.lookalikes(edit self) -> Map<NodeId, Text> {
+  var found = Map<NodeId, Text>()
+  for id, node in @graph.nodes {
+    :absent(absence, bytes) = node.role else continue
+    name = usual_name(absence, node.place) else continue
+    if @copies.named(@folders, name, bytes) is some(path) { found[id] = path }
+  }
+
+  found
+}
+
+// What an absent file would be called once it's fetched.
+fn usual_name(absence: Absence, place: Str) -> Text? {
+  name = places.name(place)
+  match absence {
+    :hollow | :partly_stored | :zeros | :empty => name
+    :sync_stub | :unfinished => name.cut_last('.').0.trim_prefix(".")
+    :online => places.name(place.cut('?').0).percent_decode()
+    :no_copy => none  // The search has shown that no file has its bytes.
+  }
 }
