@@ -27,6 +27,7 @@ pub table Absence | label: Str {
   hollow          | "hollow, with no stored data"
   partly_stored   | "only partly stored"
   zeros           | "filled with zeros"
+  remote_disk     | "on a network or cloud disk"
   empty           | "empty, which no such file should be"
   sync_stub       | "a sync program's stub"
   unfinished      | "an unfinished download"

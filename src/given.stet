@@ -7,6 +7,7 @@ import sha256
 import system
 import unix { FileInfo }
 import ./chains { Absence }
+import ./mounts { RemoteDisks }
 import ./placeholders
 import ./places
 import ./plan { ByteCount }
@@ -14,7 +15,7 @@ import ./plan { ByteCount }
 // `path` has no links in it. `spelling` is what the user wrote.
 type Root { path: Text, spelling: Text, folder: io.Folder }
 
-pub type Folders { roots: List<Root> }
+pub type Folders { roots: List<Root>, remote: RemoteDisks }
 
 // The same for all the hard links to one file.
 pub data FileId { device: Int, inode: Int }
@@ -28,7 +29,7 @@ pub type Entry =
   | missing
   | outside
 
-pub fn Folders.new() -> Folders { Folders { roots: [] } }
+pub fn Folders.new(take remote: RemoteDisks) -> Folders { Folders { roots: [], remote } }
 
 // Returns the folder's real path.
 pub fn Folders.add(edit self, path: Path) -> Text {
@@ -75,7 +76,8 @@ pub fn Folders.look(self, path: Str) -> Entry {
     :pipe | :socket | :char_device | :block_device | :unknown => :special
     :file => {
       file = FileId { device: details.device, inode: details.inode }
-      absence = placeholders.suspicion(path, details) else return :stored(details.size, file)
+      absence =
+        placeholders.suspicion(path, details, @remote) else return :stored(details.size, file)
       :placeholder(absence, placeholders.real_size(absence, details), file)
     }
   }
@@ -88,10 +90,12 @@ fn Folders.open_stored(self, path: Str) -> io.File {
   relative = root.relative(path)
   before =
     file_details.metadata_in(root.folder, relative) else fail root.folder.error(relative, :missing)
-  if placeholders.suspicion(path, before) is not none { fail root.folder.error(relative, :changed) }
+  if placeholders.suspicion(path, before, @remote) is not none {
+    fail root.folder.error(relative, :changed)
+  }
 
   file = root.folder.open(relative)
-  if placeholders.suspicion(path, file_details.metadata_of(file)) is not none {
+  if placeholders.suspicion(path, file_details.metadata_of(file), @remote) is not none {
     fail file.error(:changed)
   }
 
@@ -133,9 +137,9 @@ pub fn Folders.link_target(self, path: Str) -> Text {
 }
 
 // Reads a file that the command line names, or returns none if it may be a placeholder.
-pub fn read_named_file(path: Path) -> Text? {
+pub fn read_named_file(path: Path, remote: RemoteDisks) -> Text? {
   details = file_details.metadata(path, follow: true) else fail io.error(path, :missing)
-  if details.kind is :file and placeholders.suspicion(path.display(), details) is not none {
+  if details.kind is :file and placeholders.suspicion(path.display(), details, remote) is not none {
     return none
   }
 

@@ -25,6 +25,19 @@ test "a file that's hollowed out after the first look isn't read" with FileInfo 
   expect folders.read_start("/school/notes", 2) fails io.Error { reason: :changed, .. }
 }
 
+test "a file on a remote disk is a placeholder, though it looks stored" {
+  io.make_folders("/school/drive")
+  Fs.mount("/school/drive")
+  put("/school/drive/notes", "real")
+  put("/school/notes", "real")
+  drive = file_details.metadata("/school/drive", follow: false) else panic("it was just made")
+  var folders = Folders.new(RemoteDisks { devices: Set.of([drive.device]) })
+  _ = folders.add("/school")
+  expect folders.look("/school/notes") is :stored(4, _)
+  expect folders.look("/school/drive/notes") is :placeholder(:remote_disk, some(4), _)
+  expect folders.read_start("/school/drive/notes", 4) fails io.Error { .. }
+}
+
 test "a link isn't followed, and nothing outside the given folders is seen" {
   put("/schoolbag/notes", "real")
   put_link("/school/notes", "/schoolbag/notes")
@@ -40,7 +53,7 @@ test "a link isn't followed, and nothing outside the given folders is seen" {
 test "a folder that was named through a link is known by both names" {
   put("/disk/term/notes", "real")
   put_link("/home/term", "/disk/term")
-  var folders = Folders.new()
+  var folders = Folders.new(RemoteDisks {})
   expect folders.add("/home/term/") == "/disk/term"
   expect folders.respell("/home/term/notes") == "/disk/term/notes"
   expect folders.respell("/home/terms") == "/home/terms"

@@ -4,6 +4,7 @@ import io
 import system
 import unix { FileInfo, Metadata }
 import ./given { Folders }
+import ./mounts { RemoteDisks }
 
 fn with_folders_made(path: Str) -> Path {
   io.make_folders(system.any_path(path.cut_last('/').0))
@@ -56,7 +57,7 @@ pub fn put_link(path: Str, target: Str) {
 pub fn given_folders() -> Folders {
   io.make_folders("/school")
   io.make_folders("/usb")
-  var folders = Folders.new()
+  var folders = Folders.new(RemoteDisks {})
   _ = folders.add("/school")
   _ = folders.add("/usb")
   folders

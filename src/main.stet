@@ -5,6 +5,7 @@ import system
 import time
 import ./assessment { Assessment, Surveyed }
 import ./given { Folders }
+import ./mounts { RemoteDisks }
 import ./report
 import ./sizes { SizeOption }
 import ./survey { Survey }
@@ -40,9 +41,9 @@ table Exit       | code: u8 {
 
 data CannotSurvey { message: Text }
 
-fn read_timetable(options: Options) -> List<Lesson> {
+fn read_timetable(options: Options, remote: RemoteDisks) -> List<Lesson> {
   name = options.timetable.text()
-  text = given.read_named_file(options.timetable.path())
+  text = given.read_named_file(options.timetable.path(), remote)
     else fail CannotSurvey { message: "{name}: it may be a placeholder, so fetch it first" }
   lessons = timetable.parse(text) catch e { fail CannotSurvey { message: "{name}: {e.message}" } }
   first_day = options.from else return lessons
@@ -55,10 +56,11 @@ fn read_timetable(options: Options) -> List<Lesson> {
 }
 
 fn run(options: Options) -> Exit {
-  var folders = Folders.new()
+  remote = mounts.remote_disks()
+  var folders = Folders.new(remote)
   lessons_folder = folders.add(options.lessons.path())
   for folder in options.also { _ = folders.add(folder.path()) }
-  lessons = read_timetable(options)
+  lessons = read_timetable(options, remote)
 
   var survey = Survey.new(folders), surveyed = List<Surveyed>()
   for lesson in take lessons {

@@ -9,7 +9,12 @@ const term = """
   """
 
 fn with_laptop(scene: fn()) {
-  files = [("term.csv", term), ("school/maths/sums.txt", "1 + 1"), ("bad.csv", "date\nsoon")]
+  files = [
+    ("/proc/self/mountinfo", "32 2 254:0 / / rw - ext4 /dev/vda rw\n"),
+    ("term.csv", term),
+    ("school/maths/sums.txt", "1 + 1"),
+    ("bad.csv", "date\nsoon"),
+  ]
   scenarios.run(main, autostart: false, files: files.map(x => (x.0, x.1.bytes)), scene)
 }
 

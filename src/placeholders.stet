@@ -1,17 +1,19 @@
 // Decides whether a file may be a placeholder, without opening it.
 import unix { Metadata }
 import ./chains { Absence }
+import ./mounts { RemoteDisks }
 import ./places
 import ./plan { ByteCount }
 
 // Why the file's data may not be on the laptop, or none if there's no sign of that.
-pub fn suspicion(path: Str, file: Metadata) -> Absence? {
+pub fn suspicion(path: Str, file: Metadata, remote: RemoteDisks) -> Absence? {
   extension = places.extension(path)
   if extension is "nextcloud" | "owncloud" | "icloud" { return :sync_stub }
   if extension is "part" | "crdownload" { return :unfinished }
   if file.size == 0 and never_empty.has(extension) { return :empty }
   if file.size > 0 and file.blocks == 0 { return :hollow }
   if file.blocks < file.size.ceil_div(512) { return :partly_stored }
+  if remote.devices.has(file.device) { return :remote_disk }
   none
 }
 
@@ -27,7 +29,7 @@ const never_empty: Set<Text> = Set.of(
 // The size of the real file, if the placeholder's own size tells it.
 pub fn real_size(absence: Absence, file: Metadata) -> ByteCount? {
   match absence {
-    :hollow | :partly_stored | :zeros => file.size
+    :hollow | :partly_stored | :zeros | :remote_disk => file.size
     :empty | :sync_stub | :unfinished | :online | :no_copy => none
   }
 }

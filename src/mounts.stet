@@ -1,0 +1,55 @@
+// Tells which disks keep their files somewhere else. Their files look stored, but reading one
+// fetches it.
+import io
+
+// Device numbers, as a file's metadata gives them.
+pub data RemoteDisks { devices: Set<Int> = Set() }
+
+pub fn remote_disks() -> RemoteDisks { parse(io.read("/proc/self/mountinfo").utf8_lossy()) }
+
+// A line is like "36 35 0:52 / /mnt/school rw shared:1 - nfs4 server:/school rw".
+fn parse(mountinfo: Str) -> RemoteDisks {
+  var disks = RemoteDisks {}
+  for line in mountinfo.lines() {
+    (mount, some(source)) = line.cut_text(" - ") else continue
+    if not is_remote(source.cut(' ').0) { continue }
+    device =
+      device_number(mount.words().get(2) else "") else panic("Linux lists a device for each mount")
+    disks.devices.add(device)
+  }
+
+  disks
+}
+
+// Anyone can write a FUSE file system, so one counts as remote unless it's known to be local.
+fn is_remote(file_system: Str) -> Bool {
+  if file_system.strip_prefix("fuse.") is some(name) { return not local_fuse.has(name) }
+  file_system is "fuse" | "nfs" | "nfs4" | "cifs" | "smb3" | "afs" | "ceph" | "coda" | "davfs"
+    | "lustre"
+}
+
+const local_fuse: List<Text> = [
+  "gocryptfs", "encfs", "cryfs", "securefs", "bindfs", "mergerfs", "fuse-overlayfs", "exfat",
+  "ntfs-3g", "ext4", "squashfuse", "fuseiso",
+]
+
+// Packs MAJOR:MINOR as stat does.
+fn device_number(written: Str) -> Int? {
+  (major_digits, some(minor_digits)) = written.cut(':') else return none
+  major: Int = try u16.of(try major_digits.parse_digits(10))
+  minor: Int = try u32.of(try minor_digits.parse_digits(10))
+  ((minor >> 8) << 20) | (major << 8) | (minor & 0xff)
+}
+
+expect device_number("254:0") == 65024 and device_number("0:300") == 1_048_620
+
+test "network and cloud disks are remote, and local ones aren't" {
+  mountinfo = """
+    32 2 254:0 / / rw,relatime - ext4 /dev/vda rw
+    40 32 0:50 / /mnt/a\\040-\\040b rw shared:1 master:2 - nfs4 server:/school rw
+    41 32 0:51 / /mnt/drive rw - fuse.rclone drive: rw
+    42 32 0:52 / /mnt/private rw - fuse.gocryptfs /vault rw
+    43 32 8:17 / /media/stick rw - fuseblk /dev/sdb1 rw
+    """
+  expect parse(mountinfo).devices == Set.of([50, 51])
+}
