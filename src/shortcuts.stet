@@ -2,6 +2,7 @@
 import html
 import json
 import system
+import ./binary_shortcuts as binary
 import ./places
 
 pub type Shortcut =
@@ -11,6 +12,13 @@ pub type Shortcut =
 
 // Returns none for an ordinary file. Most kinds are known by their contents, whatever their name.
 pub fn read(path: Str, contents: [u8], is_whole: Bool = true) -> Shortcut? {
+  if binary.is_mac_sidecar(contents) { return none }
+  if binary.is_mac_alias(contents) { return :unreadable }
+  if binary.mac_web_location(contents) is some(address) { return to_address(address) }
+  if binary.is_windows_link(contents) {
+    return :path(binary.windows_link_path(contents) else return :unreadable)
+  }
+
   if not is_whole {
     return if is_named_as_shortcut(path) { :unreadable } else { none }
   }
@@ -28,7 +36,7 @@ pub fn read(path: Str, contents: [u8], is_whole: Bool = true) -> Shortcut? {
 }
 
 fn is_named_as_shortcut(path: Str) -> Bool {
-  is_google_document(path) or places.extension(path) is "url" | "website" | "webloc"
+  is_google_document(path) or places.extension(path) is "url" | "website" | "webloc" | "lnk"
 }
 
 fn is_google_document(path: Str) -> Bool {

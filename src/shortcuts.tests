@@ -62,3 +62,31 @@ test "damage doesn't make the reader panic" (sample: Sample, position: u8, new_b
   shortcut = read(sample.name, contents)
   if is_named_as_shortcut(sample.name) { expect shortcut is not none }
 }
+
+// A .lnk file with an ID list, link info and a name before its relative path.
+fn windows_link(flags: u32, path: Str) -> List<u8> {
+  var link: List<u8> = [0x4c, 0, 0, 0, 0x01, 0x14, 0x02, 0]
+  link.grow_to(20, 0)
+  link.put_le32(flags)
+  link.grow_to(76, 0)
+  link.extend([2, 0, 0, 0, 6, 0, 0, 0, 9, 9, 1, 0, 'n', 0])
+  link.put_le16(u16(path.char_count()))
+  for char in path.chars { link.put_le16(u16(Int(char))) }
+  link
+}
+
+test "a Windows link gives its relative path, and is unreadable without one" {
+  link = windows_link(0x8f, `..\films\café.mp4`)
+  expect read("a.lnk", link) == :path("../films/café.mp4")
+  expect read("a.lnk", windows_link(0x87, "")) == :unreadable
+  expect read("a.lnk", link[..each(0..link.size)]) == :unreadable
+}
+
+test "a Mac's binary files are told apart" {
+  start = concat(["bplist00", [0xd1, 1, 2], "SURL"])
+  expect read("a.webloc", concat([start, [0x5f, 0x10, 24], "https://school.example/a", [8, 11]]))
+    == :web("https://school.example/a")
+  expect read("a.webloc", concat([start, [0x5f, 0x10, 24], "https://"])) == :unreadable
+  expect read("reef", "book\0\0\0\0mark\0\0\0\0") == :unreadable
+  expect read("._a.webloc", [0, 5, 0x16, 7, 0, 2]) is none
+}
