@@ -22,6 +22,18 @@ pub fn assess(
   allowance: ByteCount,
   guess: ByteCount,
 ) -> Assessment {
+  require every surveyed in lessons {
+    every start in surveyed.starts { start < graph.nodes.size }
+  }
+
+  claim result.demands.size == (old lessons).size
+    and result.plan.outcomes.size == (old lessons).size
+  claim every at, surveyed in old lessons {
+    identical(result.demands[at], (old graph).demand(surveyed.starts, guess))
+  }
+
+  claim identical(result.plan, plan.make(result.demands, allowance))
+
   demands = lessons.map(surveyed => graph.demand(surveyed.starts, guess))
   Assessment { graph, lessons, plan: plan.make(demands, allowance), demands, allowance }
 }

@@ -69,15 +69,42 @@ pub fn Graph.set_role(edit self, id: NodeId, take role: Role) {
 
 // The first node from `start` on that isn't a stand-in.
 pub fn Graph.end_of(self, start: NodeId) -> NodeId {
+  require start < @nodes.size
+  claim terminates
+  claim result < @nodes.size and @nodes[result].role is not :stand_in(_, _)
+
   var id = start
   while @nodes[id].role is :stand_in(_, next) { id = next }
   id
 }
 
+pub spec fn leads_to(node: Node, next: Int) -> Bool {
+  (node.role is :stand_in(_, target) and target == next)
+    or (node.role is :folder(entries) and any entry in entries { entry == next })
+}
+
 // Every node that `starts` lead to, themselves included, with the nearest first.
 pub fn Graph.reach(self, starts: [NodeId]) -> Set<NodeId> {
+  require every start in starts { start < @nodes.size }
+  claim every start in starts { result.has(start) }
+  claim every id in result { id < @nodes.size }
+  claim every id in result {
+    every next: NodeId {
+      if leads_to(@nodes[id], next) { result.has(next) }
+    }
+  }
+
   var reached = Set.of(starts), done = 0
   while done < reached.size {
+    invariant 0 <= done <= reached.size
+    invariant every start in starts { reached.has(start) }
+    invariant every id in reached { id < @nodes.size }
+    invariant every at in 0..done {
+      every next: NodeId {
+        if leads_to(@nodes[reached.key_at(at)], next) { reached.has(next) }
+      }
+    }
+
     match @nodes[reached.key_at(done)].role {
       :stand_in(_, next) => reached.add(next)
       :folder(entries) => reached.extend(entries)
@@ -90,8 +117,52 @@ pub fn Graph.reach(self, starts: [NodeId]) -> Set<NodeId> {
   reached
 }
 
+// A way from one of `starts` through any number of folders and stand-ins.
+pub spec fn Graph.is_trail(self, starts: [NodeId], trail: [NodeId]) -> Bool {
+  trail.size > 0
+    and starts.has(trail[0])
+    and (every id in trail { id < @nodes.size })
+    and every at in 1..trail.size { leads_to(@nodes[trail[at - 1]], trail[at]) }
+}
+
+// Nothing that a lesson leads to is overlooked, however long the way to it is.
+pub proof fn reach_has_every_trail(graph: Graph, starts: [NodeId], trail: [NodeId]) {
+  require every start in starts { start < graph.nodes.size }
+  require graph.is_trail(starts, trail)
+  claim if graph.reach(starts) returns reached { reached.has(trail[trail.size - 1]) }
+
+  if trail.size > 1 {
+    reach_has_every_trail(graph, starts, trail[..trail.size - 1])
+  }
+}
+
 // What a lesson whose materials are `starts` lacks. `guess` is charged for an unknown size.
 pub fn Graph.demand(self, starts: [NodeId], guess: ByteCount) -> Demand {
+  require every start in starts { start < @nodes.size }
+
+  // Every absent file is asked for, at its size, and nothing else is.
+  claim every id in @reach(starts) {
+    if @nodes[id].role is :absent(_, bytes) {
+      result.downloads.has(Download { id, bytes: bytes else guess })
+    }
+  }
+
+  claim every download in result.downloads {
+    @reach(starts).has(download.id)
+      and @nodes[download.id].role is :absent(_, bytes)
+      and download.bytes == (bytes else guess)
+  }
+
+  claim result.is_blocked
+    == ((any id in @reach(starts) { @nodes[id].role is :fault(_) })
+      or not (any id in @reach(starts) { @nodes[id].role is :local_data | :absent(_, _) }))
+
+  // A lesson that lacks nothing has some real data, and all its chains end at data or a folder.
+  claim if not result.is_blocked and result.downloads.is_empty() {
+    (any id in @reach(starts) { @nodes[id].role is :local_data })
+      and every id in @reach(starts) { @nodes[id].role is not (:absent(_, _) | :fault(_)) }
+  }
+
   var demand = Demand { downloads: Set() }, has_data = false
   for id in @reach(starts) {
     match @nodes[id].role {

@@ -86,6 +86,12 @@ pub fn Folders.look(self, path: Str) -> Entry {
 // The one way to open a file in the given folders. A sync program can hollow a file out at any
 // time, so this looks again just before it opens the file, and once more before it hands it over.
 fn Folders.open_stored(self, path: Str) -> io.File {
+  claim before io.Folder.open(folder, name) {
+    last file_details.metadata_in(folder, name) returned some(details)
+      and placeholders.is_all_here(details, @remote)
+      and placeholders.suspicion(path, details, @remote) is none
+  }
+
   root = @root_of(path) else panic("only what `look` found is opened")
   relative = root.relative(path)
   before =
@@ -138,6 +144,11 @@ pub fn Folders.link_target(self, path: Str) -> Text {
 
 // Reads a file that the command line names, or returns none if it may be a placeholder.
 pub fn read_named_file(path: Path, remote: RemoteDisks) -> Text? {
+  claim before io.read_text(_, _) {
+    last file_details.metadata(path, true) returned some(details)
+      and (details.kind is not :file or placeholders.is_all_here(details, remote))
+  }
+
   details = file_details.metadata(path, follow: true) else fail io.error(path, :missing)
   if details.kind is :file and placeholders.suspicion(path.display(), details, remote) is not none {
     return none

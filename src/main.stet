@@ -1,8 +1,10 @@
 // really-here TIMETABLE LESSONS --allowance SIZE
 import cli
+import file_details
 import io
 import system
 import time
+import unix { FileInfo }
 import ./assessment { Assessment, Surveyed }
 import ./given { Folders }
 import ./mounts { RemoteDisks }
@@ -10,6 +12,26 @@ import ./report
 import ./sizes { SizeOption }
 import ./survey { Survey }
 import ./timetable { Lesson }
+
+// The survey changes no file, and can't go online or start a program that would.
+claim never uses files except [files.read]
+claim never uses network
+claim never uses programs
+
+// A file's contents can only be reached through the functions that first check it.
+claim never uses files except [
+  given.Folders.open_stored,
+  given.read_named_file,
+  mounts.remote_disks,
+  io.Folder.open_to_read,
+  io.Folder.list_names,
+  io.real_path,
+  file_details.metadata_in,
+  file_details.link_target_in,
+  io.File.read_exact,
+  io.File.read_with,
+  FileInfo.get_attribute,
+]
 
 // Finds the stand-ins among your lessons, and lists what to fetch before you go offline.
 data Options {

@@ -5,8 +5,15 @@ import ./mounts { RemoteDisks }
 import ./places
 import ./plan { ByteCount }
 
+// The disk holds as many bytes for the file as it says that it has, and the disk is in the laptop.
+pub spec fn is_all_here(file: Metadata, remote: RemoteDisks) -> Bool {
+  file.blocks * 512 >= file.size and not remote.devices.has(file.device)
+}
+
 // Why the file's data may not be on the laptop, or none if there's no sign of that.
 pub fn suspicion(path: Str, file: Metadata, remote: RemoteDisks) -> Absence? {
+  claim if result is none { is_all_here(file, remote) }
+
   extension = places.extension(path)
   if extension is "nextcloud" | "owncloud" | "icloud" { return :sync_stub }
   if extension is "part" | "crdownload" { return :unfinished }
