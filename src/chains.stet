@@ -20,6 +20,7 @@ pub table StandIn | label: Str {
   shortcut        | "shortcut"
   pointer         | "pointer"
   local_copy      | "has a copy"
+  reserved_name   | "empty"
 }
 
 // Why data isn't on the laptop, where fetching it would help.

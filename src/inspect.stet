@@ -33,7 +33,14 @@ pub fn at_path(folders: Folders, path: Str) -> Finding {
 fn examine(folders: Folders, path: Str) -> Finding {
   match folders.look(path) {
     :stored(bytes, file) => examine_contents(folders, path, bytes, file)
-    :placeholder(absence, bytes, file) => :placeholder(absence, bytes, file)
+    :placeholder(absence, bytes, file) => {
+      // A browser leaves an empty file beside its unfinished download, and they're one fetch.
+      if absence is :empty and in_place_of(folders, path) is some(stub) {
+        return :stand_in(:reserved_name, stub)
+      }
+
+      :placeholder(absence, bytes, file)
+    }
     :folder => :folder(materials_in(folders, path))
     :link => :stand_in(:link, follow(folders, places.parent(path), places.name(path)))
     :special => :fault(:not_a_file)

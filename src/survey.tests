@@ -188,3 +188,9 @@ test "a search goes on past a folder that it can't look at, and says so" {
   expect survey.graph.nodes[survey.graph.end_of(start)].place == "/usb/open/reef.mp4"
   expect survey.copies.skipped.keys() == ["/usb/locked"]
 }
+
+test "an unfinished download and the empty file beside it are one download" {
+  put("/school/art/reef.mp4", "")
+  put("/school/art/reef.mp4.part", "half")
+  expect lacks(["art"]) == ["/school/art/reef.mp4.part: unfinished -1"]
+}
