@@ -194,3 +194,55 @@ test "an unfinished download and the empty file beside it are one download" {
   put("/school/art/reef.mp4.part", "half")
   expect lacks(["art"]) == ["/school/art/reef.mp4.part: unfinished -1"]
 }
+
+type Slot = Int where 0 <= it < 6
+type Thing = nothing | real | hollow | web(Slot) | link(Slot) | shortcut(Slot)
+
+// There are three lessons, with two slots each.
+fn slot_path(slot: Int) -> Text { "/school/{slot / 2}/{slot}" }
+
+// What the chain from `slot` ends at: "here", "broken", or the name of something to fetch.
+fn model_end(things: [Thing], slot: Int) -> Text {
+  var at = slot
+  for _ in 0..things.size {
+    match things[at] {
+      :nothing => return "broken"
+      :real => return "here"
+      :hollow => return slot_path(at)
+      :web(page) => return "https://school.example/{page}"
+      :link(next) | :shortcut(next) => at = next
+    }
+  }
+
+  "broken"
+}
+
+test "each lesson lacks what a plain model says" (things: [Thing; 6]) with FileInfo = WithHoles {} {
+  for slot, thing in things {
+    path = slot_path(slot)
+    match thing {
+      :nothing => {}
+      :real => put(path, "real")
+      :hollow => put_hollow(path, 600)
+      :web(page) => put_shortcut(path, "https://school.example/{page}")
+      :link(next) => put_link(path, slot_path(next))
+      :shortcut(next) => put_shortcut(path, "file://{slot_path(next)}")
+    }
+  }
+
+  var survey = Survey.new(given_folders()), ids = Map<Text, NodeId>()
+  for lesson in 0..3 {
+    slots = [2 * lesson, 2 * lesson + 1].filter(slot => things[slot] is not :nothing)
+    ends = slots.map(slot => model_end(things, slot))
+    start = survey.explore("/school", "{lesson}")
+    demand = survey.graph.demand([start], 1)
+    expect demand.is_blocked == (ends.is_empty() or ends.has("broken"))
+    expect Set.of(demand.downloads.map(download => survey.graph.nodes[download.id].place))
+      == Set.of(ends.filter(end => end is not ("here" | "broken")))
+
+    // Every lesson that needs a thing has the same download for it.
+    for download in demand.downloads {
+      expect ids.get_or_insert(survey.graph.nodes[download.id].place, download.id) == download.id
+    }
+  }
+}
