@@ -54,6 +54,7 @@ fn fits(role: Role, id: Int, node_count: Int) -> Bool {
 
 pub fn Graph.new() -> Graph { Graph {} }
 
+// allow(slow-guard): it only goes through the entries that are being stored.
 pub fn Graph.add(edit self, take place: Text, take role: Role) -> NodeId {
   require fits(role, @nodes.size, @nodes.size)
 
@@ -62,6 +63,7 @@ pub fn Graph.add(edit self, take place: Text, take role: Role) -> NodeId {
 }
 
 // Replaces what a node is, as when a folder's entries become known.
+// allow(slow-guard): it only goes through the entries that are being stored.
 pub fn Graph.set_role(edit self, id: NodeId, take role: Role) {
   require id < @nodes.size and fits(role, id, @nodes.size)
 
@@ -181,4 +183,9 @@ pub fn Graph.demand(self, starts: [NodeId], guess: ByteCount) -> Demand {
 
 pub fn Graph.is_size_guessed(self, download: Download) -> Bool {
   @nodes[download.id].role is :absent(_, none)
+}
+
+// Whether `starts` lead to nothing but folders and stand-ins for them.
+pub fn Graph.has_only_folders(self, starts: [NodeId]) -> Bool {
+  @reach(starts).all(id => @nodes[id].role is :folder(_) | :stand_in(_, _))
 }

@@ -55,6 +55,7 @@ test "an unknown size is charged a guess, and marked" with scenarios {
 
       Ready now: 1 of 2 lessons.
       Fetching takes 250.0 MB of the 1.0 GB allowance, and completes 1 more.
+      Survey again afterwards, since a fetched file may be a stand-in itself.
       A size with ~ is a guess (see --guess), and the real download may be larger.
 
       """
@@ -90,6 +91,17 @@ test "a long chain is shortened, and its end is shown" with scenarios {
     expect run_command("term.csv school --allowance 0").stdout.contains(
       "    art/reef (shortcut) -> 0 (shortcut) -> 1 (shortcut) -> 2 (shortcut) -> ... -> https://school.example/reef: only online\n"
     )
+  })
+}
+
+test "a lesson that only leads back to itself isn't ready" with scenarios {
+  with_laptop(() => {
+    scenarios.write_file("school/art/circle", "../art")
+    expect run_command("term.csv school --allowance 0").stdout.contains("""
+      Art: NOT READY, and fetching alone won't mend it
+          art/circle (shortcut) -> art: a folder
+          it has no files
+      """)
   })
 }
 

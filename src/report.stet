@@ -38,6 +38,7 @@ fn Report.add_lessons(edit self) {
   for at, surveyed in @found.lessons {
     @line("  {title(surveyed.lesson)}: {verdict(@found.plan.outcomes[at])}")
     for id in @found.stand_ins(surveyed.starts) { @line("    {@chain(id)}") }
+    if @found.graph.has_only_folders(surveyed.starts) { @line("    it has no files") }
   }
 }
 
@@ -166,6 +167,7 @@ fn Report.add_summary(edit self) {
   if completed > 0 {
     cost = "{sizes.show(plan.spent)} of the {sizes.show(@found.allowance)} allowance"
     @line("Fetching takes {cost}, and completes {completed} more.")
+    @line("Survey again afterwards, since a fetched file may be a stand-in itself.")
   }
 
   if @found.demands.any(

@@ -49,6 +49,7 @@ Still lacking after that
 
 Ready now: 1 of 4 lessons.
 Fetching takes 70.0 MB of the 100.0 MB allowance, and completes 2 more.
+Survey again afterwards, since a fetched file may be a stand-in itself.
 END
 
 mkdir school/french usb/history
