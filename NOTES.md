@@ -8,12 +8,35 @@
 - **Is a file that's only partly stored a placeholder?** It's taken for one. So a real file that's
   sparse, or on a disk that reports compressed sizes (ZFS), is listed as something to fetch. The
   other mistake would start a download, or leave the pupil without the lesson.
+- **Is a file with the same name elsewhere the real thing?** Not without a hash or a recorded
+  address to show it. The report suggests it, but the lesson isn't ready and the download is charged.
 
 ## Rules that must always hold
 1. The survey never opens or reads a file that it suspects is a hollow placeholder.
 2. A lesson is called ready only when every chain of stand-ins in it ends at real local data.
 3. A file that several lessons need is listed once, and charged to the allowance once.
 4. The list never costs more than the allowance.
-5. Fetching the list completes every lesson that it says it will, and nothing else is on it.
+5. The list has all that's known to be absent from each lesson that it says it completes, and
+   nothing else.
 6. No lesson misses out because the allowance went to a later one.
 7. The survey changes no file, and never goes online.
+
+## Other rules
+- Lessons go by date and then time. One with no time is first in its day, and ties keep the order
+  of their rows. Rows with the same date, time and name are one lesson.
+- Past lessons count unless `--from` is given. A timetable that leaves no lessons is refused, and so
+  is one that may be a placeholder.
+- A dead end keeps a lesson from being ready, and none of the allowance goes to that lesson. Dead
+  ends are a missing file, a loop, a place outside the given folders, a pipe or a device, a damaged
+  shortcut or pointer, a Mac alias, a `.lnk` with no relative path, and a file that can't be read.
+- A folder with no files is a dead end if the timetable or a stand-in names it.
+- A link to a folder makes all of that folder part of the lesson. `.git` folders aren't part of a
+  lesson, but are searched for copies.
+- A link to real data inside the lesson's own folder isn't reported.
+- Downloads are the same if they have the same inode, the same hash and size, or the same address
+  apart from its fragment and the case of its host. A hollow file and a pointer to the same bytes
+  are charged separately, since only reading the file could show that they match.
+- A partly stored file is charged in full.
+- A FUSE disk counts as remote unless it's a known local kind, such as gocryptfs or NTFS.
+- A place that can't be searched for copies is named on standard error, and the survey goes on.
+- A kB is 1,000 bytes, and a KiB is 1,024.
