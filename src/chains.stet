@@ -86,6 +86,14 @@ pub spec fn leads_to(node: Node, next: Int) -> Bool {
     or (node.role is :folder(entries) and any entry in entries { entry == next })
 }
 
+// The item of `ids` at `at` is one of `starts`, or an earlier item leads to it.
+pub spec fn Graph.is_led_to(self, starts: [NodeId], ids: [NodeId], at: Int) -> Bool {
+  0 <= at < ids.size
+    and (starts.has(ids[at]) or any earlier in 0..at {
+      ids[earlier] < @nodes.size and leads_to(@nodes[ids[earlier]], ids[at])
+    })
+}
+
 // Every node that `starts` lead to, themselves included, with the nearest first.
 pub fn Graph.reach(self, starts: [NodeId]) -> Set<NodeId> {
   require every start in starts { start < @nodes.size }
@@ -97,11 +105,15 @@ pub fn Graph.reach(self, starts: [NodeId]) -> Set<NodeId> {
     }
   }
 
+  // It has nothing that they don't lead to.
+  claim every at in 0..result.size { @is_led_to(starts, result.keys(), at) }
+
   var reached = Set.of(starts), done = 0
   while done < reached.size {
     invariant 0 <= done <= reached.size
     invariant every start in starts { reached.has(start) }
     invariant every id in reached { id < @nodes.size }
+    invariant every at in 0..reached.size { @is_led_to(starts, reached.keys(), at) }
     invariant every at in 0..done {
       every next: NodeId {
         if leads_to(@nodes[reached.key_at(at)], next) { reached.has(next) }

@@ -86,6 +86,7 @@ pub fn Folders.look(self, path: Str) -> Entry {
 // The one way to open a file in the given folders. A sync program can hollow a file out at any
 // time, so this looks again just before it opens the file, and once more before it hands it over.
 fn Folders.open_stored(self, path: Str) -> io.File {
+  claim never uses files except [io.Folder.open, file_details.metadata_in, file_details.metadata_of]
   claim before io.Folder.open(folder, name) {
     last file_details.metadata_in(folder, name) returned some(details)
       and placeholders.is_all_here(details, @remote)
@@ -144,6 +145,7 @@ pub fn Folders.link_target(self, path: Str) -> Text {
 
 // Reads a file that the command line names, or returns none if it may be a placeholder.
 pub fn read_named_file(path: Path, remote: RemoteDisks) -> Text? {
+  claim never uses files except [io.read_text, file_details.metadata]
   claim before io.read_text(_, _) {
     last file_details.metadata(path, true) returned some(details)
       and (details.kind is not :file or placeholders.is_all_here(details, remote))

@@ -78,3 +78,8 @@ truncate -s 200 hollow.csv
 expect_report 2 hollow.csv school --allowance 100MB <<END
 really-here: hollow.csv: it may be a placeholder, so fetch it first
 END
+
+code=0
+"$PROGRAM" term.csv school --allowance 100MB > /dev/full 2> err || code=$?
+[ "$code" = 3 ] || { echo "a lost report gave exit code $code, not 3"; exit 1; }
+grep -q "the report is incomplete" err
