@@ -30,6 +30,8 @@
   ends are a missing file, a loop, a place outside the given folders, a pipe or a device, a damaged
   shortcut or pointer, a Mac alias, a `.lnk` with no relative path, and a file that can't be read.
 - A folder with no files is a dead end if the timetable or a stand-in names it.
+- A missing or empty file leads to the stub or unfinished download beside it. A folder with such a
+  name, or a link to real data, doesn't stand for the file.
 - A link to a folder makes all of that folder part of the lesson. `.git` folders aren't part of a
   lesson, but are searched for copies.
 - A link to real data inside the lesson's own folder isn't reported.

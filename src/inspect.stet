@@ -93,9 +93,14 @@ pub fn follow(folders: Folders, base: Str, written: Str) -> Target {
 
 // What a missing file stands for in an annex, or else the stub that stands for it.
 fn in_place_of(folders: Folders, missing: Str) -> Target? {
+  // A folder or a link may have a stub's name too, and what it holds isn't the missing file.
+  claim if result is some(:path(stub)) { last Folders.look(_, stub) returned :placeholder(_, _, _) }
+
   if pointers.annex_content(missing) is some(content) { return :content(content) }
   for stub in placeholders.stubs_for(missing) {
-    if links.resolve(folders, "/", stub) is :found(path) { return :path(path) }
+    :found(path) = links.resolve(folders, "/", stub) else continue
+    entry = folders.look(path) catch _ { continue }
+    if entry is :placeholder(_, _, _) { return :path(path) }
   }
 
   none

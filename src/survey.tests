@@ -195,6 +195,17 @@ test "an unfinished download and the empty file beside it are one download" {
   expect lacks(["art"]) == ["/school/art/reef.mp4.part: unfinished -1"]
 }
 
+test "a folder or a link with a stub's name doesn't stand for a file" {
+  put("/school/art/reef.mp4", "")
+  put("/school/art/reef.mp4.part/0", "the first piece")
+  put("/school/music/notes", "real")
+  put("/school/music/atlas.pdf.nextcloud/notes", "real")
+  put_link("/school/music/song.mp3.part", "notes")
+  expect lacks(["art"]) == ["/school/art/reef.mp4: empty -1"]
+  expect lacks(["music/atlas.pdf"]) == ["/school/music/atlas.pdf: missing"]
+  expect lacks(["music/song.mp3"]) == ["/school/music/song.mp3: missing"]
+}
+
 type Slot = Int where 0 <= it < 6
 type Thing = nothing | real | hollow | web(Slot) | link(Slot) | shortcut(Slot)
 
