@@ -5,7 +5,7 @@ import file_details
 import io
 import sha256
 import system
-import unix { FileInfo }
+import unix { FileInfo, Metadata }
 import ./chains { Absence }
 import ./mounts { RemoteDisks }
 import ./placeholders
@@ -83,6 +83,12 @@ pub fn Folders.look(self, path: Str) -> Entry {
   }
 }
 
+spec fn is_checked_since_opening(file: io.File, remote: RemoteDisks) -> Bool {
+  last file_details.metadata_of<io.File>(checked) returned details
+    and identical(checked, file)
+    and (details.kind is not :file or placeholders.is_all_here(details, remote))
+}
+
 // The one way to open a file in the given folders. A sync program can hollow a file out at any
 // time, so this looks again just before it opens the file, and once more before it hands it over.
 fn Folders.open_stored(self, path: Str) -> io.File {
@@ -92,6 +98,8 @@ fn Folders.open_stored(self, path: Str) -> io.File {
       and placeholders.is_all_here(details, @remote)
       and placeholders.suspicion(path, details, @remote) is none
   }
+
+  claim if succeeds { is_checked_since_opening(result, @remote) }
 
   root = @root_of(path) else panic("only what `look` found is opened")
   relative = root.relative(path)
@@ -143,18 +151,29 @@ pub fn Folders.link_target(self, path: Str) -> Text {
   system.decode_file_name(file_details.link_target_in(root.folder, root.relative(path)))
 }
 
-// Reads a file that the command line names, or returns none if it may be a placeholder.
+// Reads a file that the command line names, or returns none if it may be a placeholder. It may
+// be a pipe, which has no stored data to check.
 pub fn read_named_file(path: Path, remote: RemoteDisks) -> Text? {
-  claim never uses files except [io.read_text, file_details.metadata]
-  claim before io.read_text(_, _) {
-    last file_details.metadata(path, true) returned some(details)
+  claim never uses files except [
+    io.open,
+    io.File.read_all,
+    file_details.metadata,
+    file_details.metadata_of,
+  ]
+  claim before io.open(opened) {
+    last file_details.metadata(opened, true) returned some(details)
       and (details.kind is not :file or placeholders.is_all_here(details, remote))
   }
 
-  details = file_details.metadata(path, follow: true) else fail io.error(path, :missing)
-  if details.kind is :file and placeholders.suspicion(path.display(), details, remote) is not none {
-    return none
-  }
+  claim before io.File.read_all(file, _) { is_checked_since_opening(file, remote) }
 
-  io.read_text(path)
+  before = file_details.metadata(path, follow: true) else fail io.error(path, :missing)
+  if is_suspect(path, before, remote) { return none }
+  file = io.open(path)
+  if is_suspect(path, file_details.metadata_of(file), remote) { return none }
+  file.read_all().into_text() else fail file.error(:not_utf8)
+}
+
+fn is_suspect(path: Path, details: Metadata, remote: RemoteDisks) -> Bool {
+  details.kind is :file and placeholders.suspicion(path.display(), details, remote) is not none
 }

@@ -25,6 +25,37 @@ test "a file that's hollowed out after the first look isn't read" with FileInfo 
   expect folders.read_start("/school/notes", 2) fails io.Error { reason: :changed, .. }
 }
 
+// Makes a hollow file, which the next look at a name will still find stored.
+fn put_hollow_just_too_late(path: Str) {
+  put(path, "real")
+  stored = file_details.metadata(system.any_path(path), follow: true) else panic("it was just made")
+  put_hollow(path, 4)
+  FileInfo.stat.answer_next(:ok(stored))
+}
+
+test "a file that's hollowed out as it's opened isn't read" with FileInfo = WithHoles {} {
+  folders = given_folders()
+  put_hollow_just_too_late("/school/notes")
+  expect folders.read_start("/school/notes", 2) fails io.Error { reason: :changed, .. }
+
+  put_hollow_just_too_late("/school/notes")
+  expect folders.sha256_of("/school/notes") fails io.Error { reason: :changed, .. }
+}
+
+test "a timetable is read only while it's stored" with FileInfo = WithHoles {} {
+  put("/home/term.csv", "real")
+  expect read_named_file("/home/term.csv", RemoteDisks {}) == "real"
+
+  put_hollow("/home/term.csv", 4)
+  expect read_named_file("/home/term.csv", RemoteDisks {}) is none
+
+  put_hollow_just_too_late("/home/term.csv")
+  expect read_named_file("/home/term.csv", RemoteDisks {}) is none
+
+  put("/home/old.csv", ['c', 'a', 'f', 0xe9])
+  expect read_named_file("/home/old.csv", RemoteDisks {}) fails io.Error { reason: :not_utf8, .. }
+}
+
 test "a file on a remote disk is a placeholder, though it looks stored" {
   io.make_folders("/school/drive")
   Fs.mount("/school/drive")

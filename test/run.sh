@@ -79,6 +79,21 @@ expect_report 2 hollow.csv school --allowance 100MB <<END
 really-here: hollow.csv: it may be a placeholder, so fetch it first
 END
 
+expect_report 2 school school --allowance 100MB <<END
+really-here: school: it's a folder
+END
+
+# A pipe has no stored data, but isn't a placeholder.
+mkfifo piped.csv
+printf 'date,lesson,path\n2027-02-01,Sums,maths/sums.txt\n' | timeout 20 tee piped.csv > /dev/null &
+expect_report 0 piped.csv school --allowance 0 <<END
+Lessons
+  2027-02-01 Sums: ready
+
+Ready now: 1 of 1 lesson.
+END
+wait
+
 code=0
 "$PROGRAM" term.csv school --allowance 100MB > /dev/full 2> err || code=$?
 [ "$code" = 3 ] || { echo "a lost report gave exit code $code, not 3"; exit 1; }
