@@ -1,5 +1,6 @@
 // These tests run the real main on a simulated machine. Its disk has no hollow files, so those are
 // in test/.
+import file_details
 import server/scenarios { CommandResult, run_command, start_command }
 
 const term = """
@@ -36,6 +37,49 @@ test "the exit code says whether every lesson is ready" with scenarios {
 
         """,
     }
+  })
+}
+
+// Makes the folder `path` a disk of its own, of the given kind.
+fn mount(path: Str, kind: Str) {
+  scenarios.main_host().edit_disk(disk => disk.mount(path))
+  details = file_details.metadata(system.any_path(path), follow: false) else panic("it exists")
+  device = "{details.device >> 8}:{details.device & 0xff}"
+  scenarios.write_file("/proc/self/mountinfo", "40 32 {device} / /mnt rw - {kind} school rw\n")
+}
+
+test "a file on a network disk is to be fetched, and isn't read" with scenarios {
+  with_laptop(() => {
+    // If this were read, it would be reported as a shortcut.
+    scenarios.write_file("school/art/reef.txt", "https://school.example/reef")
+    mount("school/art", "cifs")
+    expect run_command("term.csv school --allowance 1kB") == CommandResult {
+      exit_code: 1,
+      stdout: """
+        Lessons
+          2027-02-01 09:00 Maths: ready
+          2027-02-02 09:00 Art: NOT READY until fetched
+            art/reef.txt: on a network or cloud disk
+
+        Fetch, most urgent first
+          1.      27 B  art/reef.txt
+                        for 2027-02-02 09:00 Art
+
+        Ready now: 1 of 2 lessons.
+        Fetching takes 27 B of the 1.0 kB allowance, and completes 1 more.
+        Survey again afterwards, since a fetched file may be a stand-in itself.
+
+        """,
+    }
+  })
+}
+
+test "a timetable on a network disk is refused" with scenarios {
+  with_laptop(() => {
+    scenarios.write_file("drive/term.csv", term)
+    mount("drive", "fuse.rclone")
+    expect run_command("drive/term.csv school --allowance 0")
+      == refusal("drive/term.csv: it may be a placeholder, so fetch it first")
   })
 }
 

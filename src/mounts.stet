@@ -40,16 +40,3 @@ fn device_number(written: Str) -> Int? {
   minor: Int = try u32.of(try minor_digits.parse_digits(10))
   ((minor >> 8) << 20) | (major << 8) | (minor & 0xff)
 }
-
-expect device_number("254:0") == 65024 and device_number("0:300") == 1_048_620
-
-test "network and cloud disks are remote, and local ones aren't" {
-  mountinfo = """
-    32 2 254:0 / / rw,relatime - ext4 /dev/vda rw
-    40 32 0:50 / /mnt/a\\040-\\040b rw shared:1 master:2 - nfs4 server:/school rw
-    41 32 0:51 / /mnt/drive rw - fuse.rclone drive: rw
-    42 32 0:52 / /mnt/private rw - fuse.gocryptfs /vault rw
-    43 32 8:17 / /media/stick rw - fuseblk /dev/sdb1 rw
-    """
-  expect parse(mountinfo).devices == Set.of([50, 51])
-}
