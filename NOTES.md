@@ -39,6 +39,8 @@
   apart from its fragment and the case of its host. A hollow file and a pointer to the same bytes
   are charged separately, since only reading the file could show that they match.
 - A partly stored file is charged in full.
+- A disk's kind is looked up when the survey first meets a file on it, so one that's mounted on
+  demand is known too. A disk that isn't listed, such as a Btrfs subvolume, is local.
 - A FUSE disk counts as remote unless it's a known local kind, such as gocryptfs or NTFS.
 - A place that can't be searched for copies is named on standard error, and the survey goes on.
 - A kB is 1,000 bytes, and a KiB is 1,024.

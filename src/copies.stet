@@ -22,7 +22,7 @@ pub type Copies {
 
 pub fn Copies.new() -> Copies { Copies {} }
 
-fn Copies.list_files(edit self, folders: Folders) {
+fn Copies.list_files(edit self, edit folders: Folders) {
   if @has_listed { return }
   @has_listed = true
 
@@ -46,21 +46,21 @@ fn Copies.list_files(edit self, folders: Folders) {
 }
 
 // The path of a file that holds `content`.
-pub fn Copies.with_content(edit self, folders: Folders, content: Content) -> Text? {
+pub fn Copies.with_content(edit self, edit folders: Folders, content: Content) -> Text? {
   match content.name {
-    :sha256(_) => @with_hash(folders, content)
-    :annex_key(key) => @named(folders, key, content.bytes)
+    :sha256(_) => @with_hash(edit folders, content)
+    :annex_key(key) => @named(edit folders, key, content.bytes)
   }
 }
 
 // Only files of the right size are hashed, and each at most once.
-fn Copies.with_hash(edit self, folders: Folders, content: Content) -> Text? {
-  @list_files(folders)
+fn Copies.with_hash(edit self, edit folders: Folders, content: Content) -> Text? {
+  @list_files(edit folders)
   bytes = try content.bytes
   while not @by_content.has(content) {
     edit candidates = try @unhashed_by_size.get(bytes)
     path = try candidates.pop()
-    if inspect.at_path(folders, path) is :placeholder(_, _, _) { continue }
+    if inspect.at_path(edit folders, path) is :placeholder(_, _, _) { continue }
     hex = folders.sha256_of(path) catch _ {
       @skipped.add(path)
       continue
@@ -73,20 +73,20 @@ fn Copies.with_hash(edit self, folders: Folders, content: Content) -> Text? {
 }
 
 // The path of real data with this name, and with this size if that's known.
-pub fn Copies.named(edit self, folders: Folders, name: Str, bytes: ByteCount?) -> Text? {
-  @list_files(folders)
+pub fn Copies.named(edit self, edit folders: Folders, name: Str, bytes: ByteCount?) -> Text? {
+  @list_files(edit folders)
   files = try @by_name.get(name)
   files.first_where(
-    file => (bytes is none or bytes == file.bytes) and is_real(folders, file.path)
+    file => (bytes is none or bytes == file.bytes) and is_real(edit folders, file.path)
   )?.path
 }
 
 // The path of a file that says that it was downloaded from `address`.
-pub fn Copies.downloaded_from(edit self, folders: Folders, address: Str) -> Text? {
-  @list_files(folders)
+pub fn Copies.downloaded_from(edit self, edit folders: Folders, address: Str) -> Text? {
+  @list_files(edit folders)
   @read_origins(folders)
   paths = try @by_origin.get(address)
-  paths.first_where(path => is_real(folders, path))
+  paths.first_where(path => is_real(edit folders, path))
 }
 
 fn Copies.read_origins(edit self, folders: Folders) {
@@ -106,4 +106,6 @@ fn Copies.read_origins(edit self, folders: Folders) {
   }
 }
 
-fn is_real(folders: Folders, path: Str) -> Bool { inspect.at_path(folders, path) is :local_data }
+fn is_real(edit folders: Folders, path: Str) -> Bool {
+  inspect.at_path(edit folders, path) is :local_data
+}

@@ -29,7 +29,7 @@ pub type Entry =
   | missing
   | outside
 
-pub fn Folders.new(take remote: RemoteDisks) -> Folders { Folders { roots: [], remote } }
+pub fn Folders.new() -> Folders { Folders { roots: [], remote: RemoteDisks.new() } }
 
 // Returns the folder's real path.
 pub fn Folders.add(edit self, path: Path) -> Text {
@@ -67,7 +67,7 @@ fn Root.relative(self, path: Str) -> Text {
   places.below(@path, path) else panic("the path is in this folder")
 }
 
-pub fn Folders.look(self, path: Str) -> Entry {
+pub fn Folders.look(edit self, path: Str) -> Entry {
   root = @root_of(path) else return :outside
   details = file_details.metadata_in(root.folder, root.relative(path)) else return :missing
   match details.kind {
@@ -75,6 +75,7 @@ pub fn Folders.look(self, path: Str) -> Entry {
     :link => :link
     :pipe | :socket | :char_device | :block_device | :unknown => :special
     :file => {
+      @remote.learn(details.device)
       file = FileId { device: details.device, inode: details.inode }
       absence =
         placeholders.suspicion(path, details, @remote) else return :stored(details.size, file)
@@ -153,21 +154,28 @@ pub fn Folders.link_target(self, path: Str) -> Text {
 
 // Reads a file that the command line names, or returns none if it may be a placeholder. It may
 // be a pipe, which has no stored data to check.
-pub fn read_named_file(path: Path, remote: RemoteDisks) -> Text? {
+pub fn read_named_file(path: Path) -> Text? {
   claim never uses files except [
     io.open,
     io.File.read_all,
     file_details.metadata,
     file_details.metadata_of,
+    RemoteDisks.learn,
   ]
   claim before io.open(opened) {
     last file_details.metadata(opened, true) returned some(details)
-      and (details.kind is not :file or placeholders.is_all_here(details, remote))
+      and any RemoteDisks.learn(remote, _) returned _ {
+        details.kind is not :file or placeholders.is_all_here(details, remote)
+      }
   }
 
-  claim before io.File.read_all(file, _) { is_checked_since_opening(file, remote) }
+  claim before io.File.read_all(file, _) {
+    any RemoteDisks.learn(remote, _) returned _ { is_checked_since_opening(file, remote) }
+  }
 
   before = file_details.metadata(path, follow: true) else fail io.error(path, :missing)
+  var remote = RemoteDisks.new()
+  remote.learn(before.device)
   if is_suspect(path, before, remote) { return none }
   file = io.open(path)
   if is_suspect(path, file_details.metadata_of(file), remote) { return none }

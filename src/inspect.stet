@@ -26,23 +26,23 @@ pub type Finding =
   | absent(Absence, bytes: ByteCount?)
   | fault(Fault)
 
-pub fn at_path(folders: Folders, path: Str) -> Finding {
-  examine(folders, path) catch e { :fault(:unreadable("{e.reason}")) }
+pub fn at_path(edit folders: Folders, path: Str) -> Finding {
+  examine(edit folders, path) catch e { :fault(:unreadable("{e.reason}")) }
 }
 
-fn examine(folders: Folders, path: Str) -> Finding {
+fn examine(edit folders: Folders, path: Str) -> Finding {
   match folders.look(path) {
-    :stored(bytes, file) => examine_contents(folders, path, bytes, file)
+    :stored(bytes, file) => examine_contents(edit folders, path, bytes, file)
     :placeholder(absence, bytes, file) => {
       // A browser leaves an empty file beside its unfinished download, and they're one fetch.
-      if absence is :empty and in_place_of(folders, path) is some(stub) {
+      if absence is :empty and in_place_of(edit folders, path) is some(stub) {
         return :stand_in(:reserved_name, stub)
       }
 
       :placeholder(absence, bytes, file)
     }
     :folder => :folder(materials_in(folders, path))
-    :link => :stand_in(:link, follow(folders, places.parent(path), places.name(path)))
+    :link => :stand_in(:link, follow(edit folders, places.parent(path), places.name(path)))
     :special => :fault(:not_a_file)
     :missing => :fault(:missing)
     :outside => :fault(:outside)
@@ -52,7 +52,7 @@ fn examine(folders: Folders, path: Str) -> Finding {
 // This is enough to get past the 32 KiB of zeros that a disc image starts with.
 const start_size = 64 * 1024
 
-fn examine_contents(folders: Folders, path: Str, bytes: ByteCount, file: FileId) -> Finding {
+fn examine_contents(edit folders: Folders, path: Str, bytes: ByteCount, file: FileId) -> Finding {
   start = folders.read_start(path, min(bytes, start_size))
 
   // Space that's reserved for a download looks stored, and so does a plain copy of a hollow file.
@@ -65,7 +65,7 @@ fn examine_contents(folders: Folders, path: Str, bytes: ByteCount, file: FileId)
   shortcut = shortcuts.read(path, start, is_whole: bytes <= start_size) else return :local_data
   match shortcut {
     :web(address) => :stand_in(:shortcut, :web(address))
-    :path(written) => :stand_in(:shortcut, follow(folders, places.parent(path), written))
+    :path(written) => :stand_in(:shortcut, follow(edit folders, places.parent(path), written))
     :unreadable => :fault(:unreadable("it's a shortcut, but where it leads isn't clear"))
   }
 }
@@ -76,13 +76,13 @@ fn materials_in(folders: Folders, folder: Str) -> List<Text> {
 }
 
 // What the path `written` names, starting from the folder `base`.
-pub fn follow(folders: Folders, base: Str, written: Str) -> Target {
-  match links.resolve(folders, base, written) {
-    :dead_end(path, :missing) => in_place_of(folders, path) else :dead_end(path, :missing)
+pub fn follow(edit folders: Folders, base: Str, written: Str) -> Target {
+  match links.resolve(edit folders, base, written) {
+    :dead_end(path, :missing) => in_place_of(edit folders, path) else :dead_end(path, :missing)
     :dead_end(path, fault) => :dead_end(path, fault)
     :found(path) => {
       // This is how a memory stick looks when it's been unplugged.
-      is_empty = is_empty_folder(folders, path) catch e {
+      is_empty = is_empty_folder(edit folders, path) catch e {
         return :dead_end(path, :unreadable("{e.reason}"))
       }
 
@@ -92,13 +92,13 @@ pub fn follow(folders: Folders, base: Str, written: Str) -> Target {
 }
 
 // What a missing file stands for in an annex, or else the stub that stands for it.
-fn in_place_of(folders: Folders, missing: Str) -> Target? {
+fn in_place_of(edit folders: Folders, missing: Str) -> Target? {
   // A folder or a link may have a stub's name too, and what it holds isn't the missing file.
   claim if result is some(:path(stub)) { last Folders.look(_, stub) returned :placeholder(_, _, _) }
 
   if pointers.annex_content(missing) is some(content) { return :content(content) }
   for stub in placeholders.stubs_for(missing) {
-    :found(path) = links.resolve(folders, "/", stub) else continue
+    :found(path) = links.resolve(edit folders, "/", stub) else continue
     entry = folders.look(path) catch _ { continue }
     if entry is :placeholder(_, _, _) { return :path(path) }
   }
@@ -107,7 +107,7 @@ fn in_place_of(folders: Folders, missing: Str) -> Target? {
 }
 
 // Whether there's nothing but folders at `top` and below it.
-fn is_empty_folder(folders: Folders, top: Str) -> Bool {
+fn is_empty_folder(edit folders: Folders, top: Str) -> Bool {
   var pending: List<Text> = [top]
   while pending.pop() is some(path) {
     if folders.look(path) is not :folder { return false }

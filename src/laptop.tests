@@ -4,7 +4,6 @@ import io
 import system
 import unix { FileInfo, Metadata }
 import ./given { Folders }
-import ./mounts { RemoteDisks }
 
 fn with_folders_made(path: Str) -> Path {
   io.make_folders(system.any_path(path.cut_last('/').0))
@@ -53,11 +52,24 @@ pub fn put_link(path: Str, target: Str) {
   file_details.make_symlink(system.any_path(target), with_folders_made(path))
 }
 
+// Lists one disk, which is local.
+pub fn put_mounts() {
+  put("/proc/self/mountinfo", "32 2 254:0 / / rw - ext4 /dev/vda rw\n")
+}
+
+// Lists the disk that holds `path` as being of the given kind.
+pub fn list_mount(path: Str, kind: Str) {
+  details = file_details.metadata(system.any_path(path), follow: false) else panic("it exists")
+  device = "{details.device >> 8}:{details.device & 0xff}"
+  put("/proc/self/mountinfo", "40 32 {device} / /mnt rw - {kind} school rw\n")
+}
+
 // Gives the survey /school and /usb, and nothing else.
 pub fn given_folders() -> Folders {
+  put_mounts()
   io.make_folders("/school")
   io.make_folders("/usb")
-  var folders = Folders.new(RemoteDisks {})
+  var folders = Folders.new()
   _ = folders.add("/school")
   _ = folders.add("/usb")
   folders

@@ -9,7 +9,7 @@ const max_links = 40  // Linux gives up after this many, so no program could ope
 pub type Destination = found(path: Text) | dead_end(path: Text, Fault)
 
 // Where `target` leads from the folder `base`, whose own path has no links in it.
-pub fn resolve(folders: Folders, base: Str, target: Str) -> Destination {
+pub fn resolve(edit folders: Folders, base: Str, target: Str) -> Destination {
   var walk = Walk { current: base, pending: [] }, links_followed = 0
   walk.turn_toward(folders, target)
   while walk.pending.pop() is some(name) {

@@ -5,18 +5,23 @@ import ./laptop { given_folders, put, put_link }
 
 with Fs, Disk, FileInfo, FileControl = FakeDisk.new()
 
+fn from_school(path: Str) -> Destination {
+  var folders = given_folders()
+  resolve(edit folders, "/school", path)
+}
+
 test "links are followed from one given folder to another" {
   put("/usb/films/reef", "real")
   put_link("/school/films", "../usb/films")
   put_link("/school/art/reef", "/school/films/reef")
-  expect resolve(given_folders(), "/school", "art/reef") == :found("/usb/films/reef")
+  expect from_school("art/reef") == :found("/usb/films/reef")
 }
 
 test "two dots after a link go up from where it leads" {
   put("/usb/films/reef", "real")
   put("/school/notes", "a decoy")
   put_link("/school/films", "/usb/films")
-  expect resolve(given_folders(), "/school", "films/../notes") == :dead_end("/usb/notes", :missing)
+  expect from_school("films/../notes") == :dead_end("/usb/notes", :missing)
 }
 
 test "each kind of dead end is told apart" {
@@ -25,21 +30,21 @@ test "each kind of dead end is told apart" {
   put("/school/locked/notes", "real")
   put_link("/school/ping", "pong")
   put_link("/school/pong", "ping")
-  folders = given_folders()
+  var folders = given_folders()
   Fs.denied = ["/school/locked/notes"]
-  expect resolve(folders, "/school", "gone/notes") == :dead_end("/school/gone/notes", :missing)
-  expect resolve(folders, "/school", "notes/page") == :dead_end("/school/notes/page", :missing)
-  expect resolve(folders, "/school", "../elsewhere/notes")
+  expect resolve(edit folders, "/school", "gone/notes") == :dead_end("/school/gone/notes", :missing)
+  expect resolve(edit folders, "/school", "notes/page") == :dead_end("/school/notes/page", :missing)
+  expect resolve(edit folders, "/school", "../elsewhere/notes")
     == :dead_end("/elsewhere/notes", :outside)
-  expect resolve(folders, "/school", "ping") is :dead_end(_, :loops)
-  expect resolve(folders, "/school", "locked/notes") is :dead_end(_, :unreadable(_))
+  expect resolve(edit folders, "/school", "ping") is :dead_end(_, :loops)
+  expect resolve(edit folders, "/school", "locked/notes") is :dead_end(_, :unreadable(_))
 }
 
 test "a chain may have as many links as Linux allows" {
   put("/school/0", "real")
   for n in 1..=41 { put_link("/school/{n}", "{n - 1}") }
-  expect resolve(given_folders(), "/school", "40") == :found("/school/0")
-  expect resolve(given_folders(), "/school", "41") is :dead_end(_, :loops)
+  expect from_school("40") == :found("/school/0")
+  expect from_school("41") is :dead_end(_, :loops)
 }
 
 table Name | text: Str {
@@ -64,7 +69,7 @@ test "a path leads where the system says that it does" (first: Route, second: Ro
   put_link("/school/folder/second", spell(second))
   for path in [spell(route), "first", "folder/second", "first/{spell(route)}"] {
     expected: Text? = io.real_path(system.any_path("/school/{path}")) catch _ { none }
-    match resolve(given_folders(), "/school", path) {
+    match from_school(path) {
       :found(found) => expect expected == found
       :dead_end(_, _) => expect expected is none
     }

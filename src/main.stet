@@ -7,11 +7,11 @@ import time
 import unix { FileInfo }
 import ./assessment { Assessment, Surveyed }
 import ./given { Folders }
-import ./mounts { RemoteDisks }
 import ./report
 import ./sizes { SizeOption }
 import ./survey { Survey }
 import ./timetable { Lesson }
+import ./mounts
 
 // The survey changes no file, and can't go online or start a program that would.
 claim never uses files except [files.read]
@@ -22,7 +22,7 @@ claim never uses programs
 claim never uses files except [
   given.Folders.open_stored,
   given.read_named_file,
-  mounts.remote_disks,
+  mounts.remote_devices,
   io.Folder.open_to_read,
   io.Folder.list_names,
   io.real_path,
@@ -63,9 +63,9 @@ table Exit       | code: u8 {
 
 data CannotSurvey { message: Text }
 
-fn read_timetable(options: Options, remote: RemoteDisks) -> List<Lesson> {
+fn read_timetable(options: Options) -> List<Lesson> {
   name = options.timetable.text()
-  text = given.read_named_file(options.timetable.path(), remote)
+  text = given.read_named_file(options.timetable.path())
     else fail CannotSurvey { message: "{name}: it may be a placeholder, so fetch it first" }
   lessons = timetable.parse(text) catch e { fail CannotSurvey { message: "{name}: {e.message}" } }
   first_day = options.from else return lessons
@@ -78,11 +78,10 @@ fn read_timetable(options: Options, remote: RemoteDisks) -> List<Lesson> {
 }
 
 fn run(options: Options) -> Exit {
-  remote = mounts.remote_disks()
-  var folders = Folders.new(remote)
+  var folders = Folders.new()
   lessons_folder = folders.add(options.lessons.path())
   for folder in options.also { _ = folders.add(folder.path()) }
-  lessons = read_timetable(options, remote)
+  lessons = read_timetable(options)
 
   var survey = Survey.new(folders), surveyed = List<Surveyed>()
   for lesson in take lessons {

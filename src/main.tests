@@ -1,7 +1,7 @@
 // These tests run the real main on a simulated machine. Its disk has no hollow files, so those are
 // in test/.
-import file_details
 import server/scenarios { CommandResult, run_command, start_command }
+import ./laptop { list_mount }
 
 const term = """
   date,time,lesson,path
@@ -43,9 +43,7 @@ test "the exit code says whether every lesson is ready" with scenarios {
 // Makes the folder `path` a disk of its own, of the given kind.
 fn mount(path: Str, kind: Str) {
   scenarios.main_host().edit_disk(disk => disk.mount(path))
-  details = file_details.metadata(system.any_path(path), follow: false) else panic("it exists")
-  device = "{details.device >> 8}:{details.device & 0xff}"
-  scenarios.write_file("/proc/self/mountinfo", "40 32 {device} / /mnt rw - {kind} school rw\n")
+  list_mount(path, kind)
 }
 
 test "a file on a network disk is to be fetched, and isn't read" with scenarios {

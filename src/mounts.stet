@@ -2,23 +2,40 @@
 // fetches it.
 import io
 
-// Device numbers, as a file's metadata gives them.
-pub data RemoteDisks { devices: Set<Int> = Set() }
+// Whether each disk met so far is remote, by the device number that a file's metadata gives.
+pub type RemoteDisks { by_device: Map<Int, Bool> = Map() }
 
-pub fn remote_disks() -> RemoteDisks { parse(io.read("/proc/self/mountinfo").utf8_lossy()) }
+pub fn RemoteDisks.new() -> RemoteDisks { RemoteDisks {} }
+
+// A disk counts as remote until `learn` has found that it isn't.
+pub fn RemoteDisks.has(self, device: Int) -> Bool { @by_device.get(device) else true }
+
+// The mounts are listed afresh for each new disk, since autofs only mounts one when the survey
+// first steps into it.
+pub fn RemoteDisks.learn(edit self, device: Int) {
+  claim every other: Int {
+    if not @has(other) and (old self).has(other) {
+      other == device and last remote_devices returned listed and not listed.has(device)
+    }
+  }
+
+  if not @by_device.has(device) { @by_device[device] = remote_devices().has(device) }
+}
+
+fn remote_devices() -> Set<Int> { parse(io.read("/proc/self/mountinfo").utf8_lossy()) }
 
 // A line is like "36 35 0:52 / /mnt/school rw shared:1 - nfs4 server:/school rw".
-fn parse(mountinfo: Str) -> RemoteDisks {
-  var disks = RemoteDisks {}
+fn parse(mountinfo: Str) -> Set<Int> {
+  var devices = Set<Int>()
   for line in mountinfo.lines() {
     (mount, some(source)) = line.cut_text(" - ") else continue
     if not is_remote(source.cut(' ').0) { continue }
     device =
       device_number(mount.words().get(2) else "") else panic("Linux lists a device for each mount")
-    disks.devices.add(device)
+    devices.add(device)
   }
 
-  disks
+  devices
 }
 
 // Anyone can write a FUSE file system, so one counts as remote unless it's known to be local.

@@ -8,7 +8,7 @@ test "network and cloud disks are remote, and local ones aren't" {
     42 32 0:52 / /mnt/private rw - fuse.gocryptfs /vault rw
     43 32 8:17 / /media/stick rw - fuseblk /dev/sdb1 rw
     """
-  expect parse(mountinfo).devices == Set.of([50, 51])
+  expect parse(mountinfo) == Set.of([50, 51])
 }
 
 test "each kind of network disk is remote" {
@@ -16,7 +16,7 @@ test "each kind of network disk is remote" {
     nfs nfs4 cifs smb3 afs ceph coda davfs lustre fuse fuse.sshfs fuse.gvfsd-fuse fuse.unheard-of
     """
   kind = each(kinds.words().list())
-  expect parse("40 32 0:50 / /mnt/school rw - {kind} school rw").devices == Set.of([50])
+  expect parse("40 32 0:50 / /mnt/school rw - {kind} school rw") == Set.of([50])
 }
 
 test "each kind of local disk is local" {
@@ -26,5 +26,5 @@ test "each kind of local disk is local" {
     fuse.exfat fuse.ntfs-3g fuse.ext4 fuse.squashfuse fuse.fuseiso
     """
   kind = each(kinds.words().list())
-  expect parse("40 32 0:50 / /mnt/nfs rw - {kind} nfs rw").devices.is_empty()
+  expect parse("40 32 0:50 / /mnt/nfs rw - {kind} nfs rw").is_empty()
 }

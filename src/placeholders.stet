@@ -7,7 +7,7 @@ import ./plan { ByteCount }
 
 // The disk holds as many bytes for the file as it says that it has, and the disk is in the laptop.
 pub spec fn is_all_here(file: Metadata, remote: RemoteDisks) -> Bool {
-  file.blocks * 512 >= file.size and not remote.devices.has(file.device)
+  file.blocks * 512 >= file.size and not remote.has(file.device)
 }
 
 // Why the file's data may not be on the laptop, or none if there's no sign of that.
@@ -20,7 +20,7 @@ pub fn suspicion(path: Str, file: Metadata, remote: RemoteDisks) -> Absence? {
   if file.size == 0 and never_empty.has(extension) { return :empty }
   if file.size > 0 and file.blocks == 0 { return :hollow }
   if file.blocks < file.size.ceil_div(512) { return :partly_stored }
-  if remote.devices.has(file.device) { return :remote_disk }
+  if remote.has(file.device) { return :remote_disk }
   none
 }
 

@@ -19,7 +19,7 @@ pub fn Survey.new(take folders: Folders) -> Survey { Survey { folders } }
 
 // Surveys all that the path `written` leads to from the folder `base`, and returns its node.
 pub fn Survey.explore(edit self, base: Str, written: Str) -> NodeId {
-  target = inspect.follow(@folders, base, written)
+  target = inspect.follow(edit @folders, base, written)
   start = @trace(target)
   while @unopened.pop() is some((folder, paths)) {
     var entries = List<NodeId>()
@@ -76,13 +76,14 @@ fn Survey.follow_to_end(
 
 fn Survey.examine(edit self, target: Target) -> Finding {
   match target {
-    :path(path) => inspect.at_path(@folders, path)
+    :path(path) => inspect.at_path(edit @folders, path)
     :web(address) => {
-      path = @copies.downloaded_from(@folders, address) else return :absent(:online, none)
+      path = @copies.downloaded_from(edit @folders, address) else return :absent(:online, none)
       :stand_in(:local_copy, :path(path))
     }
     :content(content) => {
-      path = @copies.with_content(@folders, content) else return :absent(:no_copy, content.bytes)
+      path =
+        @copies.with_content(edit @folders, content) else return :absent(:no_copy, content.bytes)
       :stand_in(:local_copy, :path(path))
     }
     :dead_end(_, fault) => :fault(fault)
@@ -113,7 +114,7 @@ pub fn Survey.lookalikes(edit self) -> Map<NodeId, Text> {
   for id, node in @graph.nodes {
     :absent(absence, bytes) = node.role else continue
     name = usual_name(absence, node.place) else continue
-    if @copies.named(@folders, name, bytes) is some(path) { found[id] = path }
+    if @copies.named(edit @folders, name, bytes) is some(path) { found[id] = path }
   }
 
   found
