@@ -55,6 +55,11 @@ pub fn Copies.with_content(edit self, edit folders: Folders, content: Content) -
 
 // Only files of the right size are hashed, and each at most once.
 fn Copies.with_hash(edit self, edit folders: Folders, content: Content) -> Text? {
+  // Only a file's start shows that it's filled with zeros, and then the rest mustn't be read.
+  claim before Folders.sha256_of(_, path) {
+    last inspect.at_path(_, path) returned finding and finding is not :placeholder(_, _, _)
+  }
+
   @list_files(edit folders)
   bytes = try content.bytes
   while not @by_content.has(content) {

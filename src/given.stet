@@ -68,6 +68,20 @@ fn Root.relative(self, path: Str) -> Text {
 }
 
 pub fn Folders.look(edit self, path: Str) -> Entry {
+  claim if succeeds and result is :stored(bytes, _) {
+    last file_details.metadata_in returned some(details)
+      and details.kind is :file
+      and details.size == bytes
+      and placeholders.is_all_here(details, @remote)
+  }
+
+  // Each disk numbers its own inodes, so it takes both numbers to tell two files apart.
+  claim if succeeds and result is :stored(_, file) | :placeholder(_, _, file) {
+    last file_details.metadata_in returned some(details)
+      and file.device == details.device
+      and file.inode == details.inode
+  }
+
   root = @root_of(path) else return :outside
   details = file_details.metadata_in(root.folder, root.relative(path)) else return :missing
   match details.kind {

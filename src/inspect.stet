@@ -27,6 +27,14 @@ pub type Finding =
   | fault(Fault)
 
 pub fn at_path(edit folders: Folders, path: Str) -> Finding {
+  // Real data is a stored file that could be read, and that neither reader took for a stand-in.
+  claim if result is :local_data {
+    Folders.look(_, path) returned :stored(_, _)
+      and Folders.read_start(_, path, _) returned _
+      and pointers.read returned none
+      and shortcuts.read returned none
+  }
+
   examine(edit folders, path) catch e { :fault(:unreadable("{e.reason}")) }
 }
 

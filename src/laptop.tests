@@ -21,9 +21,11 @@ pub fn put_hollow(path: Str, size: Size, blocks: u8 = 0) {
 const first_hole_group = 1000
 
 // The fake disk counts a hole as stored, so a hollow file's group stands for its count of blocks.
-pub data WithHoles {}
+// It also never gives files on two disks the same inode, so `inode` gives them all that one.
+pub data WithHoles { inode: Int? = none }
 
-fn with_holes(take details: Metadata) -> Metadata {
+fn WithHoles.adjusted(self, take details: Metadata) -> Metadata {
+  if details.kind is :file { details.inode = @inode else details.inode }
   if details.group >= first_hole_group { details.blocks = details.group - first_hole_group }
   details
 }
@@ -31,14 +33,14 @@ fn with_holes(take details: Metadata) -> Metadata {
 pub WithHoles is FileInfo {
   fn stat(self, at: system.At, follow: Bool) -> FileInfo.stat {
     match FileInfo.stat(at, follow) {
-      :ok(details) => :ok(with_holes(details))
+      :ok(details) => :ok(@adjusted(details))
       :failed(reason) => :failed(reason)
     }
   }
 
   fn stat_of(self, f: system.OpenFile) -> FileInfo.stat_of {
     match FileInfo.stat_of(f) {
-      :ok(details) => :ok(with_holes(details))
+      :ok(details) => :ok(@adjusted(details))
       :failed(reason) => :failed(reason)
     }
   }

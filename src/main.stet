@@ -6,7 +6,9 @@ import system
 import time
 import unix { FileInfo }
 import ./assessment { Assessment, Surveyed }
+import ./chains { Graph }
 import ./given { Folders }
+import ./inspect
 import ./report
 import ./sizes { SizeOption }
 import ./survey { Survey }
@@ -32,6 +34,13 @@ claim never uses files except [
   io.File.read_with,
   FileInfo.get_attribute,
 ]
+
+// The survey records nothing as real data that an inspection didn't find to be so.
+claim before Graph.add(_, place, role) {
+  if role is :local_data { last inspect.at_path(_, place) returned :local_data }
+}
+
+claim before Graph.set_role(_, _, role) { role is :folder(_) }
 
 // Finds the stand-ins among your lessons, and lists what to fetch before you go offline.
 data Options {

@@ -1,5 +1,7 @@
+import codec
 import file_details
 import io
+import sha256
 import system { FakeDisk }
 import unix { FileControl, FileInfo }
 import ./laptop { WithHoles, given_folders, put, put_hollow, put_link }
@@ -37,6 +39,16 @@ test "a placeholder with several names is one download" with FileInfo = WithHole
   put_link("/school/music/reef", "../art/./reef")
   file_details.make_hard_link("/school/art/reef", "/school/music/same")
   expect lacks(["art", "music", "art/reef"]) == ["/school/art/reef: hollow 5000"]
+}
+
+test "an inode on another disk is another file" with FileInfo = WithHoles { inode: 7 } {
+  put_hollow("/school/art/reef", 5000)
+  put_hollow("/usb/song", 5000)
+  put_link("/school/art/song", "/usb/song")
+  expect lacks(["art"]) == ["/school/art/reef: hollow 5000"]
+
+  Fs.mount("/usb")
+  expect lacks(["art"]) == ["/school/art/reef: hollow 5000", "/usb/song: hollow 5000"]
 }
 
 test "an empty folder is a dead end only if something points to it" {
@@ -150,6 +162,14 @@ test "a hollow file or one outside the given folders isn't a copy" with FileInfo
   put("/elsewhere/reef.mp4", "real")
   put_link("/usb/more", "/elsewhere")
   expect lacks(["art"]) == ["sha256:{real_hash}: no_copy 4"]
+}
+
+test "a file of zeros isn't hashed, so it isn't a copy even of zeros" {
+  zeros = List.filled(100, u8(0))
+  hash = codec.hex(sha256.sha256(zeros))
+  put("/school/art/reef.mp4", "/annex/objects/SHA256-s100--{hash}")
+  put("/usb/reserved", zeros)
+  expect lacks(["art"]) == ["sha256:{hash}: no_copy 100"]
 }
 
 test "an annex key with no SHA-256 is found by its name and size" {
