@@ -38,6 +38,8 @@
 - Downloads are the same if they have the same inode, the same hash and size, or the same address
   apart from its fragment and the case of its host. A hollow file and a pointer to the same bytes
   are charged separately, since only reading the file could show that they match.
+- A lesson's shortfall is what it lacks, less what's fetched for earlier lessons and what they leave
+  of the allowance. Adding that much may not complete it, if an earlier lesson then fits.
 - A partly stored file is charged in full.
 - A disk's kind is looked up when the survey first meets a file on it, so one that's mounted on
   demand is known too. A disk that isn't listed, such as a Btrfs subvolume, is local.

@@ -26,6 +26,12 @@ spec fn has_no_repeats(fetches: [Fetch]) -> Bool {
   }
 }
 
+spec fn is_in_lesson_order(fetches: [Fetch]) -> Bool {
+  every i in 0..fetches.size {
+    every j in 0..i { fetches[j].lesson <= fetches[i].lesson }
+  }
+}
+
 spec fn total(fetches: [Fetch]) -> Int { fetches.sum(fetch => fetch.download.bytes) }
 
 spec fn for_lessons_before(position: Int, fetches: [Fetch]) -> [Fetch] {
@@ -64,10 +70,22 @@ pub fn make(lessons: [Demand], allowance: ByteCount) -> Plan {
       and lessons[fetch.lesson].downloads.has(fetch.download)
   }
 
-  // A lesson misses out only if it wouldn't fit even with nothing fetched for any later lesson.
+  // The list follows the lessons, so one that's fetched only in part still completes the earliest.
+  claim is_in_lesson_order(result.fetches)
+  claim every fetch in result.fetches {
+    every earlier in 0..fetch.lesson {
+      if result.outcomes[earlier] is :ready_after_fetch {
+        not lessons[earlier].downloads.has(fetch.download)
+      }
+    }
+  }
+
+  // A lesson misses out only if it wouldn't fit even with nothing fetched for any later lesson, and
+  // its shortfall is by how much.
   claim every at, lesson in lessons {
-    if result.outcomes[at] is :over_allowance(_) {
-      total_with(lesson, for_lessons_before(at, result.fetches)) > allowance
+    if result.outcomes[at] is :over_allowance(shortfall) {
+      shortfall > 0
+        and total_with(lesson, for_lessons_before(at, result.fetches)) == allowance + shortfall
     }
   }
 
@@ -82,8 +100,10 @@ pub fn make(lessons: [Demand], allowance: ByteCount) -> Plan {
     }
 
     invariant every done in 0..at {
-      if outcomes[done] is :over_allowance(_) {
-        total_with(lessons[done], for_lessons_before(done, basket.fetches)) > allowance
+      if outcomes[done] is :over_allowance(shortfall) {
+        shortfall > 0
+          and total_with(lessons[done], for_lessons_before(done, basket.fetches))
+            == allowance + shortfall
       }
     }
 

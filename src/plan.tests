@@ -22,6 +22,11 @@ test "a lesson that doesn't fit gets nothing, and leaves the allowance to later 
   expect plan.fetches == [Fetch { download: atlas, lesson: 2 }]
 }
 
+test "a shortfall counts what earlier lessons fetch once, and what later ones fetch not at all" {
+  plan = make([needs([video]), needs([video, atlas]), needs([quiz])], 100)
+  expect plan.outcomes == [:ready_after_fetch, :over_allowance(10), :ready_after_fetch]
+}
+
 test "nothing is spent on a lesson that downloads can't complete" {
   plan = make([Demand { ..needs([quiz]), is_blocked: true }], 100)
   expect plan == Plan { outcomes: [:blocked], fetches: [], spent: 0 }
