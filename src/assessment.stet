@@ -26,6 +26,9 @@ pub fn assess(
     every start in surveyed.starts { start < graph.nodes.size }
   }
 
+  // The plan serves the lessons by their position.
+  proved require timetable.is_in_taught_order(lessons.map(surveyed => surveyed.lesson))
+
   claim result.demands.size == (old lessons).size
     and result.plan.outcomes.size == (old lessons).size
   claim every at, surveyed in old lessons {

@@ -73,6 +73,16 @@ table Exit       | code: u8 {
 data CannotSurvey { message: Text }
 
 fn read_timetable(options: Options) -> List<Lesson> {
+  claim if succeeds {
+    timetable.is_in_taught_order(result) and not result.is_empty()
+  }
+
+  // No lesson is left out, unless it's before `--from`.
+  claim if succeeds {
+    last timetable.parse returned listed
+      and result == listed.filter(lesson => options.from is not some(day) or lesson.date >= day)
+  }
+
   name = options.timetable.text()
   text = given.read_named_file(options.timetable.path())
     else fail CannotSurvey { message: "{name}: it may be a placeholder, so fetch it first" }

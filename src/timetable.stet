@@ -10,9 +10,28 @@ data Row { date: time.Date, time: Text?, lesson: Text, path: Text }
 
 Row is csv.Csv
 
+// Whether `a` is taught before `b`, or at the same time. A lesson with no time is first in its day.
+pub spec fn is_no_later(a: Lesson, b: Lesson) -> Bool {
+  if a.date != b.date { return a.date < b.date }
+  first = a.starts_at else return true
+  second = b.starts_at else return false
+  first <= second
+}
+
+pub spec fn is_in_taught_order(lessons: [Lesson]) -> Bool {
+  every i in 0..lessons.size {
+    every j in 0..i { is_no_later(lessons[j], lessons[i]) }
+  }
+}
+
 // Returns the lessons in the order that they're taught. A lesson with no time is first in its day,
 // and ties keep the order of their rows. Rows with the same date, time and name are one lesson.
 pub fn parse(text: Str) -> List<Lesson> {
+  claim if succeeds { is_in_taught_order(result) and not result.is_empty() }
+  claim if succeeds {
+    last read_lessons(text) returned listed and is_permutation(result, listed)
+  }
+
   lessons = read_lessons(text) catch e {
     match e {
       Invalid(invalid) => fail invalid

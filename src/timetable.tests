@@ -42,3 +42,31 @@ test "a mistake is refused, with its line" {
   expect refusal("date,lesson\n2027-02-01,Art")
     == "path: there's no column with this name, on line 2"
 }
+
+type Few = Int where 0 <= it < 3
+data SampleRow { day: Few, time: Few, name: Few, path: Few }
+
+// These are in order, though the days of the month and the times' spellings would sort otherwise.
+const days: List<Text> = ["2027-12-31", "2028-01-02", "2028-02-01"]
+const times: List<Text> = ["", "9:30", "10:00"]
+
+test "every row is in its lesson, and the lessons are in a plain model's order" (
+  first: SampleRow,
+  rest: List<SampleRow>,
+) {
+  rows = [first] + rest
+  var expected = List<(Text, List<Text>)>()
+  for day in 0..3 {
+    for time in 0..3 {
+      at_once = rows.filter(row => row.day == day and row.time == time)
+      for name in Set.of(at_once.map(row => row.name)) {
+        paths = at_once.filter(row => row.name == name).map(row => "{row.path}")
+        expected.push(("{days[day]} {name}", Set.of(paths).keys()))
+      }
+    }
+  }
+
+  lines = rows.map(row => "{days[row.day]},{times[row.time]},{row.name},{row.path}")
+  lessons = parse("date,time,lesson,path\n{lines.join("\n")}")
+  expect lessons.map(lesson => ("{lesson.date} {lesson.name}", lesson.paths)) == expected
+}
