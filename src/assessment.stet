@@ -29,6 +29,9 @@ pub fn assess(
   // The plan serves the lessons by their position.
   proved require timetable.is_in_taught_order(lessons.map(surveyed => surveyed.lesson))
 
+  claim identical(result.graph, old graph)
+    and identical(result.lessons, old lessons)
+    and result.allowance == allowance
   claim result.demands.size == (old lessons).size
     and result.plan.outcomes.size == (old lessons).size
   claim every at, surveyed in old lessons {
@@ -36,6 +39,12 @@ pub fn assess(
   }
 
   claim identical(result.plan, plan.make(result.demands, allowance))
+
+  // A lesson is called ready exactly when the pupil could do it with no connection.
+  claim every at, surveyed in old lessons {
+    (result.plan.outcomes[at] is :ready)
+      == (old graph).is_usable_offline((old graph).reach(surveyed.starts))
+  }
 
   demands = lessons.map(surveyed => graph.demand(surveyed.starts, guess))
   Assessment { graph, lessons, plan: plan.make(demands, allowance), demands, allowance }

@@ -151,6 +151,13 @@ pub proof fn reach_has_every_trail(graph: Graph, starts: [NodeId], trail: [NodeI
   }
 }
 
+// Some of `ids` is real data, and none is absent or a dead end.
+pub spec fn Graph.is_usable_offline(self, ids: Set<NodeId>) -> Bool {
+  (any id in ids { id < @nodes.size and @nodes[id].role is :local_data }) and every id in ids {
+    id < @nodes.size and @nodes[id].role is not (:absent(_, _) | :fault(_))
+  }
+}
+
 // What a lesson whose materials are `starts` lacks. `guess` is charged for an unknown size.
 pub fn Graph.demand(self, starts: [NodeId], guess: ByteCount) -> Demand {
   require every start in starts { start < @nodes.size }
@@ -173,10 +180,8 @@ pub fn Graph.demand(self, starts: [NodeId], guess: ByteCount) -> Demand {
       or not (any id in @reach(starts) { @nodes[id].role is :local_data | :absent(_, _) }))
 
   // A lesson that lacks nothing has some real data, and all its chains end at data or a folder.
-  claim if not result.is_blocked and result.downloads.is_empty() {
-    (any id in @reach(starts) { @nodes[id].role is :local_data })
-      and every id in @reach(starts) { @nodes[id].role is not (:absent(_, _) | :fault(_)) }
-  }
+  claim (not result.is_blocked and result.downloads.is_empty())
+    == @is_usable_offline(@reach(starts))
 
   var demand = Demand { downloads: Set() }, has_data = false
   for id in @reach(starts) {

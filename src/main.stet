@@ -96,7 +96,29 @@ fn read_timetable(options: Options) -> List<Lesson> {
   coming
 }
 
+spec fn is_every_lesson_ready() -> Bool {
+  last assessment.assess returned found
+    and every outcome in found.plan.outcomes { outcome is :ready }
+}
+
 fn run(options: Options) -> Exit {
+  // What's assessed is each lesson that was read, with the user's allowance and guess.
+  claim before assessment.assess(_, surveyed, allowance, guess) {
+    last read_timetable returned lessons
+      and surveyed.map(each => each.lesson) == lessons
+      and (every each in surveyed { each.starts.size == each.lesson.paths.size })
+      and allowance == options.allowance.bytes
+      and guess == (options.guess?.bytes else default_guess)
+  }
+
+  claim before report.write(reported, _, _) {
+    last assessment.assess returned found and identical(reported, found)
+  }
+
+  claim if succeeds and result is :all_ready | :some_not_ready {
+    io.with_stdout returned _ and is_every_lesson_ready() == (result is :all_ready)
+  }
+
   var folders = Folders.new()
   lessons_folder = folders.add(options.lessons.path())
   for folder in options.also { _ = folders.add(folder.path()) }
@@ -124,6 +146,13 @@ fn run(options: Options) -> Exit {
 fn complain(message: Str) { Log.line("really-here: {system.unquoted_line(message)}") }
 
 fn main() -> u8 {
+  // Once the command line is accepted, 0 means that every lesson is ready and 1 that some isn't,
+  // and either means that the report was written.
+  claim if result <= 1 {
+    cli.read<Options> failed
+      or (io.with_stdout returned _ and is_every_lesson_ready() == (result == 0))
+  }
+
   options = cli.read<Options>("really-here") catch e { return cli.report(e) }
   exit = run(options) catch e {
     match e {
