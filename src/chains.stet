@@ -70,11 +70,22 @@ pub fn Graph.set_role(edit self, id: NodeId, take role: Role) {
   @nodes[id].role = role
 }
 
+spec fn Graph.chain_end(self, id: Int) -> Int {
+  decreases max(id, 0)
+
+  if 0 <= id < @nodes.size and @nodes[id].role is :stand_in(_, next) and next < id {
+    @chain_end(next)
+  } else {
+    id
+  }
+}
+
 // The first node from `start` on that isn't a stand-in.
 pub fn Graph.end_of(self, start: NodeId) -> NodeId {
   require start < @nodes.size
   claim terminates
   claim result < @nodes.size and @nodes[result].role is not :stand_in(_, _)
+  claim result == @chain_end(start)
 
   var id = start
   while @nodes[id].role is :stand_in(_, next) { id = next }
@@ -153,9 +164,9 @@ pub proof fn reach_has_every_trail(graph: Graph, starts: [NodeId], trail: [NodeI
 
 // Some of `ids` is real data, and none is absent or a dead end.
 pub spec fn Graph.is_usable_offline(self, ids: Set<NodeId>) -> Bool {
-  (any id in ids { id < @nodes.size and @nodes[id].role is :local_data }) and every id in ids {
-    id < @nodes.size and @nodes[id].role is not (:absent(_, _) | :fault(_))
-  }
+  (every id in ids { id < @nodes.size })
+    and (any id in ids { @nodes[id].role is :local_data })
+    and not (any id in ids { @nodes[id].role is :absent(_, _) | :fault(_) })
 }
 
 // What a lesson whose materials are `starts` lacks. `guess` is charged for an unknown size.

@@ -96,6 +96,14 @@ fn read_timetable(options: Options) -> List<Lesson> {
   coming
 }
 
+spec fn has_explored_every_path(surveyed: Surveyed) -> Bool {
+  surveyed.starts.size == surveyed.lesson.paths.size and every path in surveyed.lesson.paths {
+    any Survey.explore(_, _, written) returned start {
+      written == path and surveyed.starts.has(start)
+    }
+  }
+}
+
 spec fn is_every_lesson_ready() -> Bool {
   last assessment.assess returned found
     and every outcome in found.plan.outcomes { outcome is :ready }
@@ -106,17 +114,23 @@ fn run(options: Options) -> Exit {
   claim before assessment.assess(_, surveyed, allowance, guess) {
     last read_timetable returned lessons
       and surveyed.map(each => each.lesson) == lessons
-      and (every each in surveyed { each.starts.size == each.lesson.paths.size })
       and allowance == options.allowance.bytes
       and guess == (options.guess?.bytes else default_guess)
   }
 
+  claim before assessment.assess(_, surveyed, _, _) {
+    every each in surveyed { has_explored_every_path(each) }
+  }
+
+  // A verdict comes only after the whole report on that assessment has been printed.
   claim before report.write(reported, _, _) {
     last assessment.assess returned found and identical(reported, found)
   }
 
   claim if succeeds and result is :all_ready | :some_not_ready {
-    io.with_stdout returned _ and is_every_lesson_ready() == (result is :all_ready)
+    last report.write returned text
+      and io.printed() == text.bytes
+      and is_every_lesson_ready() == (result is :all_ready)
   }
 
   var folders = Folders.new()
