@@ -1,12 +1,12 @@
 // Searches the given folders for the real thing that a pointer or a web shortcut stands for.
-import ./given { Folders }
+import ./given { FileId, Folders }
 import ./inspect
 import ./places
 import ./plan { ByteCount }
 import ./pointers { Content }
 import ./shortcuts
 
-data StoredFile { path: Text, bytes: ByteCount }
+data StoredFile { path: Text, bytes: ByteCount, id: FileId }
 
 // An index of the stored files, which is filled in only as far as the searches need.
 pub type Copies {
@@ -33,8 +33,8 @@ fn Copies.list_files(edit self, edit folders: Folders) {
     {
       match folders.look(path) {
         :folder => paths.extend(folders.list(path))
-        :stored(bytes, _) => {
-          @by_name.get_or_insert(places.name(path), []).push(StoredFile { path, bytes })
+        :stored(bytes, id) => {
+          @by_name.get_or_insert(places.name(path), []).push(StoredFile { path, bytes, id })
           @unhashed_by_size.get_or_insert(bytes, []).push(path)
         }
         :placeholder(_, _, _) | :link | :special | :missing | :outside => {}
@@ -100,6 +100,7 @@ fn Copies.read_origins(edit self, folders: Folders) {
 
   for _, files in @by_name {
     for file in files {
+      if folders.is_zeros(file.id) { continue }
       origin = folders.origin_of(file.path) catch _ {
         @skipped.add(file.path)
         continue

@@ -15,10 +15,13 @@ import ./plan { ByteCount }
 // `path` has no links in it. `spelling` is what the user wrote.
 type Root { path: Text, spelling: Text, folder: io.Folder }
 
-pub type Folders { roots: List<Root>, remote: RemoteDisks }
+// `zeros` has the files that looked stored, but turned out to be filled with zeros.
+pub type Folders { roots: List<Root>, remote: RemoteDisks, zeros: Set<FileId> = Set() }
 
 // The same for all the hard links to one file.
 pub data FileId { device: Int, inode: Int }
+
+fn id_of(details: Metadata) -> FileId { FileId { device: details.device, inode: details.inode } }
 
 pub type Entry =
   | stored(bytes: ByteCount, FileId)
@@ -67,6 +70,16 @@ fn Root.relative(self, path: Str) -> Text {
   places.below(@path, path) else panic("the path is in this folder")
 }
 
+// From now on the file is a placeholder, and isn't opened again.
+pub fn Folders.note_zeros(edit self, file: FileId) { @zeros.add(file) }
+
+pub fn Folders.is_zeros(self, file: FileId) -> Bool { @zeros.has(file) }
+
+fn Folders.suspicion(self, path: Str, details: Metadata) -> Absence? {
+  if placeholders.suspicion(path, details, @remote) is some(absence) { return absence }
+  if @is_zeros(id_of(details)) { :zeros } else { none }
+}
+
 pub fn Folders.look(edit self, path: Str) -> Entry {
   claim if succeeds and result is :stored(bytes, _) {
     last file_details.metadata_in returned some(details)
@@ -90,9 +103,8 @@ pub fn Folders.look(edit self, path: Str) -> Entry {
     :pipe | :socket | :char_device | :block_device | :unknown => :special
     :file => {
       @remote.learn(details.device)
-      file = FileId { device: details.device, inode: details.inode }
-      absence =
-        placeholders.suspicion(path, details, @remote) else return :stored(details.size, file)
+      file = id_of(details)
+      absence = @suspicion(path, details) else return :stored(details.size, file)
       :placeholder(absence, placeholders.real_size(absence, details), file)
     }
   }
@@ -112,6 +124,7 @@ fn Folders.open_stored(self, path: Str) -> io.File {
     last file_details.metadata_in(folder, name) returned some(details)
       and placeholders.is_all_here(details, @remote)
       and placeholders.suspicion(path, details, @remote) is none
+      and not @zeros.has(id_of(details))
   }
 
   claim if succeeds { is_checked_since_opening(result, @remote) }
@@ -120,14 +133,10 @@ fn Folders.open_stored(self, path: Str) -> io.File {
   relative = root.relative(path)
   before =
     file_details.metadata_in(root.folder, relative) else fail root.folder.error(relative, :missing)
-  if placeholders.suspicion(path, before, @remote) is not none {
-    fail root.folder.error(relative, :changed)
-  }
+  if @suspicion(path, before) is not none { fail root.folder.error(relative, :changed) }
 
   file = root.folder.open(relative)
-  if placeholders.suspicion(path, file_details.metadata_of(file), @remote) is not none {
-    fail file.error(:changed)
-  }
+  if @suspicion(path, file_details.metadata_of(file)) is not none { fail file.error(:changed) }
 
   file
 }

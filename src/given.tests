@@ -26,6 +26,17 @@ test "a file that's hollowed out after the first look isn't read" with FileInfo 
   expect folders.read_start("/school/notes", 2) fails io.Error { reason: :changed, .. }
 }
 
+test "a file that's known to be zeros isn't opened again, by any name" {
+  put("/school/reef", [0; 100])
+  file_details.make_hard_link("/school/reef", "/school/same")
+  var folders = given_folders()
+  :stored(_, file) = folders.look("/school/reef") else panic("it looks stored")
+  folders.note_zeros(file)
+  path = each("/school/reef", "/school/same")
+  expect folders.look(path) == :placeholder(:zeros, 100, file)
+  expect folders.read_start(path, 100) fails io.Error { reason: :changed, .. }
+}
+
 // Makes a hollow file, which the next look at a name will still find stored.
 fn put_hollow_just_too_late(path: Str) {
   put(path, "real")

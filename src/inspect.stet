@@ -64,7 +64,11 @@ fn examine_contents(edit folders: Folders, path: Str, bytes: ByteCount, file: Fi
   start = folders.read_start(path, min(bytes, start_size))
 
   // Space that's reserved for a download looks stored, and so does a plain copy of a hollow file.
-  if bytes > 0 and start.all(byte => byte == 0) { return :placeholder(:zeros, bytes, file) }
+  if bytes > 0 and start.all(byte => byte == 0) {
+    folders.note_zeros(file)
+    return :placeholder(:zeros, bytes, file)
+  }
+
   if pointers.read(start) is some(pointer) {
     :valid(content) = pointer else return :fault(:unreadable("it's a damaged pointer"))
     return :stand_in(:pointer, :content(content))

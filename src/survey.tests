@@ -172,6 +172,15 @@ test "a file of zeros isn't hashed, so it isn't a copy even of zeros" {
   expect lacks(["art"]) == ["sha256:{hash}: no_copy 100"]
 }
 
+test "a file that's found to be zeros after it was indexed is passed over quietly" {
+  put_pointer("/school/art/1")
+  put("/school/art/2", [0; 100])
+  put_shortcut("/school/art/3", "https://school.example/reef")
+  var survey = Survey.new(given_folders())
+  _ = survey.explore("/school", "art")
+  expect survey.copies.skipped.is_empty()
+}
+
 test "an annex key with no SHA-256 is found by its name and size" {
   put("/school/art/reef.mp4", "/annex/objects/MD5-s4--abc")
   put("/usb/cut/MD5-s4--abc", "re")

@@ -1,5 +1,6 @@
 #!/usr/bin/env python3
 """Has the kernel report each file that the built program opens, reads or changes."""
+import collections
 import ctypes
 import os
 import struct
@@ -17,7 +18,7 @@ def put(path, contents=b"", size=None):
 
 
 def watch_run(folders, arguments):
-    """Returns what the program prints, and the files in `folders` that it touched."""
+    """Returns what the program prints, and how often it opened each file that it touched."""
     libc = ctypes.CDLL(None, use_errno=True)
     inotify = libc.inotify_init1(os.O_NONBLOCK)
     watches = {libc.inotify_add_watch(inotify, f.encode(), IN_ALL_EVENTS): f for f in folders}
@@ -25,13 +26,13 @@ def watch_run(folders, arguments):
     run = subprocess.run([os.environ["PROGRAM"], *arguments], capture_output=True, text=True)
     assert (run.returncode, run.stderr) == (1, ""), run
 
-    events, touched = os.read(inotify, 1 << 20), set()
+    events, touched = os.read(inotify, 1 << 20), collections.Counter()
     while events:
         watch, mask, _, size = struct.unpack("iIII", events[:16])
         name, events = events[16 : 16 + size].rstrip(b"\0").decode(), events[16 + size :]
         assert mask & ~(IN_ACCESS | IN_OPEN | IN_CLOSE_NOWRITE | IN_ISDIR) == 0, (name, mask)
         if not mask & IN_ISDIR:
-            touched.add(f"{watches[watch]}/{name}")
+            touched[f"{watches[watch]}/{name}"] += bool(mask & IN_OPEN)
     return run.stdout, touched
 
 
@@ -41,11 +42,13 @@ put("school/art/reef.mp4", size=50_000_000)
 put("school/art/half.mp4", b"a start", size=50_000_000)
 put("school/art/shortcut.url", size=60)
 put("school/art/atlas.pdf.nextcloud", b" ")
+put("school/art/film.mp4.crdownload", b"a start")
+put("school/art/reserved.mp3", bytes(3_000_000))
 put("usb/song.mp3", size=3_000_000)
 os.symlink("../../usb/song.mp3", "school/art/song.mp3")
 os.mkfifo("school/art/pipe")
 
-# These make the program search for copies, and the pointer has the size of a hollow file.
+# These make the program search for copies, and the pointer has the size of two placeholders.
 pointer = f"version https://git-lfs.github.com/spec/v1\noid sha256:{'ab' * 32}\nsize 3000000\n"
 put("school/art/pointer.mp3", pointer.encode())
 put("school/art/web.txt", b"https://school.example/song.mp3")
@@ -53,7 +56,9 @@ put("school/art/web.txt", b"https://school.example/song.mp3")
 report, touched = watch_run(
     ["school/art", "usb"], ["term.csv", "school", "--also", "usb", "--allowance", "1GB"]
 )
-assert touched == {"school/art/notes.txt", "school/art/pointer.mp3", "school/art/web.txt"}, touched
+# It takes one read to find that a file is filled with zeros, and then that's a placeholder too.
+assert touched.pop("school/art/reserved.mp3") == 1, "a file of zeros was opened again"
+assert set(touched) == {f"school/art/{name}" for name in ["notes.txt", "pointer.mp3", "web.txt"]}, touched
 assert "art/half.mp4: only partly stored" in report, report
 assert "art/shortcut.url: hollow" in report, report
 assert "usb/song.mp3: hollow" in report, report
