@@ -42,6 +42,16 @@ test "a damaged shortcut isn't taken for real data" {
   expect read("a.desktop", "[Desktop Entry]\nType=Link") == :unreadable
 }
 
+test "a file with a shortcut's name is never real data" {
+  endings = "url website webloc lnk gdoc gsheet gslides gdraw gform gsite"
+  name = "a.{each(endings.words().list())}"
+  expect read(name, "nonsense", is_whole: each(true, false)) == :unreadable
+}
+
+test "a Google document with no address is known by its id" {
+  expect read("a.gsheet", `{"doc_id": "abc"}`) == :web("https://drive.google.com/open?id=abc")
+}
+
 test "an ordinary file isn't a shortcut" {
   contents = each(
     "",
@@ -80,6 +90,20 @@ test "a Windows link gives its relative path, and is unreadable without one" {
   expect read("a.lnk", link) == :path("../films/café.mp4")
   expect read("a.lnk", windows_link(0x87, "")) == :unreadable
   expect read("a.lnk", link[..each(0..link.size)]) == :unreadable
+}
+
+test "a Windows link may have its path in single bytes" {
+  var link = windows_link(0x08, "")
+  link.truncate(76)
+  link.extend([4, 0, 'a', '\\', 'b', 0xe9])
+  expect read("a.lnk", link) == :path("a/bé")
+}
+
+test "a Mac's binary shortcut may have a short or a long address" {
+  start = concat(["bplist00", [0xd1, 1, 2], "SURL"])
+  long = "http://a.au/{"b".repeat(244)}"
+  expect read("a.webloc", concat([start, [0x5d], "http://a.au/b", [8]])) == :web("http://a.au/b")
+  expect read("a.webloc", concat([start, [0x5f, 0x11, 1, 0], long, [8]])) == :web(long)
 }
 
 test "a Mac's binary files are told apart" {

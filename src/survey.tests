@@ -95,6 +95,21 @@ test "a stub is found by its name, even through a link to the file that it stand
   ]
 }
 
+test "each kind of stub stands for its missing file, and for an empty one" {
+  stub = each(
+    "reef.mp4.nextcloud: sync_stub",
+    "reef.mp4.owncloud: sync_stub",
+    ".reef.mp4.icloud: sync_stub",
+    "reef.mp4.part: unfinished",
+    "reef.mp4.crdownload: unfinished",
+  )
+  put("/school/art/{stub.cut(':').0}", "a start")
+  expect lacks(["art/reef.mp4"]) == ["/school/art/{stub} -1"]
+
+  put("/school/art/reef.mp4", "")
+  expect lacks(["art"]) == ["/school/art/{stub} -1"]
+}
+
 test "an empty file is a placeholder if its format can't be empty" {
   put("/school/art/my notes.txt", "")
   put("/school/art/Atlas.PDF", "")
@@ -106,6 +121,34 @@ test "a file of zeros is a placeholder, but a disc image isn't" {
   put("/school/art/reef.mp4", zeros)
   put("/school/art/atlas.iso", concat([zeros, "\u{1}CD001"]))
   expect lacks(["art"]) == ["/school/art/reef.mp4: zeros 32768"]
+}
+
+test "zeros are looked for in the first 64 KiB, and the file is charged in full" {
+  put("/school/art/late.mp4", concat([List.filled(65_536, u8(0)), "x"]))
+  put("/school/art/in time.mp4", concat([List.filled(65_535, u8(0)), "xx"]))
+  expect lacks(["art"]) == ["/school/art/late.mp4: zeros 65537"]
+}
+
+test "a stand-in that can't be followed is a dead end" {
+  put("/school/art/pointer", "version https://git-lfs.github.com/spec/v1\noid sha256:ab")
+  put("/school/art/damaged.url", "nonsense")
+  put("/school/art/long.url", "https://school.example/{"a".repeat(70_000)}")
+  put("/school/art/long.txt", "https://school.example/{"a".repeat(70_000)}\nand other words")
+  unclear = `unreadable("it's a shortcut, but where it leads isn't clear")`
+  expect lacks(["art"]) == [
+    "/school/art/damaged.url: {unclear}",
+    "/school/art/long.url: {unclear}",
+    `/school/art/pointer: unreadable("it's a damaged pointer")`,
+  ]
+}
+
+test "a folder that can't be listed is a dead end, however it's reached" {
+  put("/school/art/notes", "real")
+  put("/school/art/locked/notes", "real")
+  put_link("/school/music/more", "../art/locked")
+  file_details.chmod("/school/art/locked", 0o100)
+  expect lacks([each("art", "art/locked", "music")])
+    == [`/school/art/locked: unreadable("access is denied")`]
 }
 
 fn put_shortcut(path: Str, address: Str) { put(path, "[InternetShortcut]\nURL={address}\n") }
@@ -216,6 +259,27 @@ test "a search goes on past a folder that it can't look at, and says so" {
   start = survey.explore("/school", "art/reef.mp4")
   expect survey.graph.nodes[survey.graph.end_of(start)].place == "/usb/open/reef.mp4"
   expect survey.copies.skipped.keys() == ["/usb/locked"]
+}
+
+test "a search says so if it can't read a file that may be the copy" {
+  if each(true, false) {
+    put_pointer("/school/art/reef")
+  } else {
+    put_shortcut("/school/art/reef", "https://school.example/reef")
+  }
+
+  put_download("/usb/locked", "real", "https://school.example/reef")
+  file_details.chmod("/usb/locked", 0o000)
+  var survey = Survey.new(given_folders())
+  start = survey.explore("/school", "art/reef")
+  expect survey.graph.nodes[survey.graph.end_of(start)].role is :absent(_, _)
+  expect survey.copies.skipped.keys() == ["/usb/locked"]
+}
+
+test "a stand-in with an annex key's name and size isn't the copy" {
+  put("/school/art/reef.mp4", "/annex/objects/MD5-s4--abc")
+  put("/usb/MD5-s4--abc", each("./ab", "\0\0\0\0"))
+  expect lacks(["art"]) == ["annex:MD5-s4--abc: no_copy 4"]
 }
 
 test "an unfinished download and the empty file beside it are one download" {
