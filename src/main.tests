@@ -1,7 +1,7 @@
 // These tests run the real main on a simulated machine. Its disk has no hollow files, so those are
 // in test/.
 import server/scenarios { CommandResult, run_command, start_command }
-import ./laptop { list_mount }
+import ./laptop { list_mount, put_link }
 
 const term = """
   date,time,lesson,path
@@ -147,6 +147,47 @@ test "a lesson that only leads back to itself isn't ready" with scenarios {
   })
 }
 
+test "a link is reported unless it leads to real data in its own lesson" with scenarios {
+  with_laptop(() => {
+    scenarios.write_file("school/art/red.txt", "red")
+    scenarios.write_file("school/art/old/reef.mp4", "")
+    put_link("school/art/own", "red.txt")
+    put_link("school/art/own folder", "old")
+    put_link("school/art/own placeholder", "old/reef.mp4")
+    put_link("school/art/borrowed", "../maths/sums.txt")
+    expect run_command("term.csv school --allowance 1GB").stdout.contains("""
+      Art: NOT READY until fetched
+          art/borrowed (link) -> maths/sums.txt: here
+          art/old/reef.mp4: empty, which no such file should be
+          art/own placeholder (link) -> art/old/reef.mp4: empty, which no such file should be
+
+      Fetch
+      """)
+  })
+}
+
+test "a place that can't be searched is named, and the survey goes on" with scenarios {
+  with_laptop(() => {
+    scenarios.write_file("school/art/reef.txt", "https://school.example/reef")
+    scenarios.write_file("school/old/reef", "a film")
+    scenarios.main_host().edit_disk(disk => { disk.denied = ["school/old"] })
+    outcome = run_command("term.csv school --allowance 1GB")
+    expect outcome.exit_code == 1 and outcome.stdout.contains("Ready now: 1 of 2 lessons.")
+    expect outcome.stderr == "really-here: /here/school/old: couldn't be searched for copies\n"
+  })
+}
+
+test "a timetable that can't be used is refused before any verdict" with scenarios {
+  with_laptop(() => {
+    scenarios.write_file("empty.csv", "date,lesson,path\n")
+    scenarios.write_file("term.csv.part", term)
+    expect run_command("empty.csv school --allowance 0")
+      == refusal("empty.csv: it lists no lessons")
+    expect run_command("term.csv.part school --allowance 0")
+      == refusal("term.csv.part: it may be a placeholder, so fetch it first")
+  })
+}
+
 test "--from leaves out the lessons that are over" with scenarios {
   with_laptop(() => {
     stdout = run_command("term.csv school --allowance 0 --from 2027-02-02").stdout
@@ -173,5 +214,117 @@ test "a reader that goes away ends the tool with 141" with scenarios {
     process = start_command("term.csv school --allowance 0")
     process.close_output()
     expect process.wait_for_exit(1m) == 141
+  })
+}
+
+// Lesson n has the slots 2n and 2n + 1, and each is a row of the timetable.
+type Slot = Int where 0 <= it < 6
+type Thing = real | zeros | web | link(Slot) | shortcut(Slot) | nothing
+type Day = Int where 1 <= it <= 3
+type Allowance = Int where 0 <= it <= 60
+
+const guess = 7
+
+fn zeros_size(slot: Int) -> Int { 10 + slot }
+
+fn put_thing(slot: Slot, thing: Thing) {
+  path = "school/{slot}"
+  match thing {
+    :real => scenarios.write_file(path, "real")
+    :zeros => scenarios.write_file(path, List.filled(zeros_size(slot), u8(0)))
+    :web => scenarios.write_file(path, "https://school.example/")
+    :link(next) => put_link(path, "{next}")
+    :shortcut(next) => scenarios.write_file(path, "./{next}")
+    :nothing => {}
+  }
+}
+
+type End = here | broken | fetch(place: Text, bytes: Int)
+
+fn model_end(things: [Thing], slot: Int) -> End {
+  var at = slot
+  for _ in 0..things.size {
+    match things[at] {
+      :real => return :here
+      :zeros => return :fetch("{at}", zeros_size(at))
+      :web => return :fetch("https://school.example/", guess)
+      :link(next) | :shortcut(next) => at = next
+      :nothing => return :broken
+    }
+  }
+
+  :broken
+}
+
+// Each lesson's line in the report, and each download as "PLACE for LESSON".
+data Verdicts { lessons: List<Text> = [], fetches: List<Text> = [] }
+
+fn model_verdicts(things: [Thing], days: [Day], allowance: Int) -> Verdicts {
+  var verdicts = Verdicts {}, fetched = Set<Text>(), left = allowance
+  for lesson in [0, 1, 2].sorted_by(lesson => days[lesson]) {
+    title = "2027-02-0{days[lesson]} L{lesson}"
+    ends = [model_end(things, 2 * lesson), model_end(things, 2 * lesson + 1)]
+    var lacking = Map<Text, Int>()
+    for end in ends {
+      if end is :fetch(place, bytes) and not fetched.has(place) { lacking[place] = bytes }
+    }
+
+    cost = lacking.values().sum()
+    if ends.has(:broken) {
+      verdicts.lessons.push("{title}: NOT READY, and fetching alone won't mend it")
+    } else if ends.all(end => end is :here) {
+      verdicts.lessons.push("{title}: ready")
+    } else if cost > left {
+      verdicts.lessons.push("{title}: NOT READY, and {cost - left} B over the allowance")
+    } else {
+      verdicts.lessons.push("{title}: NOT READY until fetched")
+      left -= cost
+      fetched.extend(lacking.keys())
+      verdicts.fetches.append(lacking.keys().map(place => "{place} for {title}"))
+    }
+  }
+
+  verdicts
+}
+
+fn printed_verdicts(stdout: Str) -> Verdicts {
+  var verdicts = Verdicts {}
+  lines = stdout.cut_text("Still lacking").0.lines()
+  for at, line in lines {
+    if line.starts_with("  2027") { verdicts.lessons.push(line.trim()) }
+    if line.trim().starts_with("for ") {
+      place = lines[at - 1].cut_last(' ').1 else panic("a download's line has its rank first")
+      verdicts.fetches.push("{place} {line.trim().cut(',').0}")
+    }
+  }
+
+  verdicts
+}
+
+test "the report and the exit code agree with a plain model" (
+  things: [Thing; 6],
+  days: [Day; 3],
+  allowance: Allowance,
+) with scenarios {
+  with_laptop(() => {
+    var rows = "date,lesson,path\n"
+    for slot, thing in things {
+      put_thing(slot, thing)
+      rows.add("2027-02-0{days[slot / 2]},L{slot / 2},{slot}\n")
+    }
+
+    scenarios.write_file("term.csv", rows)
+    outcome = run_command("term.csv school --allowance {allowance} --guess {guess}")
+    printed = printed_verdicts(outcome.stdout)
+    expected = model_verdicts(things, days, allowance)
+    expect printed.lessons == expected.lessons
+
+    // The list goes lesson by lesson, but a lesson's own downloads may be in any order.
+    expect printed.fetches.sorted() == expected.fetches.sorted()
+    expect printed.fetches.map(fetch => fetch.cut(' ').1)
+      == expected.fetches.map(fetch => fetch.cut(' ').1)
+
+    is_all_ready = expected.lessons.all(line => line.ends_with(": ready"))
+    expect outcome.exit_code == if is_all_ready { 0 } else { 1 }
   })
 }
