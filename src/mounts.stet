@@ -22,7 +22,9 @@ pub fn RemoteDisks.learn(edit self, device: Int) {
   if not @by_device.has(device) { @by_device[device] = remote_devices().has(device) }
 }
 
-fn remote_devices() -> Set<Int> { parse(io.read("/proc/self/mountinfo").utf8_lossy()) }
+const mountinfo_path: Path = "/proc/self/mountinfo"
+
+fn remote_devices() -> Set<Int> { parse(io.read(mountinfo_path).utf8_lossy()) }
 
 // A line is like "36 35 0:52 / /mnt/school rw shared:1 - nfs4 server:/school rw".
 fn parse(mountinfo: Str) -> Set<Int> {
@@ -31,7 +33,7 @@ fn parse(mountinfo: Str) -> Set<Int> {
     (mount, some(source)) = line.cut_text(" - ") else continue
     if not is_remote(source.cut(' ').0) { continue }
     device =
-      device_number(mount.words().get(2) else "") else panic("Linux lists a device for each mount")
+      device_number(mount.words().get(2) else "") else fail io.error(mountinfo_path, :invalid)
     devices.add(device)
   }
 

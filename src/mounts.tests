@@ -28,3 +28,7 @@ test "each kind of local disk is local" {
   kind = each(kinds.words().list())
   expect parse("40 32 0:50 / /mnt/nfs rw - {kind} nfs rw").is_empty()
 }
+
+test "a remote disk with no device number isn't passed over" {
+  expect parse(each(" - nfs", "40 32 x / /mnt rw - nfs school rw")) fails io.Error { .. }
+}
