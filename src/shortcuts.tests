@@ -5,6 +5,7 @@ fn url_file(address: Str) -> Shortcut? { read("/a.url", "[InternetShortcut]\r\nU
 table Sample | name: Str   | contents: Str {
   windows    | "a.url"     | "\u{feff}[DEFAULT]\r\nURL=x\r\n[InternetShortcut]\r\nurl=https://school.example/reef.mp4?a=1&b=2\r\n"
   linux      | "a.desktop" | "#!/usr/bin/env xdg-open\n[Desktop Entry]\nType=Link\nURL = https://school.example/reef.mp4?a=1&b=2"
+  kde        | "a.desktop" | "[Desktop Entry]\nType=Link\nURL[$e]=https://school.example/reef.mp4?a=1&b=2"
   browser    | "a.desktop" | "[Desktop Entry]\nType=Application\nExec=chromium \"--app=https://school.example/reef.mp4?a=1&b=2\""
   mac        | "a.webloc"  | "<?xml?><plist><dict><key>URL</key>\n<string>https://school.example/reef.mp4?a=1&amp;b=2</string>"
   google     | "a.gdoc"    | `{"url": "https:\/\/school.example\/reef.mp4?a=1&b=2"}`
@@ -27,6 +28,17 @@ test "a shortcut to a file on the laptop gives its path" {
     == :path("../b c.html")
   expect read("reef.mp4", "../films/reef.mp4") == :path("../films/reef.mp4")
   expect read("reef.mp4", "/media/reef.mp4\n") == :path("/media/reef.mp4")
+}
+
+test "a file with only an address may have any of the usual schemes" {
+  expect read("reef.mp4", "http://school.example/reef") == :web("http://school.example/reef")
+  expect read("reef.mp4", "file:///media/reef.mp4") == :path("/media/reef.mp4")
+}
+
+test "a page that redirects is a shortcut only if it has up to 4 KiB" {
+  tag = `<meta http-equiv="refresh" content="0;url=b.html">`
+  expect read("a.html", tag + "x".repeat(4096 - tag.size)) == :path("b.html")
+  expect read("a.html", tag + "x".repeat(4097 - tag.size)) is none
 }
 
 test "spellings of one address are the same, and different addresses aren't" {

@@ -4,7 +4,7 @@ import io
 import sha256
 import system { FakeDisk }
 import unix { FileControl, FileInfo }
-import ./laptop { WithHoles, given_folders, put, put_hollow, put_link }
+import ./laptop { WithHoles, given_folders, put, put_hollow, put_link, put_mounts }
 
 with Fs, Disk, FileInfo, FileControl = FakeDisk.new()
 
@@ -81,6 +81,32 @@ test "git's own files are left out" {
   put("/school/art/notes", "real")
   put_link("/school/art/.git/gone", "nowhere")
   expect lacks(["art"]).is_empty()
+
+  name = each(".github", "unit.git", ".hidden")
+  put("/school/art/{name}/reef.mp4", "")
+  expect lacks(["art"]) == ["/school/art/{name}/reef.mp4: empty -1"]
+}
+
+test "no entry of a large folder is passed over" {
+  for n in 0..300 { put("/school/art/{n}.mp4", "") }
+  expect lacks(["art"]).size == 300
+}
+
+test "a file that goes missing after its folder was listed is a dead end" {
+  var folders = given_folders()
+  expect inspect.at_path(edit folders, "/school/gone") is :fault(:missing)
+}
+
+test "a link may spell a given folder as the user did" {
+  put_mounts()
+  put("/disk/term/notes", "real")
+  put_link("/disk/term/art", "/home/term/notes")
+  put_link("/home/term", "/disk/term")
+  var folders = Folders.new()
+  _ = folders.add("/home/term")
+  var survey = Survey.new(folders)
+  start = survey.explore("/disk/term", "art")
+  expect survey.graph.nodes[survey.graph.end_of(start)].role is :local_data
 }
 
 test "a stub is found by its name, even through a link to the file that it stands for" {
@@ -152,6 +178,11 @@ test "a folder that can't be listed is a dead end, however it's reached" {
 }
 
 fn put_shortcut(path: Str, address: Str) { put(path, "[InternetShortcut]\nURL={address}\n") }
+
+test "a shortcut is followed if it has up to 64 KiB" {
+  put("/school/art/reef.txt", "https://school.example/reef".pad_start(65_536))
+  expect lacks(["art"]) == ["https://school.example/reef: online -1"]
+}
 
 test "shortcuts to one address are one download" {
   put_shortcut("/school/art/reef.url", "https://school.example/reef#start")
@@ -233,6 +264,15 @@ test "an annex key with no SHA-256 is found by its name and size" {
   expect lacks(["art"]).is_empty()
 }
 
+test "an annex key with no size is found by its name alone" {
+  key = each("URL--reef", "SHA256--{real_hash}")
+  put("/school/art/reef.mp4", "/annex/objects/{key}")
+  expect lacks(["art"]) == ["annex:{key}: no_copy -1"]
+
+  put("/usb/{key}", "real")
+  expect lacks(["art"]).is_empty()
+}
+
 fn put_download(path: Str, contents: Str, origin: Str) {
   put(path, contents)
   file = io.open_to_write(system.any_path(path))
@@ -286,6 +326,12 @@ test "an unfinished download and the empty file beside it are one download" {
   put("/school/art/reef.mp4", "")
   put("/school/art/reef.mp4.part", "half")
   expect lacks(["art"]) == ["/school/art/reef.mp4.part: unfinished -1"]
+}
+
+test "a hollow file keeps its own size, whatever is beside it" with FileInfo = WithHoles {} {
+  put_hollow("/school/art/reef.mp4", 5000)
+  put("/school/art/reef.mp4.part", "half")
+  expect lacks(["art/reef.mp4"]) == ["/school/art/reef.mp4: hollow 5000"]
 }
 
 test "a folder or a link with a stub's name doesn't stand for a file" {
