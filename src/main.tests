@@ -125,6 +125,45 @@ test "a file with the same name is suggested, but doesn't make the lesson ready"
   })
 }
 
+test "a file is suggested only if it has the size that the placeholder gives" with scenarios {
+  with_laptop(() => {
+    scenarios.write_file("school/art/reef.mp4", List.filled(6, u8(0)))
+    scenarios.write_file("school/cut/reef.mp4", "a fi")
+    expect not run_command("term.csv school --allowance 1kB").stdout.contains("first check")
+
+    scenarios.write_file("school/old/reef.mp4", "a film")
+    expect run_command("term.csv school --allowance 1kB").stdout
+      .contains("first check old/reef.mp4")
+  })
+}
+
+test "a shared download that doesn't fit is listed once" with scenarios {
+  with_laptop(() => {
+    scenarios.write_file("school/maths/reef.txt", "https://school.example/reef")
+    scenarios.write_file("school/art/reef.txt", "https://school.example/reef")
+    expect run_command("term.csv school --allowance 0").stdout.contains("""
+      Still lacking after that
+        1.  ~10.0 MB  https://school.example/reef
+                      for 2027-02-01 09:00 Maths, and 1 other lesson
+                      wanted by maths/reef.txt
+
+      Ready now: 0 of 2 lessons.
+      """)
+  })
+}
+
+test "every --also folder counts, and no other" with scenarios {
+  with_laptop(() => {
+    for disk in ["usb", "card"] {
+      scenarios.write_file("{disk}/notes", "real")
+      put_link("school/art/{disk}", "../../{disk}/notes")
+    }
+
+    expect run_command("term.csv school --allowance 0 --also {each("usb", "card")}").exit_code == 1
+    expect run_command("term.csv school --allowance 0 --also usb --also card").exit_code == 0
+  })
+}
+
 test "a long chain is shortened, and its end is shown" with scenarios {
   with_laptop(() => {
     scenarios.write_file("school/art/reef", "../0")

@@ -35,4 +35,5 @@ expect show(999_949) == "999.9 kB" and show(999_950) == "1.0 MB"
 expect show(i128(Int.max_value()) * 1000) == "9223.4 EB"
 expect SizeOption.read("1.5GB")?.bytes == 1_500_000_000
 expect SizeOption.read("500m")?.bytes == 500_000_000
+expect SizeOption.read("1kB")?.bytes == 1000 and SizeOption.read("1KiB")?.bytes == 1024
 expect SizeOption.read("-1") is none

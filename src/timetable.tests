@@ -18,6 +18,11 @@ test "lessons are sorted by date and time, and ties keep their order" {
   expect names(text) == ["First", "Reading", "Maths", "Zoology", "Art", "Last"]
 }
 
+test "a lesson with no time comes before one at midnight" {
+  expect names("date,time,lesson,path\n2027-02-01,0:00,Stars,a\n2027-02-01,,Reading,a")
+    == ["Reading", "Stars"]
+}
+
 test "rows for the same lesson are joined" {
   lessons = parse("date,lesson,path\n2027-02-01,Art,a\n2027-02-02,Art,b\n2027-02-01,Art,c\n")
   expect lessons.map(lesson => lesson.paths) == [["a", "c"], ["b"]]
