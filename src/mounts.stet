@@ -5,7 +5,11 @@ import io
 // Whether each disk met so far is remote, by the device number that a file's metadata gives.
 pub type RemoteDisks { by_device: Map<Int, Bool> = Map() }
 
-pub fn RemoteDisks.new() -> RemoteDisks { RemoteDisks {} }
+pub fn RemoteDisks.new() -> RemoteDisks {
+  claim every device: Int { result.has(device) }
+
+  RemoteDisks {}
+}
 
 // A disk counts as remote until `learn` has found that it isn't.
 pub fn RemoteDisks.has(self, device: Int) -> Bool { @by_device.get(device) else true }
