@@ -41,8 +41,11 @@
 - A lesson's shortfall is what it lacks, less what's fetched for earlier lessons and what they leave
   of the allowance. Adding that much may not complete it, if an earlier lesson then fits.
 - A partly stored file is charged in full.
+- A file of zeros looks stored, so it takes one read of its start to find. It's not opened again.
 - A disk's kind is looked up when the survey first meets a file on it, so one that's mounted on
   demand is known too. A disk that isn't listed, such as a Btrfs subvolume, is local.
+- If the list of mounts is damaged or can't be read, a file on a disk not yet met can't be checked.
+  It's a dead end, and for the timetable the survey is refused.
 - A FUSE disk counts as remote unless it's a known local kind, such as gocryptfs or NTFS.
 - A place that can't be searched for copies is named on standard error, and the survey goes on.
 - A kB is 1,000 bytes, and a KiB is 1,024.
