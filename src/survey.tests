@@ -328,6 +328,18 @@ test "an unfinished download and the empty file beside it are one download" {
   expect lacks(["art"]) == ["/school/art/reef.mp4.part: unfinished -1"]
 }
 
+test "an empty text file beside its unfinished download isn't real data" {
+  put("/school/art/rainfall.csv", "")
+  put("/school/art/rainfall.csv.part", "half")
+  expect lacks(["art/rainfall.csv"]) == ["/school/art/rainfall.csv.part: unfinished -1"]
+}
+
+test "an empty file isn't the download of an address" {
+  put_shortcut("/school/art/rainfall.url", "https://school.example/rainfall.csv")
+  put_download("/usb/rainfall.csv", "", "https://school.example/rainfall.csv")
+  expect lacks(["art"]) == ["https://school.example/rainfall.csv: online -1"]
+}
+
 test "a hollow file keeps its own size, whatever is beside it" with FileInfo = WithHoles {} {
   put_hollow("/school/art/reef.mp4", 5000)
   put("/school/art/reef.mp4.part", "half")
