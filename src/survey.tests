@@ -136,6 +136,17 @@ test "each kind of stub stands for its missing file, and for an empty one" {
   expect lacks(["art"]) == ["/school/art/{stub} -1"]
 }
 
+test "a file with no bytes leads to its stub, whatever its format and however it's reached" {
+  name = each("reef.mp4", "rainfall.csv", "notes")
+  stub = "/school/art/{name}.{each("part", "nextcloud")}"
+  put(stub, "a start")
+  if each(true, false) { put("/school/art/{name}", "") }
+  put_link("/school/link", "art/{name}")
+  put("/school/shortcut", "./art/{name}")
+  expect lacks([each("art", "art/{name}", "link", "shortcut")]).map(line => line.cut(':').0)
+    == [stub]
+}
+
 test "an empty file is a placeholder if its format can't be empty" {
   put("/school/art/my notes.txt", "")
   put("/school/art/Atlas.PDF", "")
@@ -320,6 +331,14 @@ test "a stand-in with an annex key's name and size isn't the copy" {
   put("/school/art/reef.mp4", "/annex/objects/MD5-s4--abc")
   put("/usb/MD5-s4--abc", each("./ab", "\0\0\0\0"))
   expect lacks(["art"]) == ["annex:MD5-s4--abc: no_copy 4"]
+}
+
+test "a file that says it's the copy is taken for it only if it has data of its own" {
+  address = "https://school.example/reef"
+  put("/school/art/reef", each(address, "/annex/objects/URL--reef"))
+  contents = each("real", "", "\0\0", "./gone", address)
+  put_download("/usb/URL--reef", contents, address)
+  expect lacks(["art"]).is_empty() == (contents == "real")
 }
 
 test "an unfinished download and the empty file beside it are one download" {
