@@ -8,6 +8,12 @@ import ./shortcuts
 
 data StoredFile { path: Text, bytes: ByteCount, id: FileId }
 
+// Whether it could be a copy of something with this size. A download that failed at its start
+// leaves an empty file, so that isn't a copy of something whose size is unknown.
+fn StoredFile.could_have(self, bytes: ByteCount?) -> Bool {
+  if bytes is none { @bytes > 0 } else { bytes == @bytes }
+}
+
 // An index of the stored files, which is filled in only as far as the searches need.
 pub type Copies {
   by_name: Map<Text, List<StoredFile>> = Map(),
@@ -81,9 +87,7 @@ fn Copies.with_hash(edit self, edit folders: Folders, content: Content) -> Text?
 pub fn Copies.named(edit self, edit folders: Folders, name: Str, bytes: ByteCount?) -> Text? {
   @list_files(edit folders)
   files = try @by_name.get(name)
-  files.first_where(
-    file => (bytes is none or bytes == file.bytes) and is_real(edit folders, file.path)
-  )?.path
+  files.first_where(file => file.could_have(bytes) and is_real(edit folders, file.path))?.path
 }
 
 // The path of a file that says that it was downloaded from `address`.
@@ -100,7 +104,7 @@ fn Copies.read_origins(edit self, folders: Folders) {
 
   for _, files in @by_name {
     for file in files {
-      if folders.is_zeros(file.id) { continue }
+      if not file.could_have(none) or folders.is_zeros(file.id) { continue }
       origin = folders.origin_of(file.path) catch _ {
         @skipped.add(file.path)
         continue

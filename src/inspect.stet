@@ -39,16 +39,17 @@ pub fn at_path(edit folders: Folders, path: Str) -> Finding {
 }
 
 fn examine(edit folders: Folders, path: Str) -> Finding {
-  match folders.look(path) {
-    :stored(bytes, file) => examine_contents(edit folders, path, bytes, file)
-    :placeholder(absence, bytes, file) => {
-      // A browser leaves an empty file beside its unfinished download, and they're one fetch.
-      if absence is :empty and in_place_of(edit folders, path) is some(stub) {
-        return :stand_in(:reserved_name, stub)
-      }
+  entry = folders.look(path)
 
-      :placeholder(absence, bytes, file)
-    }
+  // A browser leaves an empty file beside its unfinished download, and they're one fetch.
+  is_empty = entry is :stored(0, _) | :placeholder(:empty, _, _)
+  if is_empty and stub_of(edit folders, path) is some(stub) {
+    return :stand_in(:reserved_name, :path(stub))
+  }
+
+  match entry {
+    :stored(bytes, file) => examine_contents(edit folders, path, bytes, file)
+    :placeholder(absence, bytes, file) => :placeholder(absence, bytes, file)
     :folder => :folder(materials_in(folders, path))
     :link => :stand_in(:link, follow(edit folders, places.parent(path), places.name(path)))
     :special => :fault(:not_a_file)
@@ -105,14 +106,19 @@ pub fn follow(edit folders: Folders, base: Str, written: Str) -> Target {
 
 // What a missing file stands for in an annex, or else the stub that stands for it.
 fn in_place_of(edit folders: Folders, missing: Str) -> Target? {
-  // A folder or a link may have a stub's name too, and what it holds isn't the missing file.
-  claim if result is some(:path(stub)) { last Folders.look(_, stub) returned :placeholder(_, _, _) }
-
   if pointers.annex_content(missing) is some(content) { return :content(content) }
-  for stub in placeholders.stubs_for(missing) {
+  :path(try stub_of(edit folders, missing))
+}
+
+// The path of the stub or unfinished download that stands for a missing or empty file.
+fn stub_of(edit folders: Folders, file: Str) -> Text? {
+  // A folder or a link may have a stub's name too, and what it holds isn't the file.
+  claim if result is some(stub) { last Folders.look(_, stub) returned :placeholder(_, _, _) }
+
+  for stub in placeholders.stubs_for(file) {
     :found(path) = links.resolve(edit folders, "/", stub) else continue
     entry = folders.look(path) catch _ { continue }
-    if entry is :placeholder(_, _, _) { return :path(path) }
+    if entry is :placeholder(_, _, _) { return path }
   }
 
   none
