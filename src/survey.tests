@@ -284,6 +284,19 @@ test "an annex key with no size is found by its name alone" {
   expect lacks(["art"]).is_empty()
 }
 
+test "the half of a download that an annex keeps isn't the copy" {
+  put_link("/school/art/reef.mp4", "../.git/annex/objects/a/b/URL--reef/URL--reef")
+  put("/school/.git/annex/tmp/URL--reef", "half")
+  expect lacks(["art"]) == ["annex:URL--reef: no_copy -1"]
+}
+
+test "a file in an annex that's shorter than its key says isn't real data" {
+  object = ".git/annex/objects/a/b/SHA256E-s4--{real_hash}.mp4"
+  put_link("/school/art/reef.mp4", "../{object}")
+  put("/school/{object}", "re")
+  expect lacks(["art"]) == ["sha256:{real_hash}: no_copy 4"]
+}
+
 fn put_download(path: Str, contents: Str, origin: Str) {
   put(path, contents)
   file = io.open_to_write(system.any_path(path))
