@@ -297,6 +297,33 @@ test "a file in an annex that's shorter than its key says isn't real data" {
   expect lacks(["art"]) == ["sha256:{real_hash}: no_copy 4"]
 }
 
+test "an annexed file is here only if the annex has accepted it, and it's whole" {
+  key = each("SHA256E-s4--{real_hash}.mp4", "MD5E-s4--abc.txt", "URL--reef")
+  object = "objects/a/b/{key}/{key}"
+  if each(true, false) {
+    put_link("/school/art/reef", "../.git/annex/{object}")
+  } else {
+    put("/school/art/reef", "/annex/objects/{key}")
+  }
+
+  place = each(object, "{each("tmp", "othertmp", "bad", "transfer/failed/download/u")}/{key}")
+  contents = each("real", "re", "really")
+  put("/school/.git/annex/{place}", contents)
+
+  // A hash shows that the bytes are right, wherever they are.
+  is_accepted = place == object or key.starts_with("SHA256")
+  is_whole = contents == "real" or key == "URL--reef"
+  expect lacks(["art"]).is_empty() == (is_accepted and is_whole)
+}
+
+test "an empty file in an annex is real data only if its key says that it's empty" {
+  size = each(0, 4)
+  object = ".git/annex/objects/a/b/MD5E-s{size}--abc.txt"
+  put_link("/school/art/notes.txt", "../{object}")
+  put("/school/{object}", "")
+  expect lacks(["art"]).is_empty() == (size == 0)
+}
+
 fn put_download(path: Str, contents: Str, origin: Str) {
   put(path, contents)
   file = io.open_to_write(system.any_path(path))
