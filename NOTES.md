@@ -33,6 +33,8 @@
 - A missing or empty file leads to the stub or unfinished download beside it. A folder with such a
   name, or a link to real data, doesn't stand for the file.
 - An empty file isn't the copy of a web shortcut, or of a pointer that gives no size.
+- An annex's unfinished or rejected file counts as a copy only by its SHA-256. The file that a link
+  leads to in an annex has to have the size in its key, but isn't hashed.
 - A link to a folder makes all of that folder part of the lesson. `.git` folders aren't part of a
   lesson, but are searched for copies.
 - A link to real data inside the lesson's own folder isn't reported.

@@ -21,6 +21,7 @@ pub table StandIn | label: Str {
   pointer         | "pointer"
   local_copy      | "has a copy"
   reserved_name   | "empty"
+  wrong_size      | "wrong size"
 }
 
 // Why data isn't on the laptop, where fetching it would help.

@@ -87,7 +87,11 @@ fn Copies.with_hash(edit self, edit folders: Folders, content: Content) -> Text?
 pub fn Copies.named(edit self, edit folders: Folders, name: Str, bytes: ByteCount?) -> Text? {
   @list_files(edit folders)
   files = try @by_name.get(name)
-  files.first_where(file => file.could_have(bytes) and is_real(edit folders, file.path))?.path
+  files.first_where(file => {
+    file.could_have(bytes)
+      and not pointers.is_annex_leftover(file.path)
+      and is_real(edit folders, file.path)
+  })?.path
 }
 
 // The path of a file that says that it was downloaded from `address`.

@@ -32,6 +32,15 @@ pub type Entry =
   | missing
   | outside
 
+// The size of a file that's known to have all its bytes on the laptop, even if that's none.
+pub fn Entry.stored_size(self) -> ByteCount? {
+  match self {
+    :stored(bytes, _) => bytes
+    :placeholder(:empty, _, _) => 0
+    else => none
+  }
+}
+
 pub fn Folders.new() -> Folders { Folders { roots: [], remote: RemoteDisks.new() } }
 
 // Returns the folder's real path.

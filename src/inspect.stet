@@ -40,11 +40,16 @@ pub fn at_path(edit folders: Folders, path: Str) -> Finding {
 
 fn examine(edit folders: Folders, path: Str) -> Finding {
   entry = folders.look(path)
+  if entry.stored_size() is some(size) {
+    // A file in an annex is named by its key, which says how long it should be.
+    if pointers.annex_content(path) is some(content) and (content.bytes else size) != size {
+      return :stand_in(:wrong_size, :content(content))
+    }
 
-  // A browser leaves an empty file beside its unfinished download, and they're one fetch.
-  is_empty = entry is :stored(0, _) | :placeholder(:empty, _, _)
-  if is_empty and stub_of(edit folders, path) is some(stub) {
-    return :stand_in(:reserved_name, :path(stub))
+    // A browser leaves an empty file beside its unfinished download, and they're one fetch.
+    if size == 0 and stub_of(edit folders, path) is some(stub) {
+      return :stand_in(:reserved_name, :path(stub))
+    }
   }
 
   match entry {

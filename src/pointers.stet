@@ -55,6 +55,11 @@ pub fn annex_content(path: Str) -> Content? {
   Content { name: :annex_key(key), bytes }
 }
 
+// An annex also names unfinished downloads, corrupt files and records of transfers by their keys.
+pub fn is_annex_leftover(path: Str) -> Bool {
+  ["tmp", "othertmp", "bad", "transfer"].any(folder => path.contains("/annex/{folder}/"))
+}
+
 fn sha256_name(hex: Str) -> Name? {
   is_hash = hex.size == 64 and hex.bytes.all(digit => digit.to_digit(16) is not none)
   if is_hash { :sha256(hex.lower_ascii()) } else { none }
