@@ -74,6 +74,26 @@ Lessons
 Ready now: 1 of 2 lessons.
 END
 
+# A downloader reserves the whole length, and the connection drops after the first megabyte.
+mkdir school/reef
+yes | head -c 1000000 > school/reef/reef.mp4
+fallocate -l 5MB school/reef/reef.mp4
+printf 'date,lesson,path\n2027-02-01,Reef,reef\n' > reef.csv
+
+expect_report 1 reef.csv school --allowance 5MB <<END
+Lessons
+  2027-02-01 Reef: NOT READY until fetched
+    reef/reef.mp4: starts or ends with nothing but zeros
+
+Fetch, most urgent first
+  1.    5.0 MB  reef/reef.mp4
+                for 2027-02-01 Reef
+
+Ready now: 0 of 1 lesson.
+Fetching takes 5.0 MB of the 5.0 MB allowance, and completes 1 more.
+Survey again afterwards, since a fetched file may be a stand-in itself.
+END
+
 truncate -s 200 hollow.csv
 expect_report 2 hollow.csv school --allowance 100MB <<END
 really-here: hollow.csv: it may be a placeholder, so fetch it first
