@@ -166,6 +166,21 @@ test "zeros are looked for in the first 64 KiB, and the file is charged in full"
   expect lacks(["art"]) == ["/school/art/late.mp4: zeros 65537"]
 }
 
+test "a reserved file is real data only if less than 64 KiB is left to fill" {
+  name = each("reef.mp4", "Atlas.PDF", "unit.zip")
+  filled = each(1, 65_536, 100_000)
+  left = each(0, 65_535, 65_536, 100_000)
+  put("/school/art/{name}", concat([List.filled(filled, u8('x')), List.filled(left, u8(0))]))
+  lacking: List<Text> = ["/school/art/{name}: zeros {filled + left}"]
+  expect lacks(["art"]) == if left < 65_536 { [] } else { lacking }
+}
+
+test "padding or silence at the end of a file isn't taken for a gap" {
+  name = each("atlas.iso", "song.wav", "blob")
+  put("/school/art/{name}", concat(["header", List.filled(100_000, u8(0))]))
+  expect lacks(["art"]).is_empty()
+}
+
 test "a stand-in that can't be followed is a dead end" {
   put("/school/art/pointer", "version https://git-lfs.github.com/spec/v1\noid sha256:ab")
   put("/school/art/damaged.url", "nonsense")
