@@ -28,7 +28,7 @@ pub table StandIn | label: Str {
 pub table Absence | label: Str {
   hollow          | "hollow, with no stored data"
   partly_stored   | "only partly stored"
-  zeros           | "filled with zeros"
+  zeros           | "starts or ends with nothing but zeros"
   remote_disk     | "on a network or cloud disk"
   empty           | "empty, which no such file should be"
   sync_stub       | "a sync program's stub"

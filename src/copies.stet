@@ -61,7 +61,8 @@ pub fn Copies.with_content(edit self, edit folders: Folders, content: Content) -
 
 // Only files of the right size are hashed, and each at most once.
 fn Copies.with_hash(edit self, edit folders: Folders, content: Content) -> Text? {
-  // Only a file's start shows that it's filled with zeros, and then the rest mustn't be read.
+  // Only a file's start or end shows that it's filled with zeros, and then the rest mustn't be
+  // read.
   claim before Folders.sha256_of(_, path) {
     last inspect.at_path(_, path) returned finding and finding is not :placeholder(_, _, _)
   }

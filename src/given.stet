@@ -15,7 +15,7 @@ import ./plan { ByteCount }
 // `path` has no links in it. `spelling` is what the user wrote.
 type Root { path: Text, spelling: Text, folder: io.Folder }
 
-// `zeros` has the files that looked stored, but turned out to be filled with zeros.
+// `zeros` has the files that looked stored, but turned out to have zeros in place of data.
 pub type Folders { roots: List<Root>, remote: RemoteDisks, zeros: Set<FileId> = Set() }
 
 // The same for all the hard links to one file.
@@ -154,6 +154,13 @@ fn Folders.open_stored(self, path: Str) -> io.File {
 pub fn Folders.read_start(self, path: Str, bytes: Size) -> List<u8> {
   file = @open_stored(path)
   file.read_exact(0, bytes) else fail file.error(:changed)
+}
+
+// The end of a file that `look` found to be stored.
+pub fn Folders.read_end(self, path: Str, bytes: Size) -> List<u8> {
+  file = @open_stored(path)
+  at = Size.of(file.size() - bytes) else fail file.error(:changed)
+  file.read_exact(at, bytes) else fail file.error(:changed)
 }
 
 // In hexadecimal.

@@ -63,14 +63,15 @@ fn examine(edit folders: Folders, path: Str) -> Finding {
   }
 }
 
-// This is enough to get past the 32 KiB of zeros that a disc image starts with.
-const start_size = 64 * 1024
+// How much of a file's start or end is read. It's enough to get past the 32 KiB of zeros that a
+// disc image starts with.
+const sample_size = 64 * 1024
 
 fn examine_contents(edit folders: Folders, path: Str, bytes: ByteCount, file: FileId) -> Finding {
-  start = folders.read_start(path, min(bytes, start_size))
+  start = folders.read_start(path, min(bytes, sample_size))
 
   // Space that's reserved for a download looks stored, and so does a plain copy of a hollow file.
-  if bytes > 0 and start.all(byte => byte == 0) {
+  if is_zeros(start) or has_unfilled_end(folders, path, bytes) {
     folders.note_zeros(file)
     return :placeholder(:zeros, bytes, file)
   }
@@ -80,12 +81,20 @@ fn examine_contents(edit folders: Folders, path: Str, bytes: ByteCount, file: Fi
     return :stand_in(:pointer, :content(content))
   }
 
-  shortcut = shortcuts.read(path, start, is_whole: bytes <= start_size) else return :local_data
+  shortcut = shortcuts.read(path, start, is_whole: bytes <= sample_size) else return :local_data
   match shortcut {
     :web(address) => :stand_in(:shortcut, :web(address))
     :path(written) => :stand_in(:shortcut, follow(edit folders, places.parent(path), written))
     :unreadable => :fault(:unreadable("it's a shortcut, but where it leads isn't clear"))
   }
+}
+
+fn is_zeros(sample: [u8]) -> Bool { not sample.is_empty() and sample.all(byte => byte == 0) }
+
+fn has_unfilled_end(folders: Folders, path: Str, bytes: ByteCount) -> Bool {
+  bytes > sample_size
+    and placeholders.ends_with_data(path)
+    and is_zeros(folders.read_end(path, sample_size))
 }
 
 // Git's own files aren't part of a lesson.

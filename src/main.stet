@@ -30,6 +30,7 @@ claim never uses files except [
   io.real_path,
   file_details.metadata_in,
   file_details.link_target_in,
+  io.File.size,
   io.File.read_exact,
   io.File.read_with,
   FileInfo.get_attribute,

@@ -33,6 +33,13 @@ const never_empty: Set<Text> = Set.of(
     .map(word => Text(word))
 )
 
+// Whether a whole file of this format wouldn't end with a long run of zeros, as a disc image's
+// padding or a recording's silence may.
+pub fn ends_with_data(path: Str) -> Bool {
+  extension = places.extension(path)
+  never_empty.has(extension) and extension != "wav"
+}
+
 // The size of the real file, if the placeholder's own size tells it.
 pub fn real_size(absence: Absence, file: Metadata) -> ByteCount? {
   match absence {
