@@ -228,6 +228,20 @@ test "a chain of several kinds is followed to its end" with FileInfo = WithHoles
   expect lacks(["art"]).is_empty()
 }
 
+test "a link that git has written as a file is still followed" {
+  put("/school/art/reef.mp4", "films/reef.mp4")
+  put("/school/coral.mp4", ".git/annex/objects/a/b/MD5-s4--abc/MD5-s4--abc")
+  expect lacks(["art", "coral.mp4"])
+    == ["/school/art/films/reef.mp4: missing", "annex:MD5-s4--abc: no_copy 4"]
+}
+
+test "an address typed with a capital is a shortcut, and so is a Google map" {
+  put("/school/art/watch.txt", "Https://school.example/reef")
+  put("/school/art/trip.gmap", `{"doc_id": "abc"}`)
+  expect lacks(["art"])
+    == ["https://drive.google.com/open?id=abc: online -1", "https://school.example/reef: online -1"]
+}
+
 test "shortcuts that lead to each other are a dead end" {
   put_shortcut("/school/art/ping.url", "file:///school/art/link")
   put_link("/school/art/link", "pong.url")
