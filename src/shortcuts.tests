@@ -32,7 +32,48 @@ test "a shortcut to a file on the laptop gives its path" {
 
 test "a file with only an address may have any of the usual schemes" {
   expect read("reef.mp4", "http://school.example/reef") == :web("http://school.example/reef")
+  expect read("reef.txt", each("FILE:///media/reef", "file:/media/reef")) == :path("/media/reef")
   expect read("reef.mp4", "file:///media/reef.mp4") == :path("/media/reef.mp4")
+}
+
+type Encoding = utf8 | utf8_with_mark | utf16_little | utf16_big
+
+fn encoded(ascii: Str, encoding: Encoding) -> List<u8> {
+  match encoding {
+    :utf8 => copy ascii.bytes
+    :utf8_with_mark => concat(["\u{feff}", ascii])
+    :utf16_little => concat([[0xff, 0xfe], ascii.bytes.flat_map(byte => [byte, u8(0)])])
+    :utf16_big => concat([[0xfe, 0xff], ascii.bytes.flat_map(byte => [u8(0), byte])])
+  }
+}
+
+test "a file with only an address is a shortcut, however it's typed and saved" {
+  scheme = each("http", "HTTPS", "Https", "ftp", "smb", "davs")
+  text = "{scheme}://school.example/Reef{each("", "\r\n")}"
+  expect read(each("watch.txt", "reef.mp4"), encoded(text, each(Encoding.all)))
+    == :web("{scheme.lower_ascii()}://school.example/Reef")
+}
+
+test "a video with only an address is a shortcut, even if that has a space" {
+  expect read("reef.mp4", "https://school.example/the reef")
+    == :web("https://school.example/the%20reef")
+}
+
+test "a link to a video is followed, wherever it leads and however it's written as a file" {
+  start = each("", "./", "../", "/", "/2027/", "the films/", ".hidden/")
+  target = "{start}{each("reef.mp4", "The Reef.MOV")}"
+  mac_link = "XSym\n{target.size.zero_pad(4)}\n{"0".repeat(32)}\n{target}\n".pad_end(1067)
+  expect read("reef.mp4", each(target, mac_link)) == :path(target)
+}
+
+test "a link into an annex is followed, whatever its format and depth" {
+  target = "{each("", "../")}.git/annex/objects/a/b/MD5-s4--abc/MD5-s4--abc"
+  expect read(each("reef.mp4", "notes.txt", "notes"), target) == :path(target)
+}
+
+test "a file that only mentions another isn't a link" {
+  expect read("notes.txt", each("watch reef.mp4", "reef.mp4", ".git/annex/objects/")) is none
+  expect read("unit.zip", "PK\u{3}\u{4}\0\0reef.mp4") is none
 }
 
 test "a page that redirects is a shortcut only if it has up to 4 KiB" {
@@ -55,7 +96,7 @@ test "a damaged shortcut isn't taken for real data" {
 }
 
 test "a file with a shortcut's name is never real data" {
-  endings = "url website webloc lnk gdoc gsheet gslides gdraw gform gsite"
+  endings = "url website webloc lnk gdoc gsheet gslides gdraw gform gsite gmap gjam gtable gscript glink gvid"
   name = "a.{each(endings.words().list())}"
   expect read(name, "nonsense", is_whole: each(true, false)) == :unreadable
 }
