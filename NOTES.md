@@ -35,6 +35,8 @@
 - An empty file isn't the copy of a web shortcut, or of a pointer that gives no size.
 - An annex's unfinished or rejected file counts as a copy only by its SHA-256. The file that a link
   leads to in an annex has to have the size in its key, but isn't hashed.
+- A file with only a path is a link if that starts with `/`, `./` or `../`, or leads into an annex.
+  Any other path counts only if both it and the file are named as a PDF, video or the like.
 - A link to a folder makes all of that folder part of the lesson. `.git` folders aren't part of a
   lesson, but are searched for copies.
 - A link to real data inside the lesson's own folder isn't reported.

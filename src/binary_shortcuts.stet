@@ -34,6 +34,13 @@ fn from_utf16(bytes: [u8]) -> Text? {
   Text.from_utf16(bytes.chunks(2).filter_map(pair => pair.le16(0)))
 }
 
+// The text of a file that Windows has saved as "Unicode", which starts with a byte-order mark.
+pub fn utf16_text(contents: [u8]) -> Text? {
+  if contents.strip_prefix([0xff, 0xfe]) is some(rest) { return from_utf16(rest) }
+  rest = try contents.strip_prefix([0xfe, 0xff])
+  Text.from_utf16(rest.chunks(2).filter_map(pair => pair.be16(0)))
+}
+
 // The address in a .webloc file. It's a binary property list whose objects start after 8 bytes:
 // a dictionary with one entry, the key "URL", and an ASCII string.
 pub fn mac_web_location(contents: [u8]) -> Str? {

@@ -17,15 +17,17 @@ pub fn suspicion(path: Str, file: Metadata, remote: RemoteDisks) -> Absence? {
   extension = places.extension(path)
   if extension is "nextcloud" | "owncloud" | "icloud" { return :sync_stub }
   if extension is "part" | "crdownload" { return :unfinished }
-  if file.size == 0 and never_empty.has(extension) { return :empty }
+  if file.size == 0 and has_header(path) { return :empty }
   if file.size > 0 and file.blocks == 0 { return :hollow }
   if file.blocks < file.size.ceil_div(512) { return :partly_stored }
   if remote.has(file.device) { return :remote_disk }
   none
 }
 
-// An empty text file may be meant, but these formats all have a header.
-const never_empty: Set<Text> = Set.of(
+// A text file may be empty, or hold one line, on purpose. But these formats all have a header.
+pub fn has_header(path: Str) -> Bool { formats_with_header.has(places.extension(path)) }
+
+const formats_with_header: Set<Text> = Set.of(
   """
     pdf epub doc docx ppt pptx xls xlsx odt odp ods zip h5p sb3
     mp4 m4v mkv mov avi webm mp3 m4a ogg opus wav flac jpg jpeg png gif webp svg
@@ -35,10 +37,7 @@ const never_empty: Set<Text> = Set.of(
 
 // Whether a whole file of this format wouldn't end with a long run of zeros, as a disc image's
 // padding or a recording's silence may.
-pub fn ends_with_data(path: Str) -> Bool {
-  extension = places.extension(path)
-  never_empty.has(extension) and extension != "wav"
-}
+pub fn ends_with_data(path: Str) -> Bool { has_header(path) and places.extension(path) != "wav" }
 
 // The size of the real file, if the placeholder's own size tells it.
 pub fn real_size(absence: Absence, file: Metadata) -> ByteCount? {

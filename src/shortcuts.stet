@@ -3,7 +3,9 @@ import html
 import json
 import system
 import ./binary_shortcuts as binary
+import ./placeholders
 import ./places
+import ./pointers
 
 pub type Shortcut =
   | web(address: Text)  // in the form that `web_address` gives
@@ -23,13 +25,14 @@ pub fn read(path: Str, contents: [u8], is_whole: Bool = true) -> Shortcut? {
     return if is_named_as_shortcut(path) { :unreadable } else { none }
   }
 
-  decoded = system.decode_file_name(contents)
+  decoded = binary.utf16_text(contents) else system.decode_file_name(contents)
   text = decoded.trim_prefix("\u{feff}").trim()
   found = internet_shortcut(text)
     else desktop_entry(text)
     else web_location(text)
     else redirect_page(text)
-    else bare_address(text)
+    else mac_link(text)
+    else bare_address(path, text)
   if found is some(shortcut) { return shortcut }
   if is_google_document(path) { return google_document(text) else :unreadable }
   if is_named_as_shortcut(path) { :unreadable } else { none }
@@ -40,7 +43,8 @@ fn is_named_as_shortcut(path: Str) -> Bool {
 }
 
 fn is_google_document(path: Str) -> Bool {
-  places.extension(path) is "gdoc" | "gsheet" | "gslides" | "gdraw" | "gform" | "gsite"
+  places.extension(path) is "gdoc" | "gsheet" | "gslides" | "gdraw" | "gform" | "gsite" | "gmap"
+    | "gjam" | "gtable" | "gscript" | "glink" | "gvid"
 }
 
 // Windows' .url file.
@@ -62,7 +66,7 @@ fn desktop_entry(text: Str) -> Shortcut? {
 
   command = try ini_value(text, section, "Exec")
   words = command.words().map(word => word.trim_chars(quotes).trim_prefix("--app="))
-  to_address(try words.first_where(word => is_http(word)))
+  to_address(try words.first_where(word => is_online(word)))
 }
 
 const quotes = ascii_set(`"'`)
@@ -115,19 +119,35 @@ fn redirect_page(text: Str) -> Shortcut? {
   none
 }
 
-// A file that holds one address or path and nothing else, as a link does when git or a zip has put
-// it on a disk that has no links.
-fn bare_address(text: Str) -> Shortcut? {
-  if text.has('\n') { return none }
-  if (is_http(text) and not text.has(' ')) or text.starts_with("file://") {
-    return to_address(text)
-  }
-
-  is_absolute = text.starts_with("/") and (text.get(1) else 0).is_letter() and text.count("/") > 1
-  if is_absolute or text.starts_with("../") or text.starts_with("./") { :path(text) } else { none }
+// What a Mac writes for a link on a disk that has none: "XSym", a size, a checksum and the target.
+fn mac_link(text: Str) -> Shortcut? {
+  if not text.starts_with("XSym\n") { return none }
+  :path(text.lines().get(3) else return :unreadable)
 }
 
-fn is_http(text: Str) -> Bool { text.starts_with("http://") or text.starts_with("https://") }
+// A file that holds one address or path and nothing else, as a link does when git or a zip has put
+// it on a disk that has no links.
+fn bare_address(path: Str, text: Str) -> Shortcut? {
+  if text.has('\n') { return none }
+
+  // A line of text may be somebody's note, but not in a file that's named as a video or the like.
+  is_no_note = placeholders.has_header(path)
+  if text.lower_ascii().starts_with("file:/") { return to_address(text) }
+  if is_online(text) and (is_no_note or not text.has(' ')) { return to_address(text) }
+
+  is_path = (text.starts_with("/") and (text.get(1) else 0).is_letter() and text.count("/") > 1)
+    or text.starts_with("../")
+    or text.starts_with("./")
+    or (text.starts_with(".git/") and pointers.annex_content(text) is not none)
+    or (is_no_note and placeholders.has_header(text) and text.bytes.all(byte => byte >= ' '))
+  if is_path { :path(text) } else { none }
+}
+
+fn is_online(text: Str) -> Bool {
+  (scheme, some(_)) = text.cut_text("://") else return false
+  scheme.lower_ascii() is "http" | "https" | "ftp" | "ftps" | "sftp" | "smb" | "dav" | "davs"
+    | "rtsp" | "rtmp"
+}
 
 fn to_address(written: Str) -> Shortcut {
   if written.is_empty() { return :unreadable }
