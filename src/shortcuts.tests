@@ -76,6 +76,24 @@ test "a file that only mentions another isn't a link" {
   expect read("unit.zip", "PK\u{3}\u{4}\0\0reef.mp4") is none
 }
 
+test "a redirect is read as a browser would read it" {
+  tag = each(
+    `<meta id="urlRedirect" http-equiv="refresh" content="0; url=https://school.example/Cook's">`,
+    `<meta http-equiv="refresh" content="0; https://school.example/Cook's">`,
+    `<meta http-equiv="refresh" content="0.5, URL = &quot;https://school.example/Cook's&quot;">`,
+    `<meta content=0;url=https://school.example/Cook's http-equiv=refresh>`,
+    `<meta http-equiv="refresh" content="0; url=//school.example/Cook's">`,
+    `<meta http-equiv="refresh" content="0; url=https://school.example/Cook's">`,
+  )
+  expect read("a.html", tag) == :web("https://school.example/Cook's")
+}
+
+test "a redirect that a browser wouldn't see isn't followed" {
+  tag = `<meta http-equiv="refresh" content="0; url=old.html">`
+  page = each("<!-- {tag} -->", "<textarea>{tag}</textarea>", "<script>tag = '{tag}'</script>")
+  expect read("a.html", "<html>{page}<p>Today's lesson") is none
+}
+
 test "a page that redirects is a shortcut only if it has up to 4 KiB" {
   tag = `<meta http-equiv="refresh" content="0;url=b.html">`
   expect read("a.html", tag + "x".repeat(4096 - tag.size)) == :path("b.html")
