@@ -103,20 +103,33 @@ const max_redirect_size = 4096
 // A page with <meta http-equiv="refresh" content="0; url=ADDRESS">.
 fn redirect_page(text: Str) -> Shortcut? {
   if text.size > max_redirect_size or not text.starts_with("<") { return none }
-  for piece in text.split('<') {
-    tag = piece.cut('>').0
-    lower = tag.lower_ascii()
-    if not (lower.starts_with("meta") and lower.contains("http-equiv")) { continue }
-    at = lower.find_bytes("url") else continue
-    after = tag[at + 3..].trim_start().strip_prefix("=") else continue
-    if not lower.contains("refresh") { continue }
+  for token in html.tokens(text) {
+    :start(tag) = token else continue
+    is_refresh = (tag.get("http-equiv") else "").equals_no_case_ascii("refresh")
+    if tag.name != "meta" or not is_refresh { continue }
 
-    written = after.trim_start().trim_prefix("'").split_in(quotes).first() else ""
-    address = html.unescape_attribute(written.trim())
+    address = refresh_address(tag.get("content") else "") else continue
+    if address.starts_with("//") { return to_address("https:{address}") }
     return if address.contains(":") { to_address(address) } else { url_path(address) }
   }
 
   none
+}
+
+const delay_digits = ascii_set("0123456789.")
+const separators = ascii_set(";, \t\r\n")
+
+// What follows the delay. It may have "url=" before it, and quotes around it.
+fn refresh_address(content: Str) -> Text? {
+  trimmed = content.trim()
+  rest = trimmed[trimmed.skip(trimmed.skip(0, delay_digits), separators)..]
+  if rest.is_empty() { return none }
+
+  (label, value) = rest.cut('=')
+  address = if label.trim().equals_no_case_ascii("url") { (value else "").trim() } else { rest }
+  if address.strip_prefix("'") is some(quoted) { return quoted.cut('\'').0.trim() }
+  if address.strip_prefix(`"`) is some(quoted) { return quoted.cut('"').0.trim() }
+  address
 }
 
 // What a Mac writes for a link on a disk that has none: "XSym", a size, a checksum and the target.
