@@ -62,3 +62,12 @@ assert set(touched) == {f"school/art/{name}" for name in ["notes.txt", "pointer.
 assert "art/half.mp4: only partly stored" in report, report
 assert "art/shortcut.url: hollow" in report, report
 assert "usb/song.mp3: hollow" in report, report
+
+# However many stand-ins share a name, the searches for their copies open each only a few times.
+for kind, contents in [("web", "https://school.example/{}/reef.txt"), ("local", "./gone{}")]:
+    units = [f"{kind}/art/{n}" for n in range(30)]
+    for n, unit in enumerate(units):
+        put(f"{unit}/reef.txt", contents.format(n).encode())
+        put(f"{unit}/old/reef.txt.nextcloud", b" ")
+    _, touched = watch_run(units, ["term.csv", kind, "--allowance", "0"])
+    assert max(touched.values()) <= 3, touched.most_common(1)
