@@ -20,6 +20,8 @@ pub type Copies {
   unhashed_by_size: Map<ByteCount, List<Text>> = Map(),
   by_content: Map<Content, Text> = Map(),
   by_origin: Map<Text, List<Text>> = Map(),
+  // Thousands of stand-ins may share a name, such as index.html, so each search is made once.
+  found_by_name: Map<(Text, ByteCount?), Text?> = Map(),
   has_listed: Bool = false,
   has_read_origins: Bool = false,
   // Paths that couldn't be searched, so a copy there would be missed.
@@ -87,12 +89,18 @@ fn Copies.with_hash(edit self, edit folders: Folders, content: Content) -> Text?
 // The path of real data with this name, and with this size if that's known.
 pub fn Copies.named(edit self, edit folders: Folders, name: Str, bytes: ByteCount?) -> Text? {
   @list_files(edit folders)
+  search = (Text(name), bytes)
+  if @found_by_name.get(search) is some(known) { return known }
+
   files = try @by_name.get(name)
-  files.first_where(file => {
+  found: Text? = files.first_where(file => {
     file.could_have(bytes)
       and not pointers.is_annex_leftover(file.path)
       and is_real(edit folders, file.path)
   })?.path
+
+  @found_by_name[search] = found
+  found
 }
 
 // The path of a file that says that it was downloaded from `address`.
