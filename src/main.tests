@@ -164,6 +164,15 @@ test "every --also folder counts, and no other" with scenarios {
   })
 }
 
+test "a link may reach an --also folder by the name that the user gave it" with scenarios {
+  with_laptop(() => {
+    scenarios.write_file("media/usb/notes", "real")
+    put_link("/here/stick", "media/usb")
+    put_link("school/art/notes", "../../stick/notes")
+    expect run_command("term.csv school --allowance 0 --also /here/stick").exit_code == 0
+  })
+}
+
 test "a long chain is shortened, and its end is shown" with scenarios {
   with_laptop(() => {
     scenarios.write_file("school/art/reef", "../0")
