@@ -75,3 +75,21 @@ test "a path leads where the system says that it does" (first: Route, second: Ro
     }
   }
 }
+
+test "a folder that was given through a link is reached by any path that the system accepts" {
+  put("/media/usb/notes", "real")
+  put("/school/art/file", "real")
+  put_link("/home/stick", "../media/usb")
+  put_link("/school/films", "/media/usb")
+  var folders = given_folders()
+  _ = folders.add("/home/stick")
+  way = each("", "/.", "..", "./..", "art/../..", "films/../..")
+  path =
+    "{way}/home/stick{each("", "/notes", "/../usb/notes", "/../../school/art/file", "s/notes")}"
+  whole = if path.starts_with("/") { path } else { "/school/{path}" }
+  expected: Text? = io.real_path(system.any_path(whole)) catch _ { none }
+  match resolve(edit folders, "/school", path) {
+    :found(found) => expect expected == found
+    :dead_end(_, _) => expect expected is none
+  }
+}
