@@ -29,7 +29,15 @@ pub fn resolve(edit folders: Folders, base: Str, target: Str) -> Destination {
     match entry {
       :folder => walk.current = path
       :missing => return walk.dead_end(path, :missing)
-      :outside => return walk.dead_end(path, :outside)
+      :outside => {
+        // It may be the link by which the user named a given folder.
+        wanted = walk.whole_path(path)
+        if folders.respell(wanted) == wanted { return :dead_end(wanted, :outside) }
+        links_followed += 1
+        if links_followed > max_links { return :dead_end(path, :loops) }
+        walk.pending.clear()
+        walk.turn_toward(folders, wanted)
+      }
       :stored(_, _) | :placeholder(_, _, _) | :special => {
         return if walk.pending.is_empty() { :found(path) } else { walk.dead_end(path, :missing) }
       }
@@ -59,7 +67,11 @@ fn Walk.turn_toward(edit self, folders: Folders, target: Str) {
 
 // The dead end names the whole path that was wanted, and not only the part that was reached.
 fn Walk.dead_end(self, reached: Str, take fault: Fault) -> Destination {
+  :dead_end(@whole_path(reached), fault)
+}
+
+fn Walk.whole_path(self, reached: Str) -> Text {
   var path = Text(reached)
   for name in reverse @pending { path = places.join(path, name) }
-  :dead_end(path, fault)
+  path
 }
