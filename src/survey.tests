@@ -428,6 +428,11 @@ test "an empty file isn't the download of an address" {
   expect lacks(["art"]) == ["https://school.example/rainfall.csv: online -1"]
 }
 
+test "a hollow unfinished download is charged its length" with FileInfo = WithHoles {} {
+  put_hollow("/school/art/reef.mp4.part", 5000)
+  expect lacks(["art"]) == ["/school/art/reef.mp4.part: unfinished 5000"]
+}
+
 test "a hollow file keeps its own size, whatever is beside it" with FileInfo = WithHoles {} {
   put_hollow("/school/art/reef.mp4", 5000)
   put("/school/art/reef.mp4.part", "half")
