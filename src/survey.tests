@@ -433,6 +433,19 @@ test "a hollow unfinished download is charged its length" with FileInfo = WithHo
   expect lacks(["art"]) == ["/school/art/reef.mp4.part: unfinished 5000"]
 }
 
+test "a download with gaps costs its length, by any name" with FileInfo = WithHoles {} {
+  ending = each("", ".part", ".crdownload")
+  put_hollow("/school/art/reef.mp4{ending}", 5000, blocks: each(0, 1, 9))
+  var survey = Survey.new(given_folders())
+  start = survey.explore("/school", each("art", "art/reef.mp4"))
+  expect survey.graph.demand([start], 1).downloads.map(download => download.bytes) == [5000]
+}
+
+test "a stub's own length is never taken for the file's" with FileInfo = WithHoles {} {
+  put_hollow("/school/art/reef.mp4.nextcloud", 1)
+  expect lacks(["art"]) == ["/school/art/reef.mp4.nextcloud: sync_stub -1"]
+}
+
 test "a hollow file keeps its own size, whatever is beside it" with FileInfo = WithHoles {} {
   put_hollow("/school/art/reef.mp4", 5000)
   put("/school/art/reef.mp4.part", "half")
