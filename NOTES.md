@@ -45,7 +45,8 @@
   are charged separately, since only reading the file could show that they match.
 - A lesson's shortfall is what it lacks, less what's fetched for earlier lessons and what they leave
   of the allowance. Adding that much may not complete it, if an earlier lesson then fits.
-- A partly stored file is charged in full.
+- A partly stored file is charged in full, even if it's named as an unfinished download. Any other
+  unfinished download is charged the guess.
 - A file of zeros looks stored, so it takes a read of its start or end to find. It's not opened
   again. The end isn't checked for a .wav, a disc image or an unknown format, which may be padded.
 - A disk's kind is looked up when the survey first meets a file on it, so one that's mounted on

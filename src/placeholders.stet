@@ -19,10 +19,12 @@ pub fn suspicion(path: Str, file: Metadata, remote: RemoteDisks) -> Absence? {
   if extension is "part" | "crdownload" { return :unfinished }
   if file.size == 0 and has_header(path) { return :empty }
   if file.size > 0 and file.blocks == 0 { return :hollow }
-  if file.blocks < file.size.ceil_div(512) { return :partly_stored }
+  if has_gaps(file) { return :partly_stored }
   if remote.has(file.device) { return :remote_disk }
   none
 }
+
+fn has_gaps(file: Metadata) -> Bool { file.blocks < file.size.ceil_div(512) }
 
 // A text file may be empty, or hold one line, on purpose. But these formats all have a header.
 pub fn has_header(path: Str) -> Bool { formats_with_header.has(places.extension(path)) }
@@ -43,6 +45,8 @@ pub fn ends_with_data(path: Str) -> Bool { has_header(path) and places.extension
 pub fn real_size(absence: Absence, file: Metadata) -> ByteCount? {
   match absence {
     :hollow | :partly_stored | :zeros | :remote_disk => file.size
+    // A download that has gaps was given its length at the start.
+    :unfinished if has_gaps(file) => file.size
     :empty | :sync_stub | :unfinished | :online | :no_copy => none
   }
 }
