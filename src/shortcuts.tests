@@ -106,6 +106,11 @@ test "spellings of one address are the same, and different addresses aren't" {
   expect web_address("https://school.example/#/unit/1") == "https://school.example/#/unit/1"
 }
 
+test "a name and password in an address keep their case" {
+  expect web_address("https://Pupil:PassWord@School.Example/A")
+    == "https://Pupil:PassWord@school.example/A"
+}
+
 test "a damaged shortcut isn't taken for real data" {
   expect read(each("a.url", "a.webloc", "a.gdoc"), each("", "nonsense", "\{}")) == :unreadable
   expect url_file(each("", "mailto:teacher@school.example", "https://")) == :unreadable
