@@ -111,6 +111,13 @@ test "a name and password in an address keep their case" {
     == "https://Pupil:PassWord@school.example/A"
 }
 
+test "only the scheme and the host of an address change case" {
+  user = each("", "Pupil@", "Pupil:Pass@Word@")
+  rest = each("/", "/A@B", "/?To=A@B", "/#/Unit")
+  expect web_address("HTTPS://{user}School.Example:8443{rest}")
+    == "https://{user}school.example:8443{rest}"
+}
+
 test "a damaged shortcut isn't taken for real data" {
   expect read(each("a.url", "a.webloc", "a.gdoc"), each("", "nonsense", "\{}")) == :unreadable
   expect url_file(each("", "mailto:teacher@school.example", "https://")) == :unreadable
