@@ -195,6 +195,7 @@ pub fn web_address(written: Str) -> Text? {
 
   (path, fragment) = rest[host_size..].cut('#')
   route = if fragment is some(part) and part.contains("/") { "#{part}" } else { "" }
-  site = "{scheme}://{rest[..host_size]}".lower_ascii()
+  user_size = (rest[..host_size].find_last('@') else -1) + 1
+  site = "{scheme.lower_ascii()}://{rest[..user_size]}{rest[user_size..host_size].lower_ascii()}"
   "{site}/{path.trim_prefix("/").replace(" ", "%20")}{route}"
 }
