@@ -214,6 +214,15 @@ test "a link is reported unless it leads to real data in its own lesson" with sc
   })
 }
 
+test "a missing file that has a stub isn't reported as a link" with scenarios {
+  with_laptop(() => {
+    scenarios.write_file("term.csv", "date,lesson,path\n2027-02-01,Art,art/reef.mp4")
+    scenarios.write_file("school/art/reef.mp4.nextcloud", " ")
+    expect run_command("term.csv school --allowance 0").stdout.lines()[2]
+      == "    art/reef.mp4 (missing) -> art/reef.mp4.nextcloud: a sync program's stub"
+  })
+}
+
 test "a place that can't be searched is named, and the survey goes on" with scenarios {
   with_laptop(() => {
     scenarios.write_file("school/art/reef.txt", "https://school.example/reef")
