@@ -147,6 +147,21 @@ test "a file with no bytes leads to its stub, whatever its format and however it
     == [stub]
 }
 
+test "a lesson's path is called a link exactly when it goes through one" {
+  put("/school/art/reef.mp4.part", "half")
+  put("/school/art/empty.mp4", "")
+  put("/school/art/empty.mp4.part", "half")
+  put_link("/school/art/song.mp3", "song.mp3.part")
+  put("/school/art/song.mp3.part", "half")
+  put_link("/school/music", "art")
+  folder = each("art", "music")
+  name = each("reef.mp4", "empty.mp4", "song.mp3", "gone.mp4")
+  var survey = Survey.new(given_folders())
+  start = survey.explore("/school", "{folder}/{name}")
+  is_link = survey.graph.nodes[start].role is :stand_in(:link, _)
+  expect is_link == (folder == "music" or name == "song.mp3")
+}
+
 test "an empty file is a placeholder if its format can't be empty" {
   put("/school/art/my notes.txt", "")
   put("/school/art/Atlas.PDF", "")
