@@ -21,6 +21,7 @@ pub table StandIn | label: Str {
   pointer         | "pointer"
   local_copy      | "has a copy"
   reserved_name   | "empty"
+  missing         | "missing"
   wrong_size      | "wrong size"
 }
 

@@ -27,10 +27,13 @@ pub fn Survey.explore(edit self, base: Str, written: Str) -> NodeId {
     @graph.set_role(folder, :folder(entries))
   }
 
-  // If the path itself goes through a link, that's the lesson's first stand-in.
+  // If the path itself goes through a link, or has only a stub, that's the lesson's first stand-in.
   named = places.as_written(base, written)
   if named == places.as_written(base, target.place()) { return start }
-  @graph.add(named, :stand_in(:link, start))
+
+  // It fails at a link on the way.
+  is_missing = (@folders.look(named) is :missing) catch _ { false }
+  @graph.add(named, :stand_in(if is_missing { :missing } else { :link }, start))
 }
 
 // Follows a chain of stand-ins to its end, and then adds them from the last to the first.
