@@ -30,9 +30,11 @@ pub fn at_path(edit folders: Folders, path: Str) -> Finding {
   // Real data is a stored file that could be read, and that neither reader took for a stand-in.
   claim if result is :local_data {
     Folders.look(_, path) returned :stored(_, _)
-      and Folders.read_start(_, path, _) returned _
-      and pointers.read returned none
-      and shortcuts.read returned none
+      and any Folders.read_start(_, opened, _) returned start {
+        opened == path
+          and pointers.read(start) returned none
+          and shortcuts.read(path, start, _) returned none
+      }
   }
 
   examine(edit folders, path) catch e { :fault(:unreadable("{e.reason}")) }
