@@ -10,6 +10,23 @@
   other mistake would start a download, or leave the pupil without the lesson.
 - **Is a file with the same name elsewhere the real thing?** Not without a hash or a recorded
   address to show it. The report suggests it, but the lesson isn't ready and the download is charged.
+- **Is an empty file real data?** It is, unless it has a stub beside it or its format has a header,
+  since a blank page may be meant. So a lesson with only a `.gitkeep` is ready. Refusing empty files
+  would hold such a lesson back for good.
+- **Which name gives a file's format?** The last in its chain. So a link `reef.mp4` to an empty
+  `blob` is ready, and so is a `.gdoc` pointer whose copy in Git LFS's store has no ending.
+- **Is a page that redirects by a script, or has over 4 KiB, a shortcut?** It isn't, since it may
+  have a lesson of its own. So it's ready, though a browser may leave it at once.
+- **Is a one-line script such as `./game --level 1` a path?** It's taken for one, and is a dead end.
+  The other mistake would pass over a link that has a space in it.
+- **Are 9p, virtiofs, and a local FUSE kind on top of a cloud disk remote?** They count as local, so
+  their files are read and may be called ready. A virtual machine's share may hold a cloud drive,
+  but counting it as remote would list everything on an ordinary share as a download.
+- **Does a link that's on a network disk count, if it leads to local data?** It does, since its chain
+  ends on the laptop. Offline, the pupil has to open the file where the report shows it.
+- **May the survey read the working folder?** It doesn't, so if a given folder is itself a link,
+  other links can go through that name only if the user gives it as an absolute path. Otherwise
+  they're called outside.
 
 ## Rules that must always hold
 1. The survey never opens or reads a file that it suspects is a hollow placeholder.
@@ -41,8 +58,9 @@
   lesson, but are searched for copies.
 - A link to real data inside the lesson's own folder isn't reported.
 - Downloads are the same if they have the same inode, the same hash and size, or the same address
-  apart from its fragment and the case of its host. A hollow file and a pointer to the same bytes
-  are charged separately, since only reading the file could show that they match.
+  apart from its fragment and the case of its host. A fragment with a `/` is a web app's route, and
+  does count. A hollow file and a pointer to the same bytes are charged separately, since only
+  reading the file could show that they match.
 - A lesson's shortfall is what it lacks, less what's fetched for earlier lessons and what they leave
   of the allowance. Adding that much may not complete it, if an earlier lesson then fits.
 - A partly stored file is charged in full, even if it's named as an unfinished download. Any other

@@ -31,7 +31,7 @@ pub fn Survey.explore(edit self, base: Str, written: Str) -> NodeId {
   named = places.as_written(base, written)
   if named == places.as_written(base, target.place()) { return start }
 
-  // It fails at a link on the way.
+  // A look follows no link, so it fails if there's one on the way.
   is_missing = (@folders.look(named) is :missing) catch _ { false }
   @graph.add(named, :stand_in(if is_missing { :missing } else { :link }, start))
 }
