@@ -11,8 +11,7 @@
 - **Is a file with the same name elsewhere the real thing?** Not without a hash or a recorded
   address to show it. The report suggests it, but the lesson isn't ready and the download is charged.
 - **Is an empty file real data?** It is, unless it has a stub beside it or its format has a header,
-  since a blank page may be meant. So a lesson with only a `.gitkeep` is ready. Refusing empty files
-  would hold such a lesson back for good.
+  since a blank page may be meant.
 - **Which name gives a file's format?** The last in its chain. So a link `reef.mp4` to an empty
   `blob` is ready, and so is a `.gdoc` pointer whose copy in Git LFS's store has no ending.
 - **Is a page that redirects by a script, or has over 4 KiB, a shortcut?** It isn't, since it may
@@ -30,7 +29,8 @@
 
 ## Rules that must always hold
 1. The survey never opens or reads a file that it suspects is a hollow placeholder.
-2. A lesson is called ready only when every chain of stand-ins in it ends at real local data.
+2. A lesson is called ready only when it has real material, and every chain of stand-ins in it ends
+   at real local data.
 3. A file that several lessons need is listed once, and charged to the allowance once.
 4. The list never costs more than the allowance.
 5. The list has all that's known to be absent from each lesson that it says it completes, and
@@ -46,7 +46,10 @@
 - A dead end keeps a lesson from being ready, and none of the allowance goes to that lesson. Dead
   ends are a missing file, a loop, a place outside the given folders, a pipe or a device, a damaged
   shortcut or pointer, a Mac alias, a `.lnk` with no relative path, and a file that can't be read.
-- A folder with no files is a dead end if the timetable or a stand-in names it.
+- A folder with no files, or only housekeeping files, is a dead end if the timetable or a stand-in
+  names it.
+- A link with a housekeeping name is housekeeping too, unless it leads to a folder in the given
+  folders. An entry with such a name that can't be checked is a dead end, since it may be a folder.
 - A missing or empty file leads to the stub or unfinished download beside it. A folder with such a
   name, or a link to real data, doesn't stand for the file.
 - An empty file isn't the copy of a web shortcut, or of a pointer that gives no size.

@@ -57,7 +57,7 @@ fn examine(edit folders: Folders, path: Str) -> Finding {
   match entry {
     :stored(bytes, file) => examine_contents(edit folders, path, bytes, file)
     :placeholder(absence, bytes, file) => :placeholder(absence, bytes, file)
-    :folder => :folder(materials_in(folders, path))
+    :folder => :folder(folders.list(path).filter(inner => is_material(edit folders, inner)))
     :link => :stand_in(:link, follow(edit folders, places.parent(path), places.name(path)))
     :special => :fault(:not_a_file)
     :missing => :fault(:missing)
@@ -99,9 +99,30 @@ fn has_unfilled_end(folders: Folders, path: Str, bytes: ByteCount) -> Bool {
     and is_zeros(folders.read_end(path, sample_size))
 }
 
-// Git's own files aren't part of a lesson.
-fn materials_in(folders: Folders, folder: Str) -> List<Text> {
-  folders.list(folder).filter(path => places.name(path) != ".git")
+// Whether a folder's entry is part of a lesson. Git's own files aren't, nor are housekeeping files.
+fn is_material(edit folders: Folders, path: Str) -> Bool {
+  name = places.name(path)
+  if name == ".git" { return false }
+  not is_housekeeping_name(name) or may_be_folder(edit folders, path)
+}
+
+const housekeeping_names: List<Text> = [
+  ".gitkeep", ".keep", ".gitignore", ".gitattributes", ".directory", ".DS_Store", "Thumbs.db",
+  "desktop.ini",
+]
+
+fn is_housekeeping_name(name: Str) -> Bool {
+  // ._reef.mp4.icloud is the stub of _reef.mp4.
+  if name.starts_with("._") { return places.extension(name) != "icloud" }
+  housekeeping_names.any(known => name.equals_no_case_ascii(known))
+}
+
+// Whether `path` is a folder, leads to one, or can't be checked.
+fn may_be_folder(edit folders: Folders, path: Str) -> Bool {
+  match links.resolve(edit folders, places.parent(path), places.name(path)) {
+    :found(end) => (folders.look(end) is :folder) catch _ { true }
+    :dead_end(_, fault) => fault is :unreadable(_)
+  }
 }
 
 // What the path `written` names, starting from the folder `base`.
@@ -140,12 +161,13 @@ fn stub_of(edit folders: Folders, file: Str) -> Text? {
   none
 }
 
-// Whether there's nothing but folders at `top` and below it.
+// Whether `top` is a folder with no materials but other folders, however deep.
 fn is_empty_folder(edit folders: Folders, top: Str) -> Bool {
   var pending: List<Text> = [top]
   while pending.pop() is some(path) {
+    if path != top and not is_material(edit folders, path) { continue }
     if folders.look(path) is not :folder { return false }
-    pending.append(materials_in(folders, path))
+    pending.append(folders.list(path))
   }
 
   true
