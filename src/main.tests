@@ -347,6 +347,38 @@ test "a stub, a file that's named and any other hidden file aren't housekeeping"
   })
 }
 
+test "an empty file is absent only for the lessons that reach it as a video" with scenarios {
+  rows = ["2027-02-01,English,english", "2027-02-02,Science,science", "2027-02-03,Art,art"]
+  with_school(rows, () => {
+    scenarios.write_file("school/store/blob", "")
+    scenarios.write_file("school/english/page.txt", "../store/blob")
+    scenarios.write_file("school/science/reef.mp4", "../store/blob")
+    scenarios.write_file("school/art/coral.mp4", "../store/blob")
+    expect run_command("term.csv school --allowance 50MB") == CommandResult {
+      exit_code: 1,
+      stdout: """
+        Lessons
+          2027-02-01 English: ready
+            english/page.txt (shortcut) -> store/blob: here
+          2027-02-02 Science: NOT READY until fetched
+            science/reef.mp4 (shortcut) -> store/blob: empty, which no such file should be
+          2027-02-03 Art: NOT READY until fetched
+            art/coral.mp4 (shortcut) -> store/blob: empty, which no such file should be
+
+        Fetch, most urgent first
+          1.  ~10.0 MB  store/blob
+                        for 2027-02-02 Science, and 1 other lesson
+
+        Ready now: 1 of 3 lessons.
+        Fetching takes 10.0 MB of the 50.0 MB allowance, and completes 2 more.
+        Survey again afterwards, since a fetched file may be a stand-in itself.
+        A size with ~ is a guess (see --guess), and the real download may be larger.
+
+        """,
+    }
+  })
+}
+
 // Lesson n has the slots 2n and 2n + 1, and each is a row of the timetable.
 type Slot = Int where 0 <= it < 6
 type Thing = real | zeros | web | link(Slot) | shortcut(Slot) | nothing

@@ -224,6 +224,12 @@ test "an empty file is a placeholder if its format can't be empty" {
   expect lacks(["art"]) == ["/school/art/Atlas.PDF: empty -1"]
 }
 
+test "a video that's a link to an empty file with no ending is absent" {
+  put("/usb/blob", "")
+  put_link("/school/art/reef.mp4", "/usb/blob")
+  expect lacks(["art"]) == ["/usb/blob: empty -1"]
+}
+
 test "a file of zeros is a placeholder, but a disc image isn't" {
   zeros = List.filled(32 * 1024, u8(0))
   put("/school/art/reef.mp4", zeros)
