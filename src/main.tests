@@ -381,7 +381,7 @@ test "an empty file is absent only for the lessons that reach it as a video" wit
 
 // Lesson n has the slots 2n and 2n + 1, and each is a row of the timetable.
 type Slot = Int where 0 <= it < 6
-type Thing = real | zeros | web | link(Slot) | shortcut(Slot) | nothing
+type Thing = real | empty | zeros | web | link(Slot) | shortcut(Slot) | nothing
 type Day = Int where 1 <= it <= 3
 type Allowance = Int where 0 <= it <= 60
 
@@ -389,14 +389,21 @@ const guess = 7
 
 fn zeros_size(slot: Int) -> Int { 10 + slot }
 
+fn is_video(slot: Int) -> Bool { slot % 2 == 1 }
+
+fn slot_name(slot: Int) -> Text {
+  if is_video(slot) { "{slot}.mp4" } else { "{slot}" }
+}
+
 fn put_thing(slot: Slot, thing: Thing) {
-  path = "school/{slot}"
+  path = "school/{slot_name(slot)}"
   match thing {
     :real => scenarios.write_file(path, "real")
+    :empty => scenarios.write_file(path, "")
     :zeros => scenarios.write_file(path, List.filled(zeros_size(slot), u8(0)))
     :web => scenarios.write_file(path, "https://school.example/")
-    :link(next) => put_link(path, "{next}")
-    :shortcut(next) => scenarios.write_file(path, "./{next}")
+    :link(next) => put_link(path, slot_name(next))
+    :shortcut(next) => scenarios.write_file(path, "./{slot_name(next)}")
     :nothing => {}
   }
 }
@@ -404,11 +411,13 @@ fn put_thing(slot: Slot, thing: Thing) {
 type End = here | broken | fetch(place: Text, bytes: Int)
 
 fn model_end(things: [Thing], slot: Int) -> End {
-  var at = slot
+  var at = slot, has_video = false
   for _ in 0..things.size {
+    if is_video(at) { has_video = true }
     match things[at] {
       :real => return :here
-      :zeros => return :fetch("{at}", zeros_size(at))
+      :empty => return if has_video { :fetch(slot_name(at), guess) } else { :here }
+      :zeros => return :fetch(slot_name(at), zeros_size(at))
       :web => return :fetch("https://school.example/", guess)
       :link(next) | :shortcut(next) => at = next
       :nothing => return :broken
@@ -472,7 +481,7 @@ test "the report and the exit code agree with a plain model" (
     var rows = "date,lesson,path\n"
     for slot, thing in things {
       put_thing(slot, thing)
-      rows.add("2027-02-0{days[slot / 2]},L{slot / 2},{slot}\n")
+      rows.add("2027-02-0{days[slot / 2]},L{slot / 2},{slot_name(slot)}\n")
     }
 
     scenarios.write_file("term.csv", rows)

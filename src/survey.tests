@@ -540,19 +540,80 @@ test "a folder or a link with a stub's name doesn't stand for a file" {
   expect lacks(["music/song.mp3"]) == ["/school/music/song.mp3: missing"]
 }
 
-type Slot = Int where 0 <= it < 6
-type Thing = nothing | real | hollow | web(Slot) | link(Slot) | shortcut(Slot)
+test "an empty file is absent from exactly the chains that have a video's name before it" {
+  put("/usb/blob", "")
+  var paths = List<Text>(), next = "/usb/blob"
+  for lesson in 0..3 {
+    path = "/school/{lesson}/{each("page.txt", "reef.mp4")}"
+    if each(true, false) { put_link(path, next) } else { put_shortcut(path, "file://{next}") }
+    paths.push(path)
+    next = path
+  }
 
-// There are three lessons, with two slots each.
-fn slot_path(slot: Int) -> Text { "/school/{slot / 2}/{slot}" }
+  // The lessons share one chain, so what's found for one mustn't settle it for another.
+  var survey = Survey.new(given_folders()), downloads = Set<NodeId>()
+  is_named_directly = each(true, false)
+  for lesson in each([0, 1, 2], [2, 1, 0], [1, 0, 2], [1, 2, 0]) {
+    start = survey.explore("/school", if is_named_directly { paths[lesson] } else { "{lesson}" })
+    demand = survey.graph.demand([start], 7)
+    has_video = paths[..lesson + 1].any(path => path.ends_with(".mp4"))
+    guessed: List<Text> = ["/usb/blob 7"]
+    expect not demand.is_blocked
+    expect demand.downloads.map(one => "{survey.graph.nodes[one.id].place} {one.bytes}")
+      == if has_video { guessed } else { [] }
+    downloads.extend(demand.downloads.map(one => one.id))
+  }
+
+  expect downloads.size <= 1
+}
+
+test "no kind of stand-in for a video or the like can end at an empty file" {
+  put("/usb/blob", "")
+  path = "/school/art/{each("reef.mp4", "Atlas.PDF", "unit.zip")}"
+  hash = codec.hex(sha256.sha256(""))
+  if each(true, false) {
+    put_link(path, "../.git/annex/objects/a/b/SHA256-s0--{hash}")
+  } else {
+    put(
+      path,
+      each(
+        "../../usb/blob",
+        "[InternetShortcut]\nURL=file:///usb/blob",
+        "version https://git-lfs.github.com/spec/v1\noid sha256:{hash}\nsize 0\n",
+        "/annex/objects/SHA256-s0--{hash}",
+      ),
+    )
+  }
+
+  expect lacks([each("art", path)]) == ["/usb/blob: empty -1"]
+}
+
+test "a folder's name says nothing of the empty files in it" {
+  put("/usb/unit/blank", "")
+  put_link("/school/art/unit.zip", "/usb/unit")
+  put_link("/school/music/blank", "../art/unit.zip/blank")
+  expect lacks([each("art", "art/unit.zip", "art/unit.zip/blank", "music")]).is_empty()
+}
+
+type Slot = Int where 0 <= it < 6
+type Thing = nothing | real | empty | hollow | web(Slot) | link(Slot) | shortcut(Slot)
+
+// There are three lessons, with two slots each. The second of each is named as a video.
+fn is_video(slot: Int) -> Bool { slot % 2 == 1 }
+
+fn slot_path(slot: Int) -> Text {
+  "/school/{slot / 2}/{slot}{if is_video(slot) { ".mp4" } else { "" }}"
+}
 
 // What the chain from `slot` ends at: "here", "broken", or the name of something to fetch.
 fn model_end(things: [Thing], slot: Int) -> Text {
-  var at = slot
+  var at = slot, has_video = false
   for _ in 0..things.size {
+    if is_video(at) { has_video = true }
     match things[at] {
       :nothing => return "broken"
       :real => return "here"
+      :empty => return if has_video { slot_path(at) } else { "here" }
       :hollow => return slot_path(at)
       :web(page) => return "https://school.example/{page}"
       :link(next) | :shortcut(next) => at = next
@@ -568,6 +629,7 @@ test "each lesson lacks what a plain model says" (things: [Thing; 6]) with FileI
     match thing {
       :nothing => {}
       :real => put(path, "real")
+      :empty => put(path, "")
       :hollow => put_hollow(path, 600)
       :web(page) => put_shortcut(path, "https://school.example/{page}")
       :link(next) => put_link(path, slot_path(next))
