@@ -12,8 +12,8 @@
   address to show it. The report suggests it, but the lesson isn't ready and the download is charged.
 - **Is an empty file real data?** It is, unless it has a stub beside it or its format has a header,
   since a blank page may be meant.
-- **Which name gives a file's format?** The last in its chain. So a link `reef.mp4` to an empty
-  `blob` is ready, and so is a `.gdoc` pointer whose copy in Git LFS's store has no ending.
+- **Which name gives a file's format?** The last in its chain, unless the file is empty. So a `.gdoc`
+  pointer whose copy in Git LFS's store has no ending is ready.
 - **Is a page that redirects by a script, or has over 4 KiB, a shortcut?** It isn't, since it may
   have a lesson of its own. So it's ready, though a browser may leave it at once.
 - **Is a one-line script such as `./game --level 1` a path?** It's taken for one, and is a dead end.
@@ -31,7 +31,8 @@
 1. The survey never opens or reads a file that it suspects is a hollow placeholder.
 2. A lesson is called ready only when it has real material, and every chain of stand-ins in it ends
    at real local data.
-3. A file that several lessons need is listed once, and charged to the allowance once.
+3. A file that several lessons need is listed once, and charged to the allowance once, by whatever
+   names they reach it.
 4. The list never costs more than the allowance.
 5. The list has all that's known to be absent from each lesson that it says it completes, and
    nothing else.
@@ -52,6 +53,9 @@
   folders. An entry with such a name that can't be checked is a dead end, since it may be a folder.
 - A missing or empty file leads to the stub or unfinished download beside it. A folder with such a
   name, or a link to real data, doesn't stand for the file.
+- An empty file that's reached as a PDF, video or the like is listed once, under its own path, at
+  the guess. A link to a folder doesn't pass its name on to the files in it. On a remote disk it's a
+  download by any name, so the first chain that reaches it settles its label and its size.
 - An empty file isn't the copy of a web shortcut, or of a pointer that gives no size.
 - An annex's unfinished or rejected file counts as a copy only by its SHA-256. The file that a link
   leads to in an annex has to have the size in its key, but isn't hashed.

@@ -130,5 +130,5 @@ fn Copies.read_origins(edit self, folders: Folders) {
 }
 
 fn is_real(edit folders: Folders, path: Str) -> Bool {
-  inspect.at_path(edit folders, path) is :local_data
+  inspect.at_path(edit folders, path) is :local_data(_, _)
 }

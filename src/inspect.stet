@@ -18,17 +18,21 @@ pub fn Target.place(self) -> Text {
   }
 }
 
+// Where a stand-in or the timetable leads. It `needs_data` if it goes by way of a name like a PDF's
+// or a video's, since an empty file is no such thing.
+pub data Lead { target: Target, needs_data: Bool = false }
+
 pub type Finding =
-  | local_data
+  | local_data(bytes: ByteCount, FileId)
   | folder(entries: List<Text>)
-  | stand_in(StandIn, Target)
+  | stand_in(StandIn, Lead)
   | placeholder(Absence, bytes: ByteCount?, FileId)
   | absent(Absence, bytes: ByteCount?)
   | fault(Fault)
 
 pub fn at_path(edit folders: Folders, path: Str) -> Finding {
   // Real data is a stored file that could be read, and that neither reader took for a stand-in.
-  claim if result is :local_data {
+  claim if result is :local_data(_, _) {
     Folders.look(_, path) returned :stored(_, _)
       and any Folders.read_start(_, opened, _) returned start {
         opened == path
@@ -45,12 +49,12 @@ fn examine(edit folders: Folders, path: Str) -> Finding {
   if entry.stored_size() is some(size) {
     // A file in an annex is named by its key, which says how long it should be.
     if pointers.annex_content(path) is some(content) and (content.bytes else size) != size {
-      return :stand_in(:wrong_size, :content(content))
+      return :stand_in(:wrong_size, Lead { target: :content(content) })
     }
 
     // A browser leaves an empty file beside its unfinished download, and they're one fetch.
     if size == 0 and stub_of(edit folders, path) is some(stub) {
-      return :stand_in(:reserved_name, :path(stub))
+      return :stand_in(:reserved_name, Lead { target: :path(stub) })
     }
   }
 
@@ -80,12 +84,13 @@ fn examine_contents(edit folders: Folders, path: Str, bytes: ByteCount, file: Fi
 
   if pointers.read(start) is some(pointer) {
     :valid(content) = pointer else return :fault(:unreadable("it's a damaged pointer"))
-    return :stand_in(:pointer, :content(content))
+    return :stand_in(:pointer, Lead { target: :content(content) })
   }
 
-  shortcut = shortcuts.read(path, start, is_whole: bytes <= sample_size) else return :local_data
+  shortcut =
+    shortcuts.read(path, start, is_whole: bytes <= sample_size) else return :local_data(bytes, file)
   match shortcut {
-    :web(address) => :stand_in(:shortcut, :web(address))
+    :web(address) => :stand_in(:shortcut, Lead { target: :web(address) })
     :path(written) => :stand_in(:shortcut, follow(edit folders, places.parent(path), written))
     :unreadable => :fault(:unreadable("it's a shortcut, but where it leads isn't clear"))
   }
@@ -126,8 +131,17 @@ fn may_be_folder(edit folders: Folders, path: Str) -> Bool {
 }
 
 // What the path `written` names, starting from the folder `base`.
-pub fn follow(edit folders: Folders, base: Str, written: Str) -> Target {
-  match links.resolve(edit folders, base, written) {
+pub fn follow(edit folders: Folders, base: Str, written: Str) -> Lead {
+  var needs_data = false
+  destination = links.resolve_with(edit folders, base, written, link => {
+    if placeholders.has_header(link) { needs_data = true }
+  })
+
+  Lead { target: target_at(edit folders, destination), needs_data }
+}
+
+fn target_at(edit folders: Folders, destination: links.Destination) -> Target {
+  match destination {
     :dead_end(path, :missing) => in_place_of(edit folders, path) else :dead_end(path, :missing)
     :dead_end(path, fault) => :dead_end(path, fault)
     :found(path) => {

@@ -10,6 +10,17 @@ pub type Destination = found(path: Text) | dead_end(path: Text, Fault)
 
 // Where `target` leads from the folder `base`, whose own path has no links in it.
 pub fn resolve(edit folders: Folders, base: Str, target: Str) -> Destination {
+  resolve_with(edit folders, base, target, _ => {})
+}
+
+// It calls `on_link` with each link that stands for the destination, and not for a folder on the
+// way.
+pub fn resolve_with(
+  edit folders: Folders,
+  base: Str,
+  target: Str,
+  on_link: fn(Str),
+) -> Destination {
   var walk = Walk { current: base, pending: [] }, links_followed = 0
   walk.turn_toward(folders, target)
   while walk.pending.pop() is some(name) {
@@ -48,6 +59,7 @@ pub fn resolve(edit folders: Folders, base: Str, target: Str) -> Destination {
           return walk.dead_end(path, :unreadable("{e.reason}"))
         }
 
+        if walk.pending.is_empty() { on_link(path) }
         walk.turn_toward(folders, next)
       }
     }

@@ -4,13 +4,15 @@ import io
 import sha256
 import system { FakeDisk }
 import unix { FileControl, FileInfo }
-import ./laptop { WithHoles, given_folders, put, put_hollow, put_link, put_mounts }
+import ./laptop { WithHoles, given_folders, list_mount, put, put_hollow, put_link, put_mounts }
 
 with Fs, Disk, FileInfo, FileControl = FakeDisk.new()
 
-// What the lessons at `paths` lack between them, as the place and role of each such node.
-fn lacks(paths: [Str]) -> List<Text> {
+// What the lessons at `paths` lack between them, as the place and role of each such node. The
+// disk that holds `remote` is a network's.
+fn lacks(paths: [Str], remote: Str? = none) -> List<Text> {
   var survey = Survey.new(given_folders()), starts = List<NodeId>()
+  if remote is some(path) { list_mount(path, "nfs4") }
   for path in paths { starts.push(survey.explore("/school", path)) }
   survey.graph.reach(starts)
     .filter_map(id => {
@@ -228,6 +230,29 @@ test "a video that's a link to an empty file with no ending is absent" {
   put("/usb/blob", "")
   put_link("/school/art/reef.mp4", "/usb/blob")
   expect lacks(["art"]) == ["/usb/blob: empty -1"]
+}
+
+test "an empty file that's otherwise a dead end is absent as a video" {
+  blob = each("/usb/blob", "/usb/blob.url")
+  put(blob, "")
+  if blob == "/usb/blob" { file_details.chmod("/usb/blob", 0o000) }
+  put_link("/school/art/reef.mp4", blob)
+  put_link("/school/music/page.txt", blob)
+  expect lacks(["art"]) == ["{blob}: empty -1"]
+  expect lacks(["music"]) is [line] and line.starts_with("{blob}: unreadable")
+}
+
+test "an empty file that's a download by any name is listed once" {
+  put("/usb/blob", "")
+  put_link("/school/art/reef.mp4", "/usb/blob")
+  put_link("/school/music/page.txt", "/usb/blob")
+  put("/usb/blob.part", "half")
+  expect lacks(["art", "music"]) == ["/usb/blob.part: unfinished -1"]
+
+  io.remove("/usb/blob.part")
+  Fs.mount("/usb")
+  expect lacks([each("art", "art/reef.mp4"), "music"], remote: "/usb") == ["/usb/blob: empty -1"]
+  expect lacks(["music", "art"], remote: "/usb") == ["/usb/blob: remote_disk 0"]
 }
 
 test "a file of zeros is a placeholder, but a disc image isn't" {
