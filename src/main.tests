@@ -379,6 +379,41 @@ test "an empty file is absent only for the lessons that reach it as a video" wit
   })
 }
 
+test "a pointer with a byte-order mark is followed" with scenarios {
+  rows = ["2027-02-01,Science,science", "2027-02-02,Music,music"]
+  with_school(rows, () => {
+    scenarios.write_file(
+      "school/science/reef.mp4",
+      "\u{feff}version https://git-lfs.github.com/spec/v1\r\noid sha256:aaaaaaaaaaaaaaaaaaaaaaaaaaaaaaaaaaaaaaaaaaaaaaaaaaaaaaaaaaaaaaaa\r\nsize 30000000\r\n",
+    )
+    scenarios.write_file(
+      "school/music/song.txt",
+      "\u{feff}/annex/objects/SHA256E-s22--c5009a274fc5a7a6ff76d37402912e0dc47041de896a7a8992013d3f5dba4d85.txt\n",
+    )
+    scenarios.write_file("school/store/words.txt", "the words of the song\n")
+    expect run_command("term.csv school --allowance 50MB") == CommandResult {
+      exit_code: 1,
+      stdout: """
+        Lessons
+          2027-02-01 Science: NOT READY until fetched
+            science/reef.mp4 (pointer) -> sha256:aaaaaaaaaaaaaaaaaaaaaaaaaaaaaaaaaaaaaaaaaaaaaaaaaaaaaaaaaaaaaaaa: not in the given folders
+          2027-02-02 Music: ready
+            music/song.txt (pointer) -> sha256:c5009a274fc5a7a6ff76d37402912e0dc47041de896a7a8992013d3f5dba4d85 (has a copy) -> store/words.txt: here
+
+        Fetch, most urgent first
+          1.   30.0 MB  sha256:aaaaaaaaaaaaaaaaaaaaaaaaaaaaaaaaaaaaaaaaaaaaaaaaaaaaaaaaaaaaaaaa
+                        for 2027-02-01 Science
+                        wanted by science/reef.mp4
+
+        Ready now: 1 of 2 lessons.
+        Fetching takes 30.0 MB of the 50.0 MB allowance, and completes 1 more.
+        Survey again afterwards, since a fetched file may be a stand-in itself.
+
+        """,
+    }
+  })
+}
+
 // Lesson n has the slots 2n and 2n + 1, and each is a row of the timetable.
 type Slot = Int where 0 <= it < 6
 type Thing = real | empty | zeros | web | link(Slot) | shortcut(Slot) | nothing
