@@ -12,6 +12,18 @@ fn with_folders_made(path: Str) -> Path {
 
 pub fn put(path: Str, contents: [u8]) { io.save(with_folders_made(path), contents) }
 
+// The ways that an editor may save a text.
+pub type Encoding = utf8 | utf8_with_mark | utf16_little | utf16_big
+
+pub fn encoded(ascii: Str, encoding: Encoding) -> List<u8> {
+  match encoding {
+    :utf8 => copy ascii.bytes
+    :utf8_with_mark => concat(["\u{feff}", ascii])
+    :utf16_little => concat([[0xff, 0xfe], ascii.bytes.flat_map(byte => [byte, u8(0)])])
+    :utf16_big => concat([[0xfe, 0xff], ascii.bytes.flat_map(byte => [u8(0), byte])])
+  }
+}
+
 // Makes a file of `size` bytes, of which `WithHoles` says that only `blocks` are stored.
 pub fn put_hollow(path: Str, size: Size, blocks: u8 = 0) {
   put(path, List.filled(size, u8('?')))

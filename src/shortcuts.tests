@@ -1,3 +1,5 @@
+import ./laptop { Encoding, encoded }
+
 const reef = Shortcut.web("https://school.example/reef.mp4?a=1&b=2")
 
 fn url_file(address: Str) -> Shortcut? { read("/a.url", "[InternetShortcut]\r\nURL={address}\r\n") }
@@ -34,17 +36,6 @@ test "a file with only an address may have any of the usual schemes" {
   expect read("reef.mp4", "http://school.example/reef") == :web("http://school.example/reef")
   expect read("reef.txt", each("FILE:///media/reef", "file:/media/reef")) == :path("/media/reef")
   expect read("reef.mp4", "file:///media/reef.mp4") == :path("/media/reef.mp4")
-}
-
-type Encoding = utf8 | utf8_with_mark | utf16_little | utf16_big
-
-fn encoded(ascii: Str, encoding: Encoding) -> List<u8> {
-  match encoding {
-    :utf8 => copy ascii.bytes
-    :utf8_with_mark => concat(["\u{feff}", ascii])
-    :utf16_little => concat([[0xff, 0xfe], ascii.bytes.flat_map(byte => [byte, u8(0)])])
-    :utf16_big => concat([[0xfe, 0xff], ascii.bytes.flat_map(byte => [u8(0), byte])])
-  }
 }
 
 test "a file with only an address is a shortcut, however it's typed and saved" {
