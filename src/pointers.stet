@@ -1,4 +1,5 @@
 // Recognizes the pointers of Git LFS and git-annex, which name a file by what's in it.
+import ./binary_shortcuts as binary
 import ./places
 import ./plan { ByteCount }
 
@@ -17,8 +18,13 @@ pub fn Content.place(self) -> Text {
 
 pub type Pointer = valid(Content) | damaged
 
-// Returns none for an ordinary file.
+// Returns none for an ordinary file. An editor may have saved a pointer with a byte-order mark.
 pub fn read(contents: [u8]) -> Pointer? {
+  if binary.utf16_text(contents) is some(text) { return read_unmarked(text) }
+  read_unmarked(contents.strip_prefix("\u{feff}") else contents)
+}
+
+fn read_unmarked(contents: [u8]) -> Pointer? {
   content = if contents.starts_with("version https://git-lfs.github.com/spec/") {
     lfs_content(contents.utf8_lossy())
   } else if contents.starts_with("/annex/objects/") {
