@@ -414,6 +414,55 @@ test "a pointer with a byte-order mark is followed" with scenarios {
   })
 }
 
+test "a launcher that opens a file is a shortcut to it" with scenarios {
+  rows = [
+    "2027-02-01,Science,science", "2027-02-02,Music,music", "2027-02-03,Maths,maths",
+    "2027-02-04,Quiz,quiz",
+  ]
+  with_school(rows, () => {
+    scenarios.write_file(
+      "school/science/play.desktop",
+      "[Desktop Entry]\nType=Application\nName=Lesson\nExec=vlc \"/no-such-stick/coral reef.mp4\"\n",
+    )
+    scenarios.write_file(
+      "school/music/play.desktop",
+      "[Desktop Entry]\nType=Application\nName=Lesson\nExec=/usr/bin/vlc --loop file:///no-such-stick/a%20song.mp3\n",
+    )
+    scenarios.write_file(
+      "school/maths/game.desktop",
+      "[Desktop Entry]\nType=Application\nName=Lesson\nExec=/usr/bin/gcompris --fullscreen %U\n",
+    )
+    scenarios.write_file(
+      "school/quiz/quiz.desktop",
+      "[Desktop Entry]\nType=Application\nName=Lesson\nExec=env /usr/bin/firefox https://school.example/quiz\n",
+    )
+    expect run_command("term.csv school --allowance 50MB") == CommandResult {
+      exit_code: 1,
+      stdout: """
+        Lessons
+          2027-02-01 Science: NOT READY, and fetching alone won't mend it
+            science/play.desktop (shortcut) -> /no-such-stick/coral reef.mp4: outside the given folders (see --also)
+          2027-02-02 Music: NOT READY, and fetching alone won't mend it
+            music/play.desktop (shortcut) -> /no-such-stick/a song.mp3: outside the given folders (see --also)
+          2027-02-03 Maths: ready
+          2027-02-04 Quiz: NOT READY until fetched
+            quiz/quiz.desktop (shortcut) -> https://school.example/quiz: only online
+
+        Fetch, most urgent first
+          1.  ~10.0 MB  https://school.example/quiz
+                        for 2027-02-04 Quiz
+                        wanted by quiz/quiz.desktop
+
+        Ready now: 1 of 4 lessons.
+        Fetching takes 10.0 MB of the 50.0 MB allowance, and completes 1 more.
+        Survey again afterwards, since a fetched file may be a stand-in itself.
+        A size with ~ is a guess (see --guess), and the real download may be larger.
+
+        """,
+    }
+  })
+}
+
 // Lesson n has the slots 2n and 2n + 1, and each is a row of the timetable.
 type Slot = Int where 0 <= it < 6
 type Thing = real | empty | zeros | web | link(Slot) | shortcut(Slot) | nothing
