@@ -32,6 +32,50 @@ test "a shortcut to a file on the laptop gives its path" {
   expect read("reef.mp4", "/media/reef.mp4\n") == :path("/media/reef.mp4")
 }
 
+fn launcher(command: Str) -> Shortcut? {
+  read("/a.desktop", "[Desktop Entry]\nType=Application\nExec={command}\nIcon=/icons/a.png\n")
+}
+
+// A word of a launcher's command, and the file or address that it names, if any.
+table Word    | written: Str                   | path: Str          | address: Str {
+  name        | "vlc"                          | ""                 | ""
+  option      | "--skin=/usr/skin"             | ""                 | ""
+  field       | "%U"                           | ""                 | ""
+  relative    | "films/reef.mp4"               | ""                 | ""
+  blank       | `""`                           | ""                 | ""
+  title       | `"tides /part 2"`              | ""                 | ""
+  long_option | `--title="tides /part 2"`      | ""                 | ""
+  absolute    | "/usb/100%20"                  | "/usb/100%20"      | ""
+  apostrophe  | "/usb/Cook's"                  | "/usb/Cook's"      | ""
+  quoted      | `"/usb/coral  reef"`           | "/usb/coral  reef" | ""
+  part_quoted | `/usb/"my films"/a`            | "/usb/my films/a"  | ""
+  url         | "file:///usb/a%20song"         | "/usb/a song"      | ""
+  quoted_url  | `"FILE:/usb/b song"`           | "/usb/b song"      | ""
+  online      | "https://school.example/"      | ""                 | "https://school.example/"
+  in_script   | `"firefox https://a.example/"` | ""                 | "https://a.example/"
+}
+
+test "a launcher leads to its address, or else to the first file that its program is given" (
+  words: List<Word>,
+  is_spaced_out: Bool,
+) {
+  program = each("vlc", "/usr/bin/vlc", `"/opt/my /player"`)
+  gap = if is_spaced_out { " \t " } else { " " }
+  found = launcher("{program}{gap}{words.map(word => word.written).join(gap)}")
+  if words.first_where(word => word.address != "") is some(word) {
+    expect found == :web(word.address)
+  } else if words.first_where(word => word.path != "") is some(word) {
+    expect found == :path(word.path)
+  } else {
+    expect found is none
+  }
+}
+
+test "a launcher whose file is written badly isn't taken for real data" {
+  expect launcher(`vlc "/usb/coral reef`) == :path("/usb/coral reef")
+  expect launcher(each("vlc file:", "vlc file:reef.mp4")) == :unreadable
+}
+
 test "a file with only an address may have any of the usual schemes" {
   expect read("reef.mp4", "http://school.example/reef") == :web("http://school.example/reef")
   expect read("reef.txt", each("FILE:///media/reef", "file:/media/reef")) == :path("/media/reef")
