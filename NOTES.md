@@ -62,6 +62,8 @@
   leads to in an annex has to have the size in its key, but isn't hashed.
 - A file with only a path is a link if that starts with `/`, `./` or `../`, or leads into an annex.
   Any other path counts only if both it and the file are named as a PDF, video or the like.
+- A launcher's program is its first word, so `env /usr/bin/vlc` leads to /usr/bin/vlc. A quote that's
+  left open runs to the end of the command, and a backslash escapes nothing.
 - A link to a folder makes all of that folder part of the lesson. `.git` folders aren't part of a
   lesson, but are searched for copies.
 - A link to real data inside the lesson's own folder isn't reported.

@@ -53,7 +53,7 @@ fn internet_shortcut(text: Str) -> Shortcut? {
   to_address(try ini_value(text, "[InternetShortcut]", "URL"))
 }
 
-// Linux's .desktop file, if it's a link or starts a browser at an address.
+// Linux's .desktop file, if it's a link, or starts a program with an address or a file.
 fn desktop_entry(text: Str) -> Shortcut? {
   if not (text.starts_with("[") or text.starts_with("#")) { return none }
   section = "[Desktop Entry]"
@@ -66,10 +66,35 @@ fn desktop_entry(text: Str) -> Shortcut? {
 
   command = try ini_value(text, section, "Exec")
   words = command.words().map(word => word.trim_chars(quotes).trim_prefix("--app="))
-  to_address(try words.first_where(word => is_online(word)))
+  if words.first_where(word => is_online(word)) is some(address) { return to_address(address) }
+
+  for argument in arguments_of(command) {
+    if argument.starts_with("/") or argument.lower_ascii().starts_with("file:") {
+      return to_address(argument)
+    }
+  }
+
+  none
 }
 
 const quotes = ascii_set(`"'`)
+
+// The words after a command's program. Double quotes keep a word's spaces. A shell's rules won't
+// do, since they refuse a name with an apostrophe.
+fn arguments_of(command: Str) -> List<Text> {
+  var words: List<Text> = [""], is_quoted = false
+  for char in command.chars {
+    if char == '"' {
+      is_quoted = not is_quoted
+    } else if char is ' ' | '\t' and not is_quoted {
+      words.push("")
+    } else {
+      words[words.size - 1].push_char(char)
+    }
+  }
+
+  words[1..].filter(word => not word.is_empty())
+}
 
 fn ini_value(text: Str, section: Str, key: Str) -> Text? {
   var is_in_section = false
