@@ -45,6 +45,40 @@ test "a placeholder with several names is one download" with FileInfo = WithHole
   expect lacks(["art", "music", "art/reef"]) == ["/school/art/reef: hollow 5000"]
 }
 
+test "each kind of placeholder is charged once for all its hard links"
+    with FileInfo = WithHoles {} {
+  absence = each(Absence.all)
+  var ending = ".mp4", remote: Str? = none
+  put("/usb/blob", "")
+  match absence {
+    :hollow => put_hollow("/usb/blob", 5000)
+    :partly_stored => put_hollow("/usb/blob", 5000, blocks: 1)
+    :zeros => put("/usb/blob", [0; 100])
+    :remote_disk => {
+      put("/usb/blob", "real")
+      remote = "/usb"
+    }
+    :empty => {}
+    :sync_stub => ending = ".mp4.nextcloud"
+    :unfinished => ending = ".mp4.part"
+    :online | :no_copy => return  // There's no file to link to.
+  }
+
+  // Each lesson has a hard link of its own, or a video that leads to one with no ending.
+  for lesson in ["art", "music"] {
+    io.make_folders(system.any_path("/school/{lesson}"))
+    is_direct = ending != ".mp4" or each(true, false)
+    name = if is_direct { "/school/{lesson}/reef{ending}" } else { "/usb/{lesson}" }
+    file_details.make_hard_link("/usb/blob", system.any_path(name))
+    if not is_direct { put_link("/school/{lesson}/reef.mp4", name) }
+  }
+
+  first = lacks(["art"], remote)
+  expect first.size == 1 and first[0].contains(": {absence} ")
+  expect lacks(["music"], remote).size == 1
+  expect lacks(["art", "music"], remote) == first
+}
+
 test "an inode on another disk is another file" with FileInfo = WithHoles { inode: 7 } {
   put_hollow("/school/art/reef", 5000)
   put_hollow("/usb/song", 5000)

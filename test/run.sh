@@ -94,6 +94,29 @@ Fetching takes 5.0 MB of the 5.0 MB allowance, and completes 1 more.
 Survey again afterwards, since a fetched file may be a stand-in itself.
 END
 
+# Two lessons have hard links to one partly stored video, and the allowance only covers it once.
+mkdir school/a school/b
+echo "a start" > school/a/tides.mp4
+truncate -s 30MB school/a/tides.mp4
+ln school/a/tides.mp4 school/b/waves.mp4
+printf 'date,lesson,path\n2027-02-01,A,a\n2027-02-02,B,b\n' > shared.csv
+
+expect_report 1 shared.csv school --allowance 50MB <<END
+Lessons
+  2027-02-01 A: NOT READY until fetched
+    a/tides.mp4: only partly stored
+  2027-02-02 B: NOT READY until fetched
+    b/waves.mp4 (hard link) -> a/tides.mp4: only partly stored
+
+Fetch, most urgent first
+  1.   30.0 MB  a/tides.mp4
+                for 2027-02-01 A, and 1 other lesson
+
+Ready now: 0 of 2 lessons.
+Fetching takes 30.0 MB of the 50.0 MB allowance, and completes 2 more.
+Survey again afterwards, since a fetched file may be a stand-in itself.
+END
+
 truncate -s 200 hollow.csv
 expect_report 2 hollow.csv school --allowance 100MB <<END
 really-here: hollow.csv: it may be a placeholder, so fetch it first
