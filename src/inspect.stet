@@ -41,6 +41,13 @@ pub fn at_path(edit folders: Folders, path: Str) -> Finding {
       }
   }
 
+  // A file that has bytes of its own isn't passed over for a stub.
+  claim if result is :stand_in(:reserved_name, _) {
+    any Folders.look(_, looked) returned entry {
+      looked == path and entry is :stored(0, _) | :placeholder(:empty, _, _)
+    }
+  }
+
   examine(edit folders, path) catch e { :fault(:unreadable("{e.reason}")) }
 }
 

@@ -463,6 +463,23 @@ test "a launcher that opens a file is a shortcut to it" with scenarios {
   })
 }
 
+test "a whole file is ready, though an old download is beside it" with scenarios {
+  rows = ["2027-02-01,Maths,maths/notes.txt"]
+  with_school(rows, () => {
+    scenarios.write_file("school/maths/notes.txt", "Halves and quarters.\n")
+    scenarios.write_file("school/maths/notes.txt.part", "Halv")
+    expect run_command("term.csv school --allowance 50MB") == CommandResult {
+      stdout: """
+        Lessons
+          2027-02-01 Maths: ready
+
+        Ready now: 1 of 1 lesson.
+
+        """,
+    }
+  })
+}
+
 // Lesson n has the slots 2n and 2n + 1, and each is a row of the timetable.
 type Slot = Int where 0 <= it < 6
 type Thing = real | empty | zeros | web | link(Slot) | shortcut(Slot) | nothing

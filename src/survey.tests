@@ -241,6 +241,24 @@ test "a file with no bytes leads to its stub, whatever its format and however it
     == [stub]
 }
 
+test "a file that has bytes is never passed over for a stub beside it"
+    with FileInfo = WithHoles {} {
+  path = "/school/art/{each("reef.mp4", "notes.txt")}"
+  size = each(1, 5000, 70_000)
+  var expected = List<Text>()
+  if each(true, false) {
+    put(path, "x".repeat(size))
+  } else {
+    put_hollow(path, size)
+    expected.push("{path}: hollow {size}")
+  }
+
+  put(each(placeholders.stubs_for(path)), "a start")
+  put_link("/school/link", path)
+  put_shortcut("/school/shortcut", "file://{path}")
+  expect lacks([path, "link", "shortcut"]) == expected
+}
+
 test "a lesson's path is called a link exactly when it goes through one" {
   put("/school/art/reef.mp4.part", "half")
   put("/school/art/empty.mp4", "")
