@@ -480,6 +480,37 @@ test "a whole file is ready, though an old download is beside it" with scenarios
   })
 }
 
+test "absent files that share a name are each matched by their own size" with scenarios {
+  rows = ["2027-02-01,Maths,maths", "2027-02-02,Art,art"]
+  with_school(rows, () => {
+    scenarios.write_file("school/maths/w.pdf", "\0\0\0\0")
+    scenarios.write_file("school/art/w.pdf", "\0\0\0\0\0")
+    scenarios.write_file("school/old/w.pdf", "%PDF")
+    expect run_command("term.csv school --allowance 50MB") == CommandResult {
+      exit_code: 1,
+      stdout: """
+        Lessons
+          2027-02-01 Maths: NOT READY until fetched
+            maths/w.pdf: starts or ends with nothing but zeros
+          2027-02-02 Art: NOT READY until fetched
+            art/w.pdf: starts or ends with nothing but zeros
+
+        Fetch, most urgent first
+          1.       4 B  maths/w.pdf
+                        for 2027-02-01 Maths
+                        first check old/w.pdf, which may be a copy
+          2.       5 B  art/w.pdf
+                        for 2027-02-02 Art
+
+        Ready now: 0 of 2 lessons.
+        Fetching takes 9 B of the 50.0 MB allowance, and completes 2 more.
+        Survey again afterwards, since a fetched file may be a stand-in itself.
+
+        """,
+    }
+  })
+}
+
 // Lesson n has the slots 2n and 2n + 1, and each is a row of the timetable.
 type Slot = Int where 0 <= it < 6
 type Thing = real | empty | zeros | web | link(Slot) | shortcut(Slot) | nothing

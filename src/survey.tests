@@ -694,6 +694,44 @@ test "a folder's name says nothing of the empty files in it" {
   expect lacks([each("art", "art/unit.zip", "art/unit.zip/blank", "music")]).is_empty()
 }
 
+// A file of zeros has a known size, and an empty PDF has an unknown one.
+type SmallSize = Int where 0 <= it <= 3
+data SmallFile { is_atlas: Bool, size: SmallSize }
+
+fn SmallFile.put(self, folder: Str, byte: u8) -> Text {
+  path = "{folder}/{if @is_atlas { "atlas" } else { "w" }}.pdf"
+  put(path, List.filled(@size, byte))
+  path
+}
+
+test "each absent file is matched with a real one of its own name and size, if there is one" (
+  absent: [SmallFile; 4],
+  others: [SmallFile; 3],
+) {
+  var files = Map<Text, SmallFile>()
+  for at, file in absent { files[file.put("/school/art/{at}", 0)] = file }
+  for at, file in others { files[file.put("/usb/{at}", 'x')] = file }
+
+  var survey = Survey.new(given_folders())
+  start = survey.explore("/school", "art")
+  lookalikes = survey.lookalikes()
+  downloads = survey.graph.demand([start], 1).downloads
+  expect downloads.size == absent.size
+  for download in downloads {
+    wanted = files[survey.graph.nodes[download.id].place]
+    fitting = others.filter(other => {
+      other.is_atlas == wanted.is_atlas
+        and other.size > 0
+        and (wanted.size is 0 or other.size == wanted.size)
+    })
+
+    match lookalikes.get(download.id) {
+      some(path) => expect path.starts_with("/usb/") and fitting.has(files[path])
+      none => expect fitting.is_empty()
+    }
+  }
+}
+
 type Slot = Int where 0 <= it < 6
 type Thing = nothing | real | empty | hollow | web(Slot) | link(Slot) | shortcut(Slot)
 
