@@ -46,6 +46,8 @@ put("school/art/film.mp4.crdownload", b"a start")
 put("school/art/reserved.mp3", bytes(3_000_000))
 put("usb/song.mp3", size=3_000_000)
 os.symlink("../../usb/song.mp3", "school/art/song.mp3")
+put("usb/blob")
+os.symlink("../../usb/blob", "school/art/coral.mp4")
 os.mkfifo("school/art/pipe")
 
 # These make the program search for copies, and the pointer has the size of two placeholders.
@@ -62,6 +64,7 @@ assert set(touched) == {f"school/art/{name}" for name in ["notes.txt", "pointer.
 assert "art/half.mp4: only partly stored" in report, report
 assert "art/shortcut.url: hollow" in report, report
 assert "usb/song.mp3: hollow" in report, report
+assert "usb/blob: empty" in report, report
 
 # However many stand-ins share a name, the searches for their copies open each only a few times.
 for kind, contents in [("web", "https://school.example/{}/reef.txt"), ("local", "./gone{}")]:
