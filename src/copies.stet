@@ -66,7 +66,7 @@ fn Copies.with_hash(edit self, edit folders: Folders, content: Content) -> Text?
   // Only a file's start or end shows that it's filled with zeros, and then the rest mustn't be
   // read.
   claim before Folders.sha256_of(_, path) {
-    last inspect.at_path(_, path) returned finding and finding is not :placeholder(_, _, _)
+    last inspect.at_path(_, path, _) returned finding and finding is not :placeholder(_, _, _)
   }
 
   @list_files(edit folders)
@@ -130,5 +130,5 @@ fn Copies.read_origins(edit self, folders: Folders) {
 }
 
 fn is_real(edit folders: Folders, path: Str) -> Bool {
-  inspect.at_path(edit folders, path) is :local_data(_, _)
+  inspect.at_path(edit folders, path) is :local_data(_)
 }

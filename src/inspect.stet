@@ -18,27 +18,43 @@ pub fn Target.place(self) -> Text {
   }
 }
 
-// Where a stand-in or the timetable leads. It `needs_data` if it goes by way of a name like a PDF's
-// or a video's, since an empty file is no such thing.
+// Where a stand-in or the timetable leads. It `needs_data` if it's reached by way of a name like a
+// PDF's or a video's, since an empty file is no such thing.
 pub data Lead { target: Target, needs_data: Bool = false }
 
 pub type Finding =
-  | local_data(bytes: ByteCount, FileId)
+  | local_data(bytes: ByteCount)
   | folder(entries: List<Text>)
   | stand_in(StandIn, Lead)
   | placeholder(Absence, bytes: ByteCount?, FileId)
   | absent(Absence, bytes: ByteCount?)
   | fault(Fault)
 
-pub fn at_path(edit folders: Folders, path: Str) -> Finding {
+// An empty file is unreadable if it can't be opened, or is named as a shortcut.
+pub fn Finding.may_be_empty_file(self) -> Bool {
+  self is :local_data(0) | :placeholder(:empty, _, _) | :fault(:unreadable(_))
+}
+
+pub fn at_path(edit folders: Folders, path: Str, needs_data: Bool = false) -> Finding {
   // Real data is a stored file that could be read, and that neither reader took for a stand-in.
-  claim if result is :local_data(_, _) {
+  claim if result is :local_data(_) {
     Folders.look(_, path) returned :stored(_, _)
       and any Folders.read_start(_, opened, _) returned start {
         opened == path
           and pointers.read(start) returned none
           and shortcuts.read(path, start, _) returned none
       }
+  }
+
+  // An empty file that's reached as a PDF, video or the like isn't real data, and isn't opened.
+  claim if needs_data and result is :local_data(_) {
+    last Folders.look(_, path) returned :stored(bytes, _) and bytes > 0
+  }
+
+  claim before Folders.read_start(_, _, _) {
+    if needs_data {
+      last Folders.look(_, path) returned :stored(bytes, _) and bytes > 0
+    }
   }
 
   // A file that has bytes of its own isn't passed over for a stub.
@@ -48,10 +64,10 @@ pub fn at_path(edit folders: Folders, path: Str) -> Finding {
     }
   }
 
-  examine(edit folders, path) catch e { :fault(:unreadable("{e.reason}")) }
+  examine(edit folders, path, needs_data) catch e { :fault(:unreadable("{e.reason}")) }
 }
 
-fn examine(edit folders: Folders, path: Str) -> Finding {
+fn examine(edit folders: Folders, path: Str, needs_data: Bool) -> Finding {
   entry = folders.look(path)
   if entry.stored_size() is some(size) {
     // A file in an annex is named by its key, which says how long it should be.
@@ -66,6 +82,9 @@ fn examine(edit folders: Folders, path: Str) -> Finding {
   }
 
   match entry {
+    :stored(0, file) | :placeholder(:remote_disk, some(0), file) if needs_data => {
+      :placeholder(:empty, none, file)
+    }
     :stored(bytes, file) => examine_contents(edit folders, path, bytes, file)
     :placeholder(absence, bytes, file) => :placeholder(absence, bytes, file)
     :folder => :folder(folders.list(path).filter(inner => is_material(edit folders, inner)))
@@ -95,7 +114,7 @@ fn examine_contents(edit folders: Folders, path: Str, bytes: ByteCount, file: Fi
   }
 
   shortcut =
-    shortcuts.read(path, start, is_whole: bytes <= sample_size) else return :local_data(bytes, file)
+    shortcuts.read(path, start, is_whole: bytes <= sample_size) else return :local_data(bytes)
   match shortcut {
     :web(address) => :stand_in(:shortcut, Lead { target: :web(address) })
     :path(written) => :stand_in(:shortcut, follow(edit folders, places.parent(path), written))

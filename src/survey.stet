@@ -1,24 +1,20 @@
 // Builds the graph of all that the lessons lead to. Each thing is inspected once, and has one node,
-// except in a chain that ends at an empty file.
-import ./chains { Absence, Fault, Graph, NodeId, Role, StandIn }
+// except in a chain that may end at an empty file, which has one for each way of judging that.
+import ./chains { Absence, Graph, NodeId, Role, StandIn }
 import ./copies { Copies }
 import ./given { FileId, Folders }
 import ./inspect { Finding, Lead, Target }
 import ./placeholders { has_header }
 import ./places
-import ./plan { ByteCount }
 
 pub type Survey {
   folders: Folders,
   pub readonly graph: Graph = Graph.new(),
   pub readonly copies: Copies = Copies.new(),
-  nodes: Map<Target, NodeId> = Map(),
+  nodes: Map<Lead, NodeId> = Map(),
   placeholders: Map<FileId, NodeId> = Map(),
-  // The nodes whose chains end at an empty file that isn't a placeholder by its own name.
-  empty_ends: Map<NodeId, FileId> = Map(),
-  // Those of them that have been reached as a PDF, video or the like, each with its twin, whose
-  // chain ends at that file as a placeholder.
-  twins: Map<NodeId, NodeId> = Map(),
+  // The nodes whose chains may end at an empty file, so that `needs_data` makes a difference.
+  empty_ends: Set<NodeId> = Set(),
   // Folders whose entries haven't been traced yet.
   unopened: List<(NodeId, List<Text>)> = [],
 }
@@ -44,78 +40,60 @@ pub fn Survey.explore(edit self, base: Str, written: Str) -> NodeId {
   @graph.add(named, :stand_in(if is_missing { :missing } else { :link }, start))
 }
 
-// One stand-in of a chain.
+// A stand-in of a chain, and whether the way to it needs data.
 data Step { kind: StandIn, needs_data: Bool }
 
 // Follows a chain of stand-ins to its end, and then adds them from the last to the first.
 fn Survey.trace(edit self, start: Lead) -> NodeId {
   var steps = Map<Target, Step>()
   var id = @follow_to_end(start, edit steps)
+  may_end_empty = @empty_ends.has(id)
   for step in reverse steps.entry_list() {
-    next = if step.value.needs_data { @needing_data(id) } else { id }
-    id = @graph.add(step.key.place(), :stand_in(step.value.kind, next))
-    @nodes[step.key] = id
-    if @empty_ends.get(next) is some(file) { @empty_ends[id] = file }
+    id = @graph.add(step.key.place(), :stand_in(step.value.kind, id))
+    @nodes[Lead { target: step.key, needs_data: step.value.needs_data }] = id
+    if may_end_empty { @empty_ends.add(id) }
   }
 
-  if start.needs_data { @needing_data(id) } else { id }
+  id
 }
 
-// The chain from `start` as a PDF, video or the like, which is absent if it's empty. Other lessons
-// may reach the same chain by no such name, so it's copied and not changed.
-fn Survey.needing_data(edit self, start: NodeId) -> NodeId {
-  file = @empty_ends.get(start) else return start
-  var passed = List<(NodeId, StandIn)>(), id = start
-  while not @twins.has(id) and @graph.nodes[id].role is :stand_in(kind, next) {
-    passed.push((id, kind))
-    id = next
-  }
-
-  var twin =
-    @twins.get(id) else @add_placeholder(@graph.nodes[id].place, :absent(:empty, none), file)
-  @twins[id] = twin
-  for (original, kind) in reverse passed {
-    twin = @graph.add(@graph.nodes[original].place, :stand_in(kind, twin))
-    @twins[original] = twin
-  }
-
-  twin
-}
-
-fn Survey.follow_to_end(edit self, start: Lead, edit passed: Map<Target, Step>) -> NodeId {
-  var target = start.target, needs_data = start.needs_data
+fn Survey.follow_to_end(edit self, take start: Lead, edit passed: Map<Target, Step>) -> NodeId {
+  var lead = start
   loop {
-    if @nodes.get(target) is some(known) { return known }
-    if passed.has(target) { return @graph.add(target.place(), :fault(:loops)) }
+    if @known(lead) is some(known) { return known }
+    place = lead.target.place()
+    if passed.has(lead.target) { return @graph.add(place, :fault(:loops)) }
 
-    place = target.place()
-    id = match @examine(target) {
-      :stand_in(kind, lead) => {
-        step = Step { kind, needs_data: lead.needs_data or has_header(place) }
-        needs_data = needs_data or step.needs_data
-        passed[target] = step
-        target = lead.target
+    finding = @examine(lead)
+    id = match finding {
+      :stand_in(kind, next) => {
+        passed[lead.target] = Step { kind, needs_data: lead.needs_data }
+        lead = Lead { ..next, needs_data: lead.needs_data or has_header(place) or next.needs_data }
         continue
       }
-      :local_data(bytes, file) => @add_data(place, bytes, file)
+      :local_data(_) => @graph.add(place, :local_data)
       :absent(absence, bytes) => @graph.add(place, :absent(absence, bytes))
-      :fault(fault) => @add_fault(target, fault)
+      :fault(fault) => @graph.add(place, :fault(fault))
       :folder(entries) => @add_folder(place, entries)
-      // It's a download by any name, and can only be listed once, so it has no twin.
-      :placeholder(:remote_disk, some(0), file) if needs_data => {
-        @add_placeholder(place, :absent(:empty, none), file)
-      }
       :placeholder(absence, bytes, file) => @add_placeholder(place, :absent(absence, bytes), file)
     }
 
-    @nodes[target] = id
+    @nodes[lead] = id
+    if finding.may_be_empty_file() { @empty_ends.add(id) }
     return id
   }
 }
 
-fn Survey.examine(edit self, target: Target) -> Finding {
-  match target {
-    :path(path) => inspect.at_path(edit @folders, path)
+// The node that an earlier chain made for the same target, if it holds for this one too.
+fn Survey.known(self, lead: Lead) -> NodeId? {
+  if @nodes.get(lead) is some(id) { return id }
+  other = try @nodes.get(Lead { ..lead, needs_data: not lead.needs_data })
+  if @empty_ends.has(other) { none } else { other }
+}
+
+fn Survey.examine(edit self, lead: Lead) -> Finding {
+  match lead.target {
+    :path(path) => inspect.at_path(edit @folders, path, lead.needs_data)
     :web(address) => {
       path = @copies.downloaded_from(edit @folders, address) else return :absent(:online, none)
       :stand_in(:local_copy, Lead { target: :path(path) })
@@ -129,21 +107,6 @@ fn Survey.examine(edit self, target: Target) -> Finding {
   }
 }
 
-fn Survey.add_data(edit self, place: Str, bytes: ByteCount, file: FileId) -> NodeId {
-  id = @graph.add(place, :local_data)
-  if bytes == 0 { @empty_ends[id] = file }
-  id
-}
-
-// An empty file is a dead end if it can't be opened, or is named as a shortcut.
-fn Survey.add_fault(edit self, target: Target, take fault: Fault) -> NodeId {
-  id = @graph.add(target.place(), :fault(fault))
-  :path(path) = target else return id
-  entry = @folders.look(path) catch _ { return id }
-  if entry is :stored(0, file) { @empty_ends[id] = file }
-  id
-}
-
 fn Survey.add_folder(edit self, place: Str, take entries: List<Text>) -> NodeId {
   id = @graph.add(place, :folder([]))
   @unopened.push((id, entries))
@@ -153,6 +116,7 @@ fn Survey.add_folder(edit self, place: Str, take entries: List<Text>) -> NodeId 
 // A second name for a placeholder stands in for the first, so that the file is fetched once.
 fn Survey.add_placeholder(edit self, place: Str, role: Role, file: FileId) -> NodeId {
   if @placeholders.get(file) is some(first) {
+    if @graph.nodes[first].place == place { return first }
     return @graph.add(place, :stand_in(:hard_link, first))
   }
 
