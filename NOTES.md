@@ -1,34 +1,7 @@
 # Notes
 
-## Open questions about the spec
-- **What does a download of unknown size cost?** A web shortcut doesn't say, and the survey never
-  goes online to ask. It's charged a guess, which the report marks and the user can set.
-- **What if an early lesson doesn't fit the allowance?** It gets nothing, since part of a lesson
-  completes no lesson, and the later lessons may use what's left.
-- **Is a file that's only partly stored a placeholder?** It's taken for one. So a real file that's
-  sparse, or on a disk that reports compressed sizes (ZFS), is listed as something to fetch. The
-  other mistake would start a download, or leave the pupil without the lesson.
-- **Is a file with the same name elsewhere the real thing?** Not without a hash or a recorded
-  address to show it. The report suggests it, but the lesson isn't ready and the download is charged.
-- **Is an empty file real data?** It is, unless it has a stub beside it or its format has a header,
-  since a blank page may be meant.
-- **Which name gives a file's format?** The last in its chain, unless the file is empty. So a `.gdoc`
-  pointer whose copy in Git LFS's store has no ending is ready.
-- **Is a page that redirects by a script, or has over 4 KiB, a shortcut?** It isn't, since it may
-  have a lesson of its own. So it's ready, though a browser may leave it at once.
-- **Is a one-line script such as `./game --level 1` a path?** It's taken for one, and is a dead end.
-  The other mistake would pass over a link that has a space in it.
-- **Are 9p, virtiofs, and a local FUSE kind on top of a cloud disk remote?** They count as local, so
-  their files are read and may be called ready. A virtual machine's share may hold a cloud drive,
-  but counting it as remote would list everything on an ordinary share as a download.
-- **Does a link that's on a network disk count, if it leads to local data?** It does, since its chain
-  ends on the laptop. Offline, the pupil has to open the file where the report shows it.
-- **May the survey read the working folder?** It doesn't, so if a given folder is itself a link,
-  other links can go through that name only if the user gives it as an absolute path. Otherwise
-  they're called outside.
-
 ## Rules that must always hold
-1. The survey never opens or reads a file that it suspects is a hollow placeholder.
+1. The survey never opens or reads a file that it suspects is a placeholder.
 2. A lesson is called ready only when it has real material, and every chain of stand-ins in it ends
    at real local data.
 3. A file that several lessons need is listed once, and charged to the allowance once, by whatever
@@ -44,6 +17,7 @@
   of their rows. Rows with the same date, time and name are one lesson.
 - Past lessons count unless `--from` is given. A timetable that leaves no lessons is refused, and so
   is one that may be a placeholder.
+- A lesson that doesn't fit the allowance gets nothing, and later lessons may use what's left.
 - A dead end keeps a lesson from being ready, and none of the allowance goes to that lesson. Dead
   ends are a missing file, a loop, a place outside the given folders, a pipe or a device, a damaged
   shortcut or pointer, a Mac alias, a `.lnk` with no relative path, and a file that can't be read.
@@ -53,6 +27,8 @@
   folders. An entry with such a name that can't be checked is a dead end, since it may be a folder.
 - A missing or empty file leads to the stub or unfinished download beside it. A folder with such a
   name, or a link to real data, doesn't stand for the file.
+- An empty file is real data, since a blank page may be meant, unless it has a stub beside it, or it
+  or a stand-in before it is named as a PDF, video or the like.
 - An empty file that's reached as a PDF, video or the like is listed once, under its own path, at
   the guess. A link to a folder doesn't pass its name on to the files in it. On a remote disk it's a
   download by any name, so the first chain that reaches it settles its label and its size.
@@ -60,6 +36,8 @@
 - A pointer or a shortcut may be saved with a byte-order mark, in UTF-8 or UTF-16.
 - An annex's unfinished or rejected file counts as a copy only by its SHA-256. The file that a link
   leads to in an annex has to have the size in its key, but isn't hashed.
+- A file with the same name elsewhere isn't the real thing without a hash or a recorded address to
+  show it. The report suggests it, but the lesson isn't ready and the download is charged.
 - A file with only a path is a link if that starts with `/`, `./` or `../`, or leads into an annex.
   Any other path counts only if both it and the file are named as a PDF, video or the like.
 - A launcher's program is its first word, so `env /usr/bin/vlc` leads to /usr/bin/vlc. A quote that's
@@ -84,3 +62,20 @@
 - A FUSE disk counts as remote unless it's a known local kind, such as gocryptfs or NTFS.
 - A place that can't be searched for copies is named on standard error, and the survey goes on.
 - A kB is 1,000 bytes, and a KiB is 1,024.
+
+## Limits that the owner has accepted
+- A download of unknown size is charged the guess, since the survey never goes online to ask.
+- A file that's only partly stored is a placeholder. So a real file that's sparse, or on a disk that
+  reports compressed sizes (ZFS), is listed as something to fetch.
+- The last name in a chain gives the format of a file that isn't empty. So a `.gdoc` pointer whose
+  copy in Git LFS's store has no ending is ready.
+- A page that redirects by a script, or has over 4 KiB, isn't a shortcut. So it's ready, though a
+  browser may leave it at once.
+- A one-line script such as `./game --level 1` is taken for a path, and is a dead end.
+- 9p, virtiofs, and a local FUSE kind on top of a cloud disk count as local, so their files are read
+  and may be called ready.
+- A link that's on a network disk counts if it leads to local data. Offline, the pupil has to open
+  the file where the report shows it.
+- The survey doesn't read the working folder. So if a given folder is itself a link, other links can
+  go through that name only if the user gives it as an absolute path. Otherwise they're called
+  outside.
