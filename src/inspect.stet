@@ -51,7 +51,7 @@ pub fn at_path(edit folders: Folders, path: Str, needs_data: Bool = false) -> Fi
     last Folders.look(_, path) returned :stored(bytes, _) and bytes > 0
   }
 
-  claim before Folders.read_start(_, _, _) {
+  claim before Folders.open_stored(_, _) {
     if needs_data {
       last Folders.look(_, path) returned :stored(bytes, _) and bytes > 0
     }
