@@ -1,11 +1,20 @@
 # Notes
 
+## Open questions
+- Should a page that's kept in git-annex or Git LFS be read from where its link or pointer is? A
+  page goes by its own name and by the folder that really holds it. So an annexed page's pictures
+  are looked for inside the annex, and are called missing. A copy with no ending isn't a page at
+  all, so its lesson may be ready with its parts unseen.
+- Should a video's source that's a playlist be passed over if its own parts are absent? A playlist
+  is real data, so it's chosen ahead of a whole film after it, and the lesson isn't ready.
+
 ## Rules that must always hold
-1. The survey never opens or reads a file that it suspects is a placeholder.
+1. The survey never opens or reads a file that it suspects is a placeholder, even one that's named
+   as a page or playlist.
 2. A lesson is called ready only when it has real material, and every chain of stand-ins in it ends
-   at real local data.
+   at real local data. So must every part of every page and playlist that it reaches, however deep.
 3. A file that several lessons need is listed once, and charged to the allowance once, by whatever
-   names they reach it.
+   names they reach it, and whether pages, playlists, stand-ins or folders lead to it.
 4. The list never costs more than the allowance.
 5. The list has all that's known to be absent from each lesson that it says it completes, and
    nothing else.
@@ -20,9 +29,10 @@
 - A lesson that doesn't fit the allowance gets nothing, and later lessons may use what's left.
 - A dead end keeps a lesson from being ready, and none of the allowance goes to that lesson. Dead
   ends are a missing file, a loop, a place outside the given folders, a pipe or a device, a damaged
-  shortcut or pointer, a Mac alias, a `.lnk` with no relative path, and a file that can't be read.
-- A folder with no files, or only housekeeping files, is a dead end if the timetable or a stand-in
-  names it.
+  shortcut or pointer, a Mac alias, a `.lnk` with no relative path, a file that can't be read, a
+  page or playlist of over 100 MB, and a part whose address has no host.
+- A folder with no files, or only housekeeping files, is a dead end if the timetable, a stand-in, a
+  page or a playlist names it.
 - A link with a housekeeping name is housekeeping too, unless it leads to a folder in the given
   folders. An entry with such a name that can't be checked is a dead end, since it may be a folder.
 - A missing or empty file leads to the stub or unfinished download beside it. A folder with such a
@@ -45,6 +55,17 @@
 - A link to a folder makes all of that folder part of the lesson. `.git` folders aren't part of a
   lesson, but are searched for copies.
 - A link to real data inside the lesson's own folder isn't reported.
+- A file that's a shortcut, such as a redirect page or a playlist with only an address, has no parts.
+- A part is followed as a shortcut to it would be. So a folder brings in all that it holds, and `..`
+  after a link leads where Linux would go. A name before the page doesn't pass on to its parts.
+- As in a browser, a page's value loses the spaces around it and the tabs and line breaks in it, its
+  `\` is `/`, and a `%` that isn't an escape stands for itself. Tags in `noscript` count.
+- A playlist's line may end with LF, CR LF or CR alone.
+- In a page or playlist, bytes that aren't UTF-8 stand for the same bytes in a file's name, whatever
+  charset it declares. A damaged character in UTF-16 doesn't hide the rest.
+- A video's or an audio's alternatives are judged by the ends of their chains, and a folder is
+  neither real data nor something to fetch. One that isn't chosen is never named in the report, and
+  the chosen one's line comes where the page names it.
 - Downloads are the same if they have the same inode, the same hash and size, or the same address
   apart from its fragment and the case of its host. A fragment with a `/` is a web app's route, and
   does count. A hollow file and a pointer to the same bytes are charged separately, since only
@@ -69,8 +90,8 @@
   reports compressed sizes (ZFS), is listed as something to fetch.
 - The last name in a chain gives the format of a file that isn't empty. So a `.gdoc` pointer whose
   copy in Git LFS's store has no ending is ready.
-- A page that redirects by a script, or has over 4 KiB, isn't a shortcut. So it's ready, though a
-  browser may leave it at once.
+- A page that redirects by a script, or has over 4 KiB, isn't a shortcut. So it's ready if its
+  parts are, though a browser may leave it at once.
 - A one-line script such as `./game --level 1` is taken for a path, and is a dead end.
 - 9p, virtiofs, and a local FUSE kind on top of a cloud disk count as local, so their files are read
   and may be called ready.
