@@ -53,11 +53,12 @@ pub fn assess(
 pub fn Assessment.is_all_ready(self) -> Bool { @plan.outcomes.all(outcome => outcome is :ready) }
 
 // The things in a lesson that aren't plain local files or folders, sorted by place. A link to real
-// data in the lesson's own folder isn't one of them.
+// data in the lesson's own folder isn't one of them. A part is one only if it's lacking, and has
+// the place of the page or playlist that names it.
 pub fn Assessment.stand_ins(self, starts: [NodeId]) -> List<NodeId> {
   var members = Set.of(starts)
   for id in @graph.reach(starts) {
-    if @graph.nodes[id].role is :folder(entries) { members.extend(entries) }
+    if @graph.nodes[id].role is :folder(inner) | :local_data(inner) { members.extend(inner) }
   }
 
   own_folders = starts.filter_map(start => {
@@ -67,7 +68,8 @@ pub fn Assessment.stand_ins(self, starts: [NodeId]) -> List<NodeId> {
 
   members.keys()
     .filter(id => match @graph.nodes[id].role {
-      :local_data | :folder(_) => false
+      :local_data(_) | :folder(_) => false
+      :stand_in(:uses, _) => @graph.nodes[@graph.end_of(id)].role is :absent(_, _) | :fault(_)
       :stand_in(:link, next) => starts.has(id) or not is_own_data(@graph.nodes[next], own_folders)
       :stand_in(_, _) | :absent(_, _) | :fault(_) => true
     })
@@ -75,6 +77,6 @@ pub fn Assessment.stand_ins(self, starts: [NodeId]) -> List<NodeId> {
 }
 
 fn is_own_data(node: Node, own_folders: [Str]) -> Bool {
-  if node.role is not (:local_data | :folder(_)) { return false }
+  if node.role is not (:local_data(_) | :folder(_)) { return false }
   own_folders.any(folder => places.below(folder, node.place) is not none)
 }

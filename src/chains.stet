@@ -7,8 +7,9 @@ pub type NodeId = Size
 // `place` is a path or a web address.
 pub data Node { place: Text, role: Role }
 
+// Real data has parts if it's a page or a playlist. Each is a stand-in that `uses` what it names.
 pub type Role =
-  | local_data
+  | local_data(parts: List<NodeId>)
   | folder(entries: List<NodeId>)
   | stand_in(StandIn, next: NodeId)
   | absent(Absence, bytes: ByteCount?)
@@ -23,6 +24,7 @@ pub table StandIn | label: Str {
   reserved_name   | "empty"
   missing         | "missing"
   wrong_size      | "wrong size"
+  uses            | "uses"
 }
 
 // Why data isn't on the laptop, where fetching it would help.
@@ -41,16 +43,16 @@ pub table Absence | label: Str {
 // A dead end that no download would mend.
 pub type Fault = missing | outside | loops | empty_folder | not_a_file | unreadable(reason: Text)
 
-// A stand-in always leads to an earlier node, so every chain has an end. Folders may form cycles,
-// as when a link leads to the folder above it.
+// A stand-in always leads to an earlier node, so every chain has an end. Folders and pages may form
+// cycles, as when a link leads to the folder above it, or two pages use each other.
 pub type Graph { pub readonly nodes: List<Node> = [] }
   claim every id in 0..@nodes.size { fits(@nodes[id].role, id, @nodes.size) }
 
 fn fits(role: Role, id: Int, node_count: Int) -> Bool {
   match role {
     :stand_in(_, next) => next < id
-    :folder(entries) => entries.all(entry => entry < node_count)
-    :local_data | :absent(_, _) | :fault(_) => true
+    :folder(inner) | :local_data(inner) => inner.all(each => each < node_count)
+    :absent(_, _) | :fault(_) => true
   }
 }
 
@@ -70,6 +72,15 @@ pub fn Graph.set_role(edit self, id: NodeId, take role: Role) {
   require id < @nodes.size and fits(role, id, @nodes.size)
 
   @nodes[id].role = role
+}
+
+// Gives a page or a playlist its parts, once they're known.
+// allow(slow-guard): it only goes through the parts that are being stored.
+pub fn Graph.set_parts(edit self, id: NodeId, take parts: List<NodeId>) {
+  require id < @nodes.size and @nodes[id].role is :local_data(_)
+  require every part in parts { part < @nodes.size }
+
+  @nodes[id].role = :local_data(parts)
 }
 
 spec fn Graph.chain_end(self, id: Int) -> Int {
@@ -97,6 +108,7 @@ pub fn Graph.end_of(self, start: NodeId) -> NodeId {
 pub spec fn leads_to(node: Node, next: Int) -> Bool {
   (node.role is :stand_in(_, target) and target == next)
     or (node.role is :folder(entries) and any entry in entries { entry == next })
+    or (node.role is :local_data(parts) and any part in parts { part == next })
 }
 
 // The item of `ids` at `at` is one of `starts`, or an earlier item leads to it.
@@ -136,7 +148,8 @@ pub fn Graph.reach(self, starts: [NodeId]) -> Set<NodeId> {
     match @nodes[reached.key_at(done)].role {
       :stand_in(_, next) => reached.add(next)
       :folder(entries) => reached.extend(entries)
-      :local_data | :absent(_, _) | :fault(_) => {}
+      :local_data(parts) => reached.extend(parts)
+      :absent(_, _) | :fault(_) => {}
     }
 
     done += 1
@@ -145,7 +158,7 @@ pub fn Graph.reach(self, starts: [NodeId]) -> Set<NodeId> {
   reached
 }
 
-// A way from one of `starts` through any number of folders and stand-ins.
+// A way from one of `starts` through any number of folders, stand-ins, pages and playlists.
 pub spec fn Graph.is_trail(self, starts: [NodeId], trail: [NodeId]) -> Bool {
   trail.size > 0
     and starts.has(trail[0])
@@ -167,7 +180,7 @@ pub proof fn reach_has_every_trail(graph: Graph, starts: [NodeId], trail: [NodeI
 // Some of `ids` is real data, and none is absent or a dead end.
 pub spec fn Graph.is_usable_offline(self, ids: Set<NodeId>) -> Bool {
   (every id in ids { id < @nodes.size })
-    and (any id in ids { @nodes[id].role is :local_data })
+    and (any id in ids { @nodes[id].role is :local_data(_) })
     and not (any id in ids { @nodes[id].role is :absent(_, _) | :fault(_) })
 }
 
@@ -190,7 +203,7 @@ pub fn Graph.demand(self, starts: [NodeId], guess: ByteCount) -> Demand {
 
   claim result.is_blocked
     == ((any id in @reach(starts) { @nodes[id].role is :fault(_) })
-      or not (any id in @reach(starts) { @nodes[id].role is :local_data | :absent(_, _) }))
+      or not (any id in @reach(starts) { @nodes[id].role is :local_data(_) | :absent(_, _) }))
 
   // A lesson that lacks nothing has some real data, and all its chains end at data or a folder.
   claim (not result.is_blocked and result.downloads.is_empty())
@@ -199,7 +212,7 @@ pub fn Graph.demand(self, starts: [NodeId], guess: ByteCount) -> Demand {
   var demand = Demand { downloads: Set() }, has_data = false
   for id in @reach(starts) {
     match @nodes[id].role {
-      :local_data => has_data = true
+      :local_data(_) => has_data = true
       :absent(_, bytes) => demand.downloads.add(Download { id, bytes: bytes else guess })
       :fault(_) => demand.is_blocked = true
       :folder(_) | :stand_in(_, _) => {}

@@ -38,7 +38,7 @@ claim never uses files except [
 
 // The survey records nothing as real data that an inspection didn't find to be so.
 claim before Graph.add(_, place, role) {
-  if role is :local_data { last inspect.at_path(_, place, _) returned :local_data(_) }
+  if role is :local_data(_) { last inspect.at_path(_, place, _) returned :local_data(_) }
 }
 
 claim before Graph.set_role(_, _, role) { role is :folder(_) }

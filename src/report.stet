@@ -56,7 +56,7 @@ fn Report.chain(self, start: NodeId) -> Text {
   end = graph.end_of(id)
   if end != id { text.add("... -> ") }
   state = match graph.nodes[end].role {
-    :local_data => "here"
+    :local_data(_) => "here"
     :folder(_) => "a folder"
     :absent(absence, _) => Text(absence.label)
     :fault(fault) => explain(fault)

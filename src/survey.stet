@@ -71,7 +71,7 @@ fn Survey.follow_to_end(edit self, take start: Lead, edit passed: Map<Target, St
         lead = Lead { ..next, needs_data: lead.needs_data or has_header(place) or next.needs_data }
         continue
       }
-      :local_data(_) => @graph.add(place, :local_data)
+      :local_data(_) => @graph.add(place, :local_data([]))
       :absent(absence, bytes) => @graph.add(place, :absent(absence, bytes))
       :fault(fault) => @graph.add(place, :fault(fault))
       :folder(entries) => @add_folder(place, entries)

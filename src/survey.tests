@@ -22,7 +22,7 @@ fn lacks(paths: [Str], remote: Str? = none) -> List<Text> {
       match node.role {
         :absent(absence, bytes) => "{node.place}: {absence} {bytes else -1}"
         :fault(fault) => "{node.place}: {fault}"
-        :local_data | :folder(_) | :stand_in(_, _) => none
+        :local_data(_) | :folder(_) | :stand_in(_, _) => none
       }
     })
     .sorted()
@@ -200,7 +200,7 @@ test "a link may spell a given folder as the user did" {
   _ = folders.add("/home/term")
   var survey = Survey.new(folders)
   start = survey.explore("/disk/term", "art")
-  expect survey.graph.nodes[survey.graph.end_of(start)].role is :local_data
+  expect survey.graph.nodes[survey.graph.end_of(start)].role is :local_data(_)
 }
 
 test "a stub is found by its name, even through a link to the file that it stands for" {
