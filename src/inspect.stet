@@ -2,6 +2,7 @@
 import ./chains { Absence, Fault, StandIn }
 import ./given { FileId, Folders }
 import ./links
+import ./parts { Address, Part }
 import ./placeholders
 import ./places
 import ./plan { ByteCount }
@@ -24,6 +25,7 @@ pub data Lead { target: Target, needs_data: Bool = false }
 
 pub type Finding =
   | local_data(bytes: ByteCount)
+  | document(Set<Part>)  // real data that's a page or a playlist
   | folder(entries: List<Text>)
   | stand_in(StandIn, Lead)
   | placeholder(Absence, bytes: ByteCount?, FileId)
@@ -128,6 +130,31 @@ fn has_unfilled_end(folders: Folders, path: Str, bytes: ByteCount) -> Bool {
   bytes > sample_size
     and placeholders.ends_with_data(path)
     and is_zeros(folders.read_end(path, sample_size))
+}
+
+const max_document_size = 100_000_000
+
+// Goes on from a file that `at_path` has found to be real data, to the parts that it names. The
+// search for copies has no need of those.
+pub fn inside(folders: Folders, path: Str, bytes: ByteCount) -> Finding {
+  format = parts.format_of(path) else return :local_data(bytes)
+
+  // It has to stay `local_data`, since another chain may judge an empty file differently.
+  if bytes == 0 { return :local_data(0) }
+  if bytes > max_document_size { return :fault(:unreadable("it's over 100 MB")) }
+  contents = folders.read_start(path, bytes) catch e { return :fault(:unreadable("{e.reason}")) }
+  :document(parts.read(format, contents))
+}
+
+// What the page or playlist at `document` means by an address.
+pub fn follow_part(edit folders: Folders, document: Str, address: Address) -> Lead {
+  match address {
+    :web(online) => Lead { target: :web(online) }
+    :path(written) => follow(edit folders, places.parent(document), written)
+    :unclear(written) => Lead {
+      target: :dead_end(written, :unreadable("it isn't a whole address")),
+    }
+  }
 }
 
 // Whether a folder's entry is part of a lesson. Git's own files aren't, nor are housekeeping files.

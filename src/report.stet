@@ -37,8 +37,22 @@ fn Report.add_lessons(edit self) {
   @line("Lessons")
   for at, surveyed in @found.lessons {
     @line("  {title(surveyed.lesson)}: {verdict(@found.plan.outcomes[at])}")
-    for id in @found.stand_ins(surveyed.starts) { @line("    {@chain(id)}") }
+    @add_stand_ins(surveyed.starts)
     if @found.graph.has_only_folders(surveyed.starts) { @line("    it has no files") }
+  }
+}
+
+fn Report.add_stand_ins(edit self, starts: [NodeId]) {
+  // A page or a playlist may name one part in several ways.
+  var parts_shown = Set<Text>()
+  for id in @found.stand_ins(starts) {
+    chain = @chain(id)
+    if @found.graph.nodes[id].role is :stand_in(:uses, _) {
+      if parts_shown.has(chain) { continue }
+      parts_shown.add(chain)
+    }
+
+    @line("    {chain}")
   }
 }
 

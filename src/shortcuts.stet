@@ -181,7 +181,7 @@ fn bare_address(path: Str, text: Str) -> Shortcut? {
   if is_path { :path(text) } else { none }
 }
 
-fn is_online(text: Str) -> Bool {
+pub fn is_online(text: Str) -> Bool {
   (scheme, some(_)) = text.cut_text("://") else return false
   scheme.lower_ascii() is "http" | "https" | "ftp" | "ftps" | "sftp" | "smb" | "dav" | "davs"
     | "rtsp" | "rtmp"

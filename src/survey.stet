@@ -4,6 +4,7 @@ import ./chains { Absence, Graph, NodeId, Role, StandIn }
 import ./copies { Copies }
 import ./given { FileId, Folders }
 import ./inspect { Finding, Lead, Target }
+import ./parts { Part }
 import ./placeholders { has_header }
 import ./places
 
@@ -17,6 +18,8 @@ pub type Survey {
   empty_ends: Set<NodeId> = Set(),
   // Folders whose entries haven't been traced yet.
   unopened: List<(NodeId, List<Text>)> = [],
+  // Pages and playlists whose parts haven't been traced yet.
+  unfollowed: Deque<(NodeId, Set<Part>)> = Deque(),
 }
 
 pub fn Survey.new(take folders: Folders) -> Survey { Survey { folders } }
@@ -25,11 +28,7 @@ pub fn Survey.new(take folders: Folders) -> Survey { Survey { folders } }
 pub fn Survey.explore(edit self, base: Str, written: Str) -> NodeId {
   lead = inspect.follow(edit @folders, base, written)
   start = @trace(lead)
-  while @unopened.pop() is some((folder, paths)) {
-    var entries = List<NodeId>()
-    for path in paths { entries.push(@trace(Lead { target: :path(path) })) }
-    @graph.set_role(folder, :folder(entries))
-  }
+  @trace_contents()
 
   // If the path itself goes through a link, or has only a stub, that's the lesson's first stand-in.
   named = places.as_written(base, written)
@@ -38,6 +37,31 @@ pub fn Survey.explore(edit self, base: Str, written: Str) -> NodeId {
   // A look follows no link, so it fails if there's one on the way.
   is_missing = (@folders.look(named) is :missing) catch _ { false }
   @graph.add(named, :stand_in(if is_missing { :missing } else { :link }, start))
+}
+
+// Traces what's in each folder, page and playlist that's been met, and in those that they lead to.
+fn Survey.trace_contents(edit self) {
+  loop {
+    while @unopened.pop() is some((folder, paths)) {
+      var entries = List<NodeId>()
+      for path in paths { entries.push(@trace(Lead { target: :path(path) })) }
+      @graph.set_role(folder, :folder(entries))
+    }
+
+    (document, parts) = @unfollowed.pop_front() else return
+    @trace_parts(document, parts)
+  }
+}
+
+fn Survey.trace_parts(edit self, document: NodeId, parts: Set<Part>) {
+  place = Text(@graph.nodes[document].place)
+  var uses = List<NodeId>()
+  for part in parts {
+    used = @trace(inspect.follow_part(edit @folders, place, part.address))
+    uses.push(@graph.add(place, :stand_in(:uses, used)))
+  }
+
+  @graph.set_parts(document, uses)
 }
 
 // A stand-in of a chain, and whether the way to it needs data.
@@ -72,6 +96,7 @@ fn Survey.follow_to_end(edit self, take start: Lead, edit passed: Map<Target, St
         continue
       }
       :local_data(_) => @graph.add(place, :local_data([]))
+      :document(parts) => @add_document(place, parts)
       :absent(absence, bytes) => @graph.add(place, :absent(absence, bytes))
       :fault(fault) => @graph.add(place, :fault(fault))
       :folder(entries) => @add_folder(place, entries)
@@ -93,7 +118,10 @@ fn Survey.known(self, lead: Lead) -> NodeId? {
 
 fn Survey.examine(edit self, lead: Lead) -> Finding {
   match lead.target {
-    :path(path) => inspect.at_path(edit @folders, path, lead.needs_data)
+    :path(path) => {
+      finding = inspect.at_path(edit @folders, path, lead.needs_data)
+      if finding is :local_data(bytes) { inspect.inside(@folders, path, bytes) } else { finding }
+    }
     :web(address) => {
       path = @copies.downloaded_from(edit @folders, address) else return :absent(:online, none)
       :stand_in(:local_copy, Lead { target: :path(path) })
@@ -110,6 +138,12 @@ fn Survey.examine(edit self, lead: Lead) -> Finding {
 fn Survey.add_folder(edit self, place: Str, take entries: List<Text>) -> NodeId {
   id = @graph.add(place, :folder([]))
   @unopened.push((id, entries))
+  id
+}
+
+fn Survey.add_document(edit self, place: Str, take parts: Set<Part>) -> NodeId {
+  id = @graph.add(place, :local_data([]))
+  @unfollowed.push_back((id, parts))
   id
 }
 
