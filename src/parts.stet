@@ -1,13 +1,16 @@
-// Reads the names of the files that a playlist uses.
+// Reads the names of the files that a page or a playlist uses.
+import html
 import system
 import ./binary_shortcuts as binary
+import ./placeholders
 import ./places
 import ./shortcuts
 
-pub type Format = playlist
+pub type Format = page | playlist
 
 pub fn format_of(path: Str) -> Format? {
   match places.extension(path) {
+    "html" | "htm" => :page
     "m3u" | "m3u8" => :playlist
     else => none
   }
@@ -24,8 +27,76 @@ pub data Part { address: Address }
 pub fn read(format: Format, contents: [u8]) -> Set<Part> {
   text = binary.utf16_text(contents) else system.decode_file_name(contents)
   match format {
+    :page => of_page(text)
     :playlist => of_playlist(text.trim_prefix("\u{feff}"))
   }
+}
+
+fn of_page(text: Str) -> Set<Part> {
+  var parts = Set<Part>()
+  for token in html.tokenizer(text) {
+    :start(tag) = token else continue
+    parts.add(Part { address: address_in(tag) else continue })
+  }
+
+  parts
+}
+
+fn address_in(tag: html.Tag) -> Address? {
+  match tag.name {
+    "img" | "video" | "audio" | "source" | "track" | "iframe" | "frame" | "embed" => {
+      value_address(try tag.get("src"))
+    }
+    "object" => value_address(try tag.get("data"))
+    "script" => unless_online(try tag.get("src"))
+    "link" if is_style_sheet(tag) => unless_online(try tag.get("href"))
+    "a" => {
+      address = try unless_online(try tag.get("href"))
+      (:path(name) | :web(name) | :unclear(name)) = address
+      path = if address is :path(_) { name } else { name.cut_in(path_ends).0 }
+      if placeholders.has_header(path) { address } else { none }
+    }
+    else => none
+  }
+}
+
+fn is_style_sheet(link: html.Tag) -> Bool {
+  (link.get("rel") else "").words().any(word => word.equals_no_case_ascii("stylesheet"))
+}
+
+// Pages are full of trackers and further reading, which a lesson can do without.
+fn unless_online(value: Str) -> Address? {
+  if shortcuts.is_online(as_in_browser(value)) { none } else { value_address(value) }
+}
+
+// Returns none if an attribute's value names nothing that could be on the laptop or be fetched.
+fn value_address(value: Str) -> Address? {
+  written = as_in_browser(value)
+  scheme = scheme_of(written) else return local_address(written)
+  if scheme.equals_no_case_ascii("file") { return file_address(written) }
+  if shortcuts.is_online(written) { web_address(written) } else { none }
+}
+
+const spaces_and_controls = ascii_set_where(char => char <= ' ')
+const tabs_and_breaks = ascii_set("\t\r\n")
+
+// Mends the slips that a browser forgives, and gives an online address its usual start.
+fn as_in_browser(value: Str) -> Text {
+  joined = value.trim_chars(spaces_and_controls).split_in(tabs_and_breaks).join("")
+  path = joined.cut_in(path_ends).0
+  written = "{path.replace(`\`, "/")}{joined[path.size..]}"
+  whole = if written.starts_with("//") { "https:{written}" } else { written }
+  scheme = scheme_of(whole) else return whole
+  online = "{scheme}://{whole[scheme.size + 1..].trim_start_chars("/")}"
+  if shortcuts.is_online(online) { online } else { whole }
+}
+
+const scheme_chars =
+  ascii_set_where(char => char is 'a'..='z' | 'A'..='Z' | '0'..='9' | '+' | '-' | '.')
+
+fn scheme_of(written: Str) -> Str? {
+  size = written.skip(0, scheme_chars)
+  if written.get(size) == ':' and written[0].is_letter() { written[..size] } else { none }
 }
 
 fn of_playlist(text: Str) -> Set<Part> {

@@ -4,7 +4,9 @@ fn addresses(format: Format, contents: [u8]) -> List<Address> {
   read(format, contents).map(part => part.address)
 }
 
-test "a playlist is known by its own ending, in either case" {
+test "a page or a playlist is known by its own ending, in either case" {
+  expect format_of(each("/a/b.html", "/a/b.HTM")) == :page
+  expect format_of(each("/a/b.xhtml", "/a/b.html.part")) is none
   expect format_of(each("/a/b.m3u", "/a/b.M3U8", "/a/b.txt.m3U")) == :playlist
   expect format_of(each("/a/m3u", "/a.m3u/b", "/a/b.m3u.part", "/a/b.pls")) is none
 }
@@ -40,4 +42,84 @@ test "bytes that aren't UTF-8 stand for themselves, and hide nothing after them"
 
   // This has half of a surrogate pair.
   expect addresses(:playlist, [0xff, 0xfe, '#', 0, 0, 0xd8, '\n', 0, 'a', 0]) == [:path("a")]
+}
+
+// Each way to name a part, with @ for the value, and whether an online address counts there.
+table Naming  | markup: Str                                  | counts_online: Bool {
+  image       | `<img alt="a > b" src="@">`                  | true
+  video       | `<video src="@"></video>`                    | true
+  audio       | `<AUDIO SRC='@'></AUDIO>`                    | true
+  source      | `<source src=@>`                             | true
+  track       | `<track src="@" />`                          | true
+  iframe      | `<iframe src = "@"></iframe>`                | true
+  frame       | `<frameset><frame src="@"></frameset>`       | true
+  plugin      | `<noscript><embed src="@"></noscript>`       | true
+  object      | `<object src="no" data="@"></object>`        | true
+  script      | `<script src="@"></script>`                  | false
+  style_sheet | `<link href="@" rel="alternate StyleSheet">` | false
+  anchor      | `<a href="@">More</a>`                       | false
+}
+
+test "each tag names a local part, and only some name an online one" {
+  naming = each(Naming.all)
+  local = each("/usb/a.pdf", "file:///usb/a.pdf#page=2")
+  expect addresses(:page, encoded(naming.markup.replace("@", local), each(Encoding.all)))
+    == [:path("/usb/a.pdf")]
+
+  online: List<Address> = [:web("https://school.example/a.pdf")]
+  value = each("HTTPS://school.example/a.pdf", "//School.example/a.pdf#page=2")
+  expect addresses(:page, naming.markup.replace("@", value))
+    == if naming.counts_online { online } else { [] }
+}
+
+test "an empty value, or one with another scheme, is no part" {
+  value = each("", "?a.pdf", "#a.pdf", "data:a.pdf", "About:blank", "mailto:a.pdf", "x-1://a/b.pdf")
+  expect addresses(:page, each(Naming.all).markup.replace("@", value)).is_empty()
+}
+
+test "comments, scripts and other tags name nothing" {
+  markup = each(
+    `<!-- <img src="a.png"> -->`,
+    `<script>document.write('<img src="a.png">')</script>`,
+    `<textarea><img src="a.png"></textarea>`,
+    `&lt;img src="a.png"&gt;`,
+    `<link rel="icon" href="a.png"><link href="a.css"><link rel="stylesheets" href="a.css">`,
+    `<a href="home.html?a.pdf"><a href="a.pdf/"><a name="a.pdf">`,
+    `<img data-src="a.png" srcset="a.png 2x"><base href="a.png"><p src="a.png">`,
+  )
+  expect addresses(:page, concat([markup, `<img src="after">`])) == [:path("after")]
+}
+
+fn image_at(value: [u8]) -> Address {
+  [address] = addresses(:page, concat([`<img src="`, value, `">`])) else panic("it has one part")
+  address
+}
+
+test "a local value is read as a browser would read it" {
+  expect image_at("a&amp;b%20c+d.png?x#y") == :path("a&b c+d.png")
+  expect image_at("100% sure%20%23%3F%2520.png") == :path("100% sure #?%20.png")
+  expect image_at(" \n pics\\a\r\n\tb.png ") == :path("pics/ab.png")
+  expect image_at(each("caf%C3%A9", "caf&eacute;", "café", "file:café")) == :path("café")
+  expect image_at(concat(["caf", [0xe9]])) == image_at("caf%E9")
+
+  // None of these has a scheme.
+  name = each("at 10:30.png", "10:30.png", "./a:b.png", ":a")
+  expect image_at(name) == :path(name)
+}
+
+test "an online value is read as a browser would read it" {
+  value = each("https://A.example", " //a.example", `\\a.example`, "https:/a.example")
+  expect image_at(`@\b?c=\&amp;d&copy=1#top`.replace("@", value))
+    == :web(`https://a.example/b?c=\&d&copy=1`)
+  expect image_at(each("//", "https://")) == :unclear("https://")
+}
+
+test "a link to a PDF goes by its decoded name" {
+  expect addresses(:page, `<a href="a%23b%2EPDF?x.html">`) == [:path("a#b.PDF")]
+  expect addresses(:page, `<a href="file://server/a.pdf?x">`) == [:web("file://server/a.pdf?x")]
+}
+
+test "no page or playlist makes the reader panic" (contents: List<u8>, value: Text) {
+  _ = read(each(Format.all), contents)
+  _ = value_address("{each("", "file:", "file://", "//", "a:")}{value}")
 }
