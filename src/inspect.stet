@@ -23,6 +23,12 @@ pub fn Target.place(self) -> Text {
 // PDF's or a video's, since an empty file is no such thing.
 pub data Lead { target: Target, needs_data: Bool = false }
 
+// Where the chain goes on to, once the stand-in that this leads to has named `next`.
+pub fn Lead.on_to(self, take next: Lead) -> Lead {
+  is_named = placeholders.has_header(@target.place())
+  Lead { ..next, needs_data: @needs_data or is_named or next.needs_data }
+}
+
 pub type Finding =
   | local_data(bytes: ByteCount)
   | document(Set<Part>)  // real data that's a page or a playlist

@@ -869,6 +869,100 @@ test "a placeholder that's named as a page isn't looked inside" with scenarios {
   })
 }
 
+test "only one of a video's sources is a part" with scenarios {
+  rows = ["2027-02-01,Tides,tides.html", "2027-02-02,Reef,reef.html", "2027-02-03,Song,song.html"]
+  with_school(rows, () => {
+    scenarios.write_file(
+      "school/tides.html",
+      """
+        <video>
+        <source src="media/tides.webm">
+        <source src="media/tides.mkv">
+        <source src="media/tides.mp4">
+        </video>
+
+        """,
+    )
+    scenarios.write_file("school/media/tides.mkv", "\0\0\0\0")
+    scenarios.write_file("school/media/tides.mp4", "a whole film\n")
+    scenarios.write_file(
+      "school/reef.html",
+      """
+        <video src="media/reef.webm">
+        <source src="media/reef.mp4">
+        <source src="https://video.example/reef.mp4">
+        <track src="media/reef.vtt">
+        </video>
+        <audio src="media/tides.mp4"></audio>
+
+        """,
+    )
+    scenarios.write_file("school/media/reef.mp4", "\0\0\0\0\0\0\0")
+    scenarios.write_file("school/media/reef.vtt", "WEBVTT\n")
+    scenarios.write_file(
+      "school/song.html",
+      """
+        <audio>
+        <source src="media/song.ogg">
+        <source src="media/song.mp3">
+        </audio>
+
+        """,
+    )
+    expect run_command("term.csv school --allowance 50MB") == CommandResult {
+      exit_code: 1,
+      stdout: """
+        Lessons
+          2027-02-01 Tides: ready
+          2027-02-02 Reef: NOT READY until fetched
+            reef.html (uses) -> media/reef.mp4: starts or ends with nothing but zeros
+          2027-02-03 Song: NOT READY, and fetching alone won't mend it
+            song.html (uses) -> media/song.ogg: missing
+
+        Fetch, most urgent first
+          1.       7 B  media/reef.mp4
+                        for 2027-02-02 Reef
+
+        Ready now: 1 of 3 lessons.
+        Fetching takes 7 B of the 50.0 MB allowance, and completes 1 more.
+        Survey again afterwards, since a fetched file may be a stand-in itself.
+
+        """,
+    }
+  })
+}
+
+test "a source that isn't chosen is never named" with scenarios {
+  with_school(["2027-02-01,Art,art.html", "2027-02-02,Music,music"], () => {
+    scenarios.write_file(
+      "school/art.html",
+      "<video src=spare.txt><source src=spare.mp4><source src=film.mp4></video>",
+    )
+    scenarios.write_file("school/film.mp4", "a whole film")
+    scenarios.write_file("school/spare.txt", "https://school.example/song")
+    scenarios.write_file("school/music/song.txt", "https://school.example/song")
+    scenarios.write_file("school/music/reef.mp4", "\0\0")
+    file_details.make_hard_link("school/music/reef.mp4", "school/spare.mp4")
+    stdout = run_command("term.csv school --allowance 1GB").stdout
+    expect stdout.contains("Art: ready") and stdout.contains("wanted by music/song.txt")
+    expect stdout.contains("2 B  music/reef.mp4") and not stdout.contains("spare")
+  })
+}
+
+test "a chosen source's line comes where the page names it" with scenarios {
+  with_school(["2027-02-01,Art,art.html"], () => {
+    scenarios.write_file("school/art.html", "<video src=a><track src=b><source src=c.mp4></video>")
+    scenarios.write_file("school/c.mp4", "")
+    expect run_command("term.csv school --allowance 1GB").stdout.contains("""
+      won't mend it
+          art.html (uses) -> b: missing
+          art.html (uses) -> c.mp4: empty, which no such file should be
+
+      Still
+      """)
+  })
+}
+
 // Lesson n has the slots 2n and 2n + 1, and each is a row of the timetable.
 type Slot = Int where 0 <= it < 6
 type Thing = real | empty | zeros | web | link(Slot) | shortcut(Slot) | nothing

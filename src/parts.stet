@@ -21,7 +21,8 @@ pub type Address =
   | path(Text)     // from the folder of the file that names it, unless it's absolute
   | unclear(Text)  // an address that lacks a host or a path
 
-pub data Part { address: Address }
+// Parts with the same `player` are the alternatives of one video or audio.
+pub data Part { address: Address, player: Size? = none }
 
 // Each part once, in the order that they're first named.
 pub fn read(format: Format, contents: [u8]) -> Set<Part> {
@@ -33,14 +34,24 @@ pub fn read(format: Format, contents: [u8]) -> Set<Part> {
 }
 
 fn of_page(text: Str) -> Set<Part> {
-  var parts = Set<Part>()
+  var parts = Set<Part>(), open_players = List<Size>(), player_count: Size = 0
   for token in html.tokenizer(text) {
+    if token is :end(name) and is_player(name) { _ = open_players.pop() }
     :start(tag) = token else continue
-    parts.add(Part { address: address_in(tag) else continue })
+    if is_player(tag.name) {
+      open_players.push(player_count)
+      player_count += 1
+    }
+
+    address = address_in(tag) else continue
+    is_alternative = is_player(tag.name) or tag.name == "source"
+    parts.add(Part { address, player: if is_alternative { open_players.last() } else { none } })
   }
 
   parts
 }
+
+fn is_player(tag_name: Str) -> Bool { tag_name is "video" | "audio" }
 
 fn address_in(tag: html.Tag) -> Address? {
   match tag.name {

@@ -90,6 +90,29 @@ test "comments, scripts and other tags name nothing" {
   expect addresses(:page, concat([markup, `<img src="after">`])) == [:path("after")]
 }
 
+test "only a player's own src and sources are its alternatives" {
+  page = """
+    <source src=before>
+    <video src=a><track src=words><source src=b><img src=still>
+      <audio><source src=c></audio>
+    <source src=d></VIDEO>
+    <source src=after></video>
+    <audio src=a /><video src=e>
+    """
+  expect read(:page, page).map(part => "{part.address} {part.player else -1}") == [
+    `path("before") -1`,
+    `path("a") 0`,
+    `path("words") -1`,
+    `path("b") 0`,
+    `path("still") -1`,
+    `path("c") 1`,
+    `path("d") 0`,
+    `path("after") -1`,
+    `path("a") 2`,
+    `path("e") 3`,
+  ]
+}
+
 fn image_at(value: [u8]) -> Address {
   [address] = addresses(:page, concat([`<img src="`, value, `">`])) else panic("it has one part")
   address

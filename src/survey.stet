@@ -4,8 +4,7 @@ import ./chains { Absence, Graph, NodeId, Role, StandIn }
 import ./copies { Copies }
 import ./given { FileId, Folders }
 import ./inspect { Finding, Lead, Target }
-import ./parts { Part }
-import ./placeholders { has_header }
+import ./parts { Address, Part }
 import ./places
 
 pub type Survey {
@@ -20,6 +19,9 @@ pub type Survey {
   unopened: List<(NodeId, List<Text>)> = [],
   // Pages and playlists whose parts haven't been traced yet.
   unfollowed: Deque<(NodeId, Set<Part>)> = Deque(),
+  // Where the chains of a player's alternatives end. They have no nodes unless they're chosen, so
+  // the report can't name one that no lesson needs.
+  prospects: Map<Lead, Prospect> = Map(),
 }
 
 pub fn Survey.new(take folders: Folders) -> Survey { Survey { folders } }
@@ -55,13 +57,61 @@ fn Survey.trace_contents(edit self) {
 
 fn Survey.trace_parts(edit self, document: NodeId, parts: Set<Part>) {
   place = Text(@graph.nodes[document].place)
+  chosen = @choose_alternatives(place, parts)
   var uses = List<NodeId>()
   for part in parts {
+    if part.player is some(player) and chosen[player].address != part.address { continue }
     used = @trace(inspect.follow_part(edit @folders, place, part.address))
     uses.push(@graph.add(place, :stand_in(:uses, used)))
   }
 
   @graph.set_parts(document, uses)
+}
+
+// What a chain ends at, from the best to the worst.
+type Prospect = real_data | download | neither
+
+data Alternative { address: Address, prospect: Prospect }
+
+// For each player, the first of its alternatives with the best prospect.
+fn Survey.choose_alternatives(
+  edit self,
+  document: Str,
+  parts: Set<Part>,
+) -> Map<Size, Alternative> {
+  var chosen = Map<Size, Alternative>()
+  for part in parts {
+    player = part.player else continue
+    if chosen.get(player)?.prospect is some(:real_data) { continue }
+    prospect = @prospect_of(inspect.follow_part(edit @folders, document, part.address))
+    if chosen.get(player) is some(best) and Int(best.prospect) <= Int(prospect) { continue }
+    chosen[player] = Alternative { address: part.address, prospect }
+  }
+
+  chosen
+}
+
+fn Survey.prospect_of(edit self, start: Lead) -> Prospect {
+  var passed = Set<Lead>()
+  prospect = @look_ahead(start, edit passed)
+  for lead in passed { @prospects[lead] = prospect }
+  prospect
+}
+
+fn Survey.look_ahead(edit self, take start: Lead, edit passed: Set<Lead>) -> Prospect {
+  var lead = start
+  while not passed.has(lead) {
+    if @prospects.get(lead) is some(known) { return known }
+    passed.add(lead)
+    match @examine(lead) {
+      :stand_in(_, next) => lead = lead.on_to(next)
+      :local_data(_) | :document(_) => return :real_data
+      :placeholder(_, _, _) | :absent(_, _) => return :download
+      :folder(_) | :fault(_) => return :neither
+    }
+  }
+
+  :neither
 }
 
 // A stand-in of a chain, and whether the way to it needs data.
@@ -92,7 +142,7 @@ fn Survey.follow_to_end(edit self, take start: Lead, edit passed: Map<Target, St
     id = match finding {
       :stand_in(kind, next) => {
         passed[lead.target] = Step { kind, needs_data: lead.needs_data }
-        lead = Lead { ..next, needs_data: lead.needs_data or has_header(place) or next.needs_data }
+        lead = lead.on_to(next)
         continue
       }
       :local_data(_) => @graph.add(place, :local_data([]))
