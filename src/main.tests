@@ -965,7 +965,7 @@ test "a chosen source's line comes where the page names it" with scenarios {
 
 // Lesson n has the slots 2n and 2n + 1, and each is a row of the timetable.
 type Slot = Int where 0 <= it < 6
-type Thing = real | empty | zeros | web | link(Slot) | shortcut(Slot) | nothing
+type Thing = real | empty | zeros | web | link(Slot) | shortcut(Slot) | page(Slot, Slot) | nothing
 type Day = Int where 1 <= it <= 3
 type Allowance = Int where 0 <= it <= 60
 
@@ -975,24 +975,28 @@ fn zeros_size(slot: Int) -> Int { 10 + slot }
 
 fn is_video(slot: Int) -> Bool { slot % 2 == 1 }
 
-fn slot_name(slot: Int) -> Text {
+fn slot_name(things: [Thing], slot: Int) -> Text {
+  if things[slot] is :page(_, _) { return "{slot}.html" }
   if is_video(slot) { "{slot}.mp4" } else { "{slot}" }
 }
 
-fn put_thing(slot: Slot, thing: Thing) {
-  path = "school/{slot_name(slot)}"
-  match thing {
+fn put_thing(things: [Thing], slot: Slot) {
+  path = "school/{slot_name(things, slot)}"
+  match things[slot] {
     :real => scenarios.write_file(path, "real")
     :empty => scenarios.write_file(path, "")
     :zeros => scenarios.write_file(path, List.filled(zeros_size(slot), u8(0)))
     :web => scenarios.write_file(path, "https://school.example/")
-    :link(next) => put_link(path, slot_name(next))
-    :shortcut(next) => scenarios.write_file(path, "./{slot_name(next)}")
+    :link(next) => put_link(path, slot_name(things, next))
+    :shortcut(next) => scenarios.write_file(path, "./{slot_name(things, next)}")
+    :page(a, b) => {
+      scenarios.write_file(path, "<img src={slot_name(things, a)}><img src={slot_name(things, b)}>")
+    }
     :nothing => {}
   }
 }
 
-type End = here | broken | fetch(place: Text, bytes: Int)
+type End = here | page(Slot, Slot) | broken | fetch(place: Text, bytes: Int)
 
 fn model_end(things: [Thing], slot: Int) -> End {
   var at = slot, has_video = false
@@ -1000,8 +1004,9 @@ fn model_end(things: [Thing], slot: Int) -> End {
     if is_video(at) { has_video = true }
     match things[at] {
       :real => return :here
-      :empty => return if has_video { :fetch(slot_name(at), guess) } else { :here }
-      :zeros => return :fetch(slot_name(at), zeros_size(at))
+      :page(first, second) => return :page(first, second)
+      :empty => return if has_video { :fetch(slot_name(things, at), guess) } else { :here }
+      :zeros => return :fetch(slot_name(things, at), zeros_size(at))
       :web => return :fetch("https://school.example/", guess)
       :link(next) | :shortcut(next) => at = next
       :nothing => return :broken
@@ -1011,6 +1016,18 @@ fn model_end(things: [Thing], slot: Int) -> End {
   :broken
 }
 
+// The ends of the chains from a lesson's slots, and from all the parts that they lead to.
+fn model_ends(things: [Thing], lesson: Int) -> List<End> {
+  var slots = Set.of([2 * lesson, 2 * lesson + 1])
+  for _ in 0..things.size {
+    for slot in slots.keys() {
+      if model_end(things, slot) is :page(first, second) { slots.extend([first, second]) }
+    }
+  }
+
+  slots.map(slot => model_end(things, slot))
+}
+
 // Each lesson's line in the report, and each download as "PLACE for LESSON".
 data Verdicts { lessons: List<Text> = [], fetches: List<Text> = [] }
 
@@ -1018,7 +1035,7 @@ fn model_verdicts(things: [Thing], days: [Day], allowance: Int) -> Verdicts {
   var verdicts = Verdicts {}, fetched = Set<Text>(), left = allowance
   for lesson in [0, 1, 2].sorted_by(lesson => days[lesson]) {
     title = "2027-02-0{days[lesson]} L{lesson}"
-    ends = [model_end(things, 2 * lesson), model_end(things, 2 * lesson + 1)]
+    ends = model_ends(things, lesson)
     var lacking = Map<Text, Int>()
     for end in ends {
       if end is :fetch(place, bytes) and not fetched.has(place) { lacking[place] = bytes }
@@ -1027,7 +1044,7 @@ fn model_verdicts(things: [Thing], days: [Day], allowance: Int) -> Verdicts {
     cost = lacking.values().sum()
     if ends.has(:broken) {
       verdicts.lessons.push("{title}: NOT READY, and fetching alone won't mend it")
-    } else if ends.all(end => end is :here) {
+    } else if ends.all(end => end is :here | :page(_, _)) {
       verdicts.lessons.push("{title}: ready")
     } else if cost > left {
       verdicts.lessons.push("{title}: NOT READY, and {cost - left} B over the allowance")
@@ -1063,9 +1080,9 @@ test "the report and the exit code agree with a plain model" (
 ) with scenarios {
   with_laptop(() => {
     var rows = "date,lesson,path\n"
-    for slot, thing in things {
-      put_thing(slot, thing)
-      rows.add("2027-02-0{days[slot / 2]},L{slot / 2},{slot_name(slot)}\n")
+    for slot in 0..things.size {
+      put_thing(things, slot)
+      rows.add("2027-02-0{days[slot / 2]},L{slot / 2},{slot_name(things, slot)}\n")
     }
 
     scenarios.write_file("term.csv", rows)

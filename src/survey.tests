@@ -866,56 +866,105 @@ test "each absent file is matched with a real one of its own name and size, if t
 }
 
 type Slot = Int where 0 <= it < 6
-type Thing = nothing | real | empty | hollow | web(Slot) | link(Slot) | shortcut(Slot)
 
-// There are three lessons, with two slots each. The second of each is named as a video.
+type Thing =
+  | nothing
+  | real
+  | empty
+  | hollow
+  | web(Slot)
+  | link(Slot)
+  | shortcut(Slot)
+  | page(Slot, Slot)
+  | playlist(Slot, Slot)
+  | player(Slot, Slot)  // a page with one video, which has two sources
+
+// There are three lessons, with two slots each. The second of each is named as a video, unless it's
+// a page or a playlist.
 fn is_video(slot: Int) -> Bool { slot % 2 == 1 }
 
-fn slot_path(slot: Int) -> Text {
-  "/school/{slot / 2}/{slot}{if is_video(slot) { ".mp4" } else { "" }}"
+fn slot_path(things: [Thing], slot: Int) -> Text {
+  ending = match things[slot] {
+    :page(_, _) | :player(_, _) => ".html"
+    :playlist(_, _) => ".m3u"
+    else => if is_video(slot) { ".mp4" } else { "" }
+  }
+
+  "/school/{slot / 2}/{slot}{ending}"
 }
 
-// What the chain from `slot` ends at: "here", "broken", or the name of something to fetch.
-fn model_end(things: [Thing], slot: Int) -> Text {
+type End = here(slot: Int) | broken | fetch(place: Text)
+
+// What the chain from `slot` ends at.
+fn model_end(things: [Thing], slot: Int) -> End {
   var at = slot, has_video = false
   for _ in 0..things.size {
     if is_video(at) { has_video = true }
     match things[at] {
-      :nothing => return "broken"
-      :real => return "here"
-      :empty => return if has_video { slot_path(at) } else { "here" }
-      :hollow => return slot_path(at)
-      :web(page) => return "https://school.example/{page}"
+      :nothing => return :broken
+      :real | :page(_, _) | :playlist(_, _) | :player(_, _) => return :here(at)
+      :empty => return if has_video { :fetch(slot_path(things, at)) } else { :here(at) }
+      :hollow => return :fetch(slot_path(things, at))
+      :web(page) => return :fetch("https://school.example/{page}")
       :link(next) | :shortcut(next) => at = next
     }
   }
 
-  "broken"
+  :broken
+}
+
+// The ends of the chains from `slots`, and from all the parts that they lead to.
+fn model_ends(things: [Thing], slots: [Int]) -> List<End> {
+  var reached = Set.of(slots)
+  for _ in 0..things.size {
+    for slot in reached.keys() {
+      :here(at) = model_end(things, slot) else continue
+      match things[at] {
+        :page(first, second) | :playlist(first, second) => reached.extend([first, second])
+        :player(first, second) => {
+          sources: [Int; 2] = [first, second]
+          reached.add(
+            sources.first_where(source => model_end(things, source) is :here(_))
+              else sources.first_where(source => model_end(things, source) is :fetch(_))
+              else first
+          )
+        }
+        else => {}
+      }
+    }
+  }
+
+  reached.map(slot => model_end(things, slot))
 }
 
 test "each lesson lacks what a plain model says" (things: [Thing; 6]) with FileInfo = WithHoles {} {
   for slot, thing in things {
-    path = slot_path(slot)
+    path = slot_path(things, slot)
     match thing {
       :nothing => {}
       :real => put(path, "real")
       :empty => put(path, "")
       :hollow => put_hollow(path, 600)
       :web(page) => put_shortcut(path, "https://school.example/{page}")
-      :link(next) => put_link(path, slot_path(next))
-      :shortcut(next) => put_shortcut(path, "file://{slot_path(next)}")
+      :link(next) => put_link(path, slot_path(things, next))
+      :shortcut(next) => put_shortcut(path, "file://{slot_path(things, next)}")
+      :page(a, b) => put(path, "<img src={slot_path(things, a)}><embed src={slot_path(things, b)}>")
+      :playlist(a, b) => put(path, "{slot_path(things, a)}\n{slot_path(things, b)}")
+      :player(a, b) => {
+        put(path, "<video src={slot_path(things, a)}><source src={slot_path(things, b)}>")
+      }
     }
   }
 
   var survey = Survey.new(given_folders()), ids = Map<Text, NodeId>()
   for lesson in 0..3 {
     slots = [2 * lesson, 2 * lesson + 1].filter(slot => things[slot] is not :nothing)
-    ends = slots.map(slot => model_end(things, slot))
+    ends = model_ends(things, slots)
     start = survey.explore("/school", "{lesson}")
     demand = survey.graph.demand([start], 1)
-    expect demand.is_blocked == (ends.is_empty() or ends.has("broken"))
+    expect demand.is_blocked == (ends.is_empty() or ends.has(:broken))
     expect Set.of(demand.downloads.map(download => survey.graph.nodes[download.id].place))
-      == Set.of(ends.filter(end => end is not ("here" | "broken")))
+      == Set.of(ends.filter_map(end => if end is :fetch(place) { Text(place) } else { none }))
 
     // Every lesson that needs a thing has the same download for it.
     for download in demand.downloads {
