@@ -74,3 +74,26 @@ for kind, contents in [("web", "https://school.example/{}/reef.txt"), ("local", 
         put(f"{unit}/old/reef.txt.nextcloud", b" ")
     _, touched = watch_run(units, ["term.csv", kind, "--allowance", "0"])
     assert max(touched.values()) <= 3, touched.most_common(1)
+
+# Pages and playlists are read whole, but not if they're placeholders, however they're reached.
+hollow = ["hollow.html", "hollow.m3u", "spare.mp4"]
+for name in hollow:
+    put(f"site/shared/{name}", size=5000)
+put("site/shared/half.html", b"<img src=unseen.png>", size=5_000_000)
+put("site/shared/half.m3u8", b"unseen.png\n", size=200_000_000)
+put("site/shared/quiz.html.part", b"<img src=unseen.png>")
+put("site/shared/reserved.html", bytes(200_000))
+put("site/shared/film.mp4", b"a whole film")
+put("site/art/own.html", size=5000)
+put("site/art/list.m3u", b"../shared/hollow.m3u\n../shared/half.m3u8\n../shared/reserved.html\n")
+frames = ["hollow.html", "half.html", "quiz.html", "reserved.html"]
+sources = ["spare.mp4", "hollow.m3u", "reserved.html", "film.mp4"]
+page = "".join(f"<iframe src=../shared/{name}></iframe>" for name in frames)
+page += "<video>" + "".join(f"<source src=../shared/{name}>" for name in sources)
+put("site/art/index.html", page.encode())
+
+report, touched = watch_run(["site/art", "site/shared"], ["term.csv", "site", "--allowance", "1GB"])
+assert touched.pop("site/shared/reserved.html") == 1, "a page of zeros was opened again"
+assert set(touched) == {"site/art/index.html", "site/art/list.m3u", "site/shared/film.mp4"}, touched
+assert "Art: NOT READY until fetched" in report and report.count("(uses)") == 7, report
+assert "unseen" not in report and "spare" not in report, report

@@ -1,0 +1,54 @@
+#!/usr/bin/env python3
+"""Surveys the largest page and playlist that are allowed, and pages that nest very deeply."""
+import os
+import subprocess
+
+LIMIT, DEPTH = 100_000_000, 20_000
+
+
+def put(path, contents):
+    with open(f"school/{path}", "wb") as file:
+        file.write(contents)
+
+
+def lesson_lines(path):
+    """Returns the verdict on a lesson that has only `path`, and the lines under it."""
+    with open("term.csv", "w") as timetable:
+        timetable.write(f"date,lesson,path\n2027-02-01,Art,{path}\n")
+    arguments = [os.environ["PROGRAM"], "term.csv", "school", "--allowance", "1GB"]
+    run = subprocess.run(arguments, capture_output=True, text=True, timeout=50)
+    assert (run.returncode, run.stderr) == (1, ""), run.stderr
+    return [line.strip() for line in run.stdout.split("\n\n")[0].splitlines()[1:]]
+
+
+TO_FETCH = "2027-02-01 Art: NOT READY until fetched"
+BLOCKED = "2027-02-01 Art: NOT READY, and fetching alone won't mend it"
+EMPTY = "reef.mp4: empty, which no such file should be"
+os.mkdir("school")
+put("reef.mp4", b"")
+put("fish.png", b"real")
+
+# The part that's lacking is named by the very last bytes.
+for name, filler, ending, encoding in [
+    ("big.html", "<p>A fish, and some words about it: <img src=fish.png></p>\n", "<img src=reef.mp4>", "utf-8"),
+    ("big.m3u", "#EXTINF:60,A fish, and some words about it\nfish.png\n", "reef.mp4", "utf-16"),
+]:
+    length = LIMIT if encoding == "utf-8" else LIMIT // 2 - 1
+    text = filler * (length // len(filler) - 1) + "\n"
+    text = text.ljust(length - len(ending)) + ending
+    put(name, text.encode(encoding))
+    assert os.path.getsize(f"school/{name}") == LIMIT
+    assert lesson_lines(name) == [TO_FETCH, f"{name} (uses) -> {EMPTY}"]
+
+    with open(f"school/{name}", "ab") as file:
+        file.write(b" ")
+    assert lesson_lines(name) == [BLOCKED, f"{name}: can't be checked: it's over 100 MB"]
+    os.remove(f"school/{name}")
+
+# Each page frames the next and the first, and passes over a source at the top of one long chain.
+for n in range(DEPTH):
+    frames = f"<iframe src={n + 1}.html></iframe><iframe src=0.html></iframe>"
+    put(f"{n}.html", f"{frames}<video src=0><source src=fish.png></video>".encode())
+    put(f"{n}", f"./{n + 1}".encode())
+put(f"{DEPTH}.html", b"<video src=reef.mp4></video>")
+assert lesson_lines("0.html") == [TO_FETCH, f"{DEPTH}.html (uses) -> {EMPTY}"]
