@@ -84,6 +84,12 @@ fn Walk.dead_end(self, reached: Str, take fault: Fault) -> Destination {
 
 fn Walk.whole_path(self, reached: Str) -> Text {
   var path = Text(reached)
-  for name in reverse @pending { path = places.join(path, name) }
+
+  // A page's value may have millions of names, so this doesn't copy the path for each.
+  for name in reverse @pending {
+    if path != "/" { path.push('/') }
+    path.add(name)
+  }
+
   path
 }

@@ -45,6 +45,11 @@ for name, filler, ending, encoding in [
     assert lesson_lines(name) == [BLOCKED, f"{name}: can't be checked: it's over 100 MB"]
     os.remove(f"school/{name}")
 
+# A picture that has lost its "data:" is a path with a great many names.
+value = "image/png;base64," + "iVBORw0KGgo/" * 500_000 + "=="
+put("pasted.html", f'<img src="{value}">'.encode())
+assert lesson_lines("pasted.html") == [BLOCKED, f"pasted.html (uses) -> {value}: missing"]
+
 # Each page frames the next and the first, and passes over a source at the top of one long chain.
 for n in range(DEPTH):
     frames = f"<iframe src={n + 1}.html></iframe><iframe src=0.html></iframe>"
