@@ -184,6 +184,40 @@ pub spec fn Graph.is_usable_offline(self, ids: Set<NodeId>) -> Bool {
     and not (any id in ids { @nodes[id].role is :absent(_, _) | :fault(_) })
 }
 
+// The pupil isn't let down by a lesson that's called usable: each part of a page or a playlist in
+// it, however deep, ends at real data or at a folder, whose entries are in the lesson too.
+pub proof fn usable_lesson_has_every_part(
+  graph: Graph,
+  starts: [NodeId],
+  trail: [NodeId],
+  part: NodeId,
+) {
+  require every start in starts { start < graph.nodes.size }
+  require graph.is_trail(starts, trail)
+  require graph.nodes[trail[trail.size - 1]].role is :local_data(parts) and parts.has(part)
+  claim if graph.reach(starts) returns reached and graph.is_usable_offline(reached) {
+    reached.has(graph.chain_end(part))
+      and graph.nodes[graph.chain_end(part)].role is :local_data(_) | :folder(_)
+  }
+
+  reach_has_every_trail(graph, starts, trail)
+  reach_has_chain_end(graph, starts, part)
+}
+
+proof fn reach_has_chain_end(graph: Graph, starts: [NodeId], id: NodeId) {
+  require every start in starts { start < graph.nodes.size }
+  require id < graph.nodes.size
+  claim 0 <= graph.chain_end(id) <= id
+    and graph.nodes[graph.chain_end(id)].role is not :stand_in(_, _)
+  claim if graph.reach(starts) returns reached and reached.has(id) {
+    reached.has(graph.chain_end(id))
+  }
+
+  decreases id
+
+  if graph.nodes[id].role is :stand_in(_, next) { reach_has_chain_end(graph, starts, next) }
+}
+
 // What a lesson whose materials are `starts` lacks. `guess` is charged for an unknown size.
 pub fn Graph.demand(self, starts: [NodeId], guess: ByteCount) -> Demand {
   require every start in starts { start < @nodes.size }

@@ -41,6 +41,17 @@ claim before Graph.add(_, place, role) {
   if role is :local_data(_) { last inspect.at_path(_, place, _) returned :local_data(_) }
 }
 
+// Nor does it record a file without looking for its parts, or look for those of any other file.
+claim before Graph.add(_, place, role) {
+  if role is :local_data(_) {
+    last inspect.inside(_, place, _) returned :local_data(_) | :document(_)
+  }
+}
+
+claim before inspect.inside(_, path, bytes) {
+  last inspect.at_path(_, path, _) returned :local_data(size) and size == bytes
+}
+
 claim before Graph.set_role(_, _, role) { role is :folder(_) }
 
 // Finds the stand-ins among your lessons, and lists what to fetch before you go offline.
@@ -141,6 +152,8 @@ fn run(options: Options) -> Exit {
 
   var survey = Survey.new(folders), surveyed = List<Surveyed>()
   for lesson in take lessons {
+    invariant every each in surveyed { has_explored_every_path(each) }
+
     starts = lesson.paths.map(path => survey.explore(lessons_folder, path))
     surveyed.push(Surveyed { lesson, starts })
   }
