@@ -30,7 +30,7 @@
 - A dead end keeps a lesson from being ready, and none of the allowance goes to that lesson. Dead
   ends are a missing file, a loop, a place outside the given folders, a pipe or a device, a damaged
   shortcut or pointer, a Mac alias, a `.lnk` with no relative path, a file that can't be read, a
-  page or playlist of over 100 MB, and a part whose address has no host.
+  page or playlist of over 100 MB, and a part whose address lacks a host or a path.
 - A folder with no files, or only housekeeping files, is a dead end if the timetable, a stand-in, a
   page or a playlist names it.
 - A link with a housekeeping name is housekeeping too, unless it leads to a folder in the given
