@@ -55,7 +55,8 @@
 - A link to a folder makes all of that folder part of the lesson. `.git` folders aren't part of a
   lesson, but are searched for copies.
 - A link to real data inside the lesson's own folder isn't reported.
-- A file that's a shortcut, such as a redirect page or a playlist with only an address, has no parts.
+- A file that's a shortcut, such as a redirect page or a playlist with only an address, has no
+  parts.
 - A part is followed as a shortcut to it would be. So a folder brings in all that it holds, and `..`
   after a link leads where Linux would go. A name before the page doesn't pass on to its parts.
 - As in a browser, a page's value loses the spaces around it and the tabs and line breaks in it, its
