@@ -1,18 +1,20 @@
 # Notes
 
 ## Open questions
-- Should a page that's kept in git-annex or Git LFS be read from where its link or pointer is? A
-  page goes by its own name and by the folder that really holds it. So an annexed page's pictures
-  are looked for inside the annex, and are called missing. A copy with no ending isn't a page at
-  all, so its lesson may be ready with its parts unseen.
-- Should a video's source that's a playlist be passed over if its own parts are absent? A playlist
-  is real data, so it's chosen ahead of a whole film after it, and the lesson isn't ready.
+- Should `--ignore` leave out what a link or a shortcut leads to, if only the target's name matches?
+  The ticket says that whatever matches isn't reported or charged, but the link goes by its own name
+  and stays, and rule 2 needs its chain to end at real data. So the target is followed, reported and
+  charged, even if it's a folder. The pupil can leave out the link by its own name.
+- Should a folder be passed over if `--ignore` leaves out all that it holds? It counts as a folder
+  with no files, as an unplugged memory stick does. So it's a dead end if the timetable, a stand-in,
+  a page or a playlist names it, even if the lesson has real data elsewhere.
 
 ## Rules that must always hold
 1. The survey never opens or reads a file that it suspects is a placeholder, even one that's named
    as a page or playlist.
 2. A lesson is called ready only when it has real material, and every chain of stand-ins in it ends
-   at real local data. So must every part of every page and playlist that it reaches, however deep.
+   at real local data. So must every part of every page and playlist that it reaches, however deep. What
+   `--ignore` leaves out is neither material nor a part, and it never cuts a chain short.
 3. A file that several lessons need is listed once, and charged to the allowance once, by whatever
    names they reach it, and whether pages, playlists, stand-ins or folders lead to it.
 4. The list never costs more than the allowance.
@@ -20,6 +22,8 @@
    nothing else.
 6. No lesson misses out because the allowance went to a later one.
 7. The survey changes no file, and never goes online.
+8. Without `--ignore`, no name is left out but git's and housekeeping ones. With it, the order of
+   the patterns never changes a verdict or what's listed.
 
 ## Other rules
 - Lessons go by date and then time. One with no time is first in its day, and ties keep the order
@@ -31,8 +35,8 @@
   ends are a missing file, a loop, a place outside the given folders, a pipe or a device, a damaged
   shortcut or pointer, a Mac alias, a `.lnk` with no relative path, a file that can't be read, a
   page or playlist of over 100 MB, and a part whose address lacks a host or a path.
-- A folder with no files, or only housekeeping files, is a dead end if the timetable, a stand-in, a
-  page or a playlist names it.
+- A folder with no files, or only housekeeping files and names that are left out, is a dead end if
+  the timetable, a stand-in, a page or a playlist names it.
 - A link with a housekeeping name is housekeeping too, unless it leads to a folder in the given
   folders. An entry with such a name that can't be checked is a dead end, since it may be a folder.
 - A missing or empty file leads to the stub or unfinished download beside it. A folder with such a
@@ -67,6 +71,15 @@
 - A video's or an audio's alternatives are judged by the ends of their chains, and a folder is
   neither real data nor something to fetch. One that isn't chosen is never named in the report, and
   the chosen one's line comes where the page names it.
+- A path that the timetable gives is kept only for its own row. A folder that holds it still leaves
+  it out, if its name matches a pattern.
+- A stub or an unfinished download goes by its own name, so `*.mp4` doesn't leave out
+  `reef.mp4.part` from a folder.
+- A part's last name is taken before any link is followed, and without a `/` or `/.` at the end. A
+  part that ends with `..`, or has no name or host at all, matches only a pattern of stars.
+- An online part's host has no user name, and keeps an IPv6 address's brackets. A `file:` address on
+  another computer goes by its host too.
+- A pattern may start with a dash. The report shows a control character in one as it does in a name.
 - Downloads are the same if they have the same inode, the same hash and size, or the same address
   apart from its fragment and the case of its host. A fragment with a `/` is a web app's route, and
   does count. A hollow file and a pointer to the same bytes are charged separately, since only
@@ -101,3 +114,8 @@
 - The survey doesn't read the working folder. So if a given folder is itself a link, other links can
   go through that name only if the user gives it as an absolute path. Otherwise they're called
   outside.
+- A page goes by its own name and by the folder that really holds it. So the pictures of a page in
+  git-annex are looked for inside the annex, and are called missing. A copy in Git LFS's store has
+  no ending and isn't a page at all, so its lesson may be ready with its parts unseen.
+- A video's source that's a playlist is real data even if its own parts are absent. So it's chosen
+  ahead of a whole film after it, and the lesson isn't ready.
