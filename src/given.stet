@@ -8,6 +8,7 @@ import system
 import unix { FileInfo, Metadata }
 import ./chains { Absence }
 import ./mounts { RemoteDisks }
+import ./patterns { Patterns }
 import ./placeholders
 import ./places
 import ./plan { ByteCount }
@@ -15,8 +16,14 @@ import ./plan { ByteCount }
 // `path` has no links in it. `spelling` is what the user wrote.
 type Root { path: Text, spelling: Text, folder: io.Folder }
 
-// `zeros` has the files that looked stored, but turned out to have zeros in place of data.
-pub type Folders { roots: List<Root>, remote: RemoteDisks, zeros: Set<FileId> = Set() }
+pub type Folders {
+  roots: List<Root>,
+  remote: RemoteDisks,
+  // The files that looked stored, but turned out to have zeros in place of data.
+  zeros: Set<FileId> = Set(),
+  // The names to leave out of the lessons. They're still listed, since a copy may have any name.
+  pub readonly ignored: Patterns,
+}
 
 // The same for all the hard links to one file.
 pub data FileId { device: Int, inode: Int }
@@ -41,7 +48,9 @@ pub fn Entry.stored_size(self) -> ByteCount? {
   }
 }
 
-pub fn Folders.new() -> Folders { Folders { roots: [], remote: RemoteDisks.new() } }
+pub fn Folders.new(take ignored: Patterns = Patterns.new([])) -> Folders {
+  Folders { roots: [], remote: RemoteDisks.new(), ignored }
+}
 
 // Returns the folder's real path.
 pub fn Folders.add(edit self, path: Path) -> Text {

@@ -178,10 +178,11 @@ pub fn follow_part(edit folders: Folders, document: Str, address: Address) -> Le
   }
 }
 
-// Whether a folder's entry is part of a lesson. Git's own files aren't, nor are housekeeping files.
+// Whether a folder's entry is part of a lesson. Git's own files aren't, nor are housekeeping files
+// or the names that the user leaves out.
 fn is_material(edit folders: Folders, path: Str) -> Bool {
   name = places.name(path)
-  if name == ".git" { return false }
+  if name == ".git" or folders.ignored.matches(name) { return false }
   not is_housekeeping_name(name) or may_be_folder(edit folders, path)
 }
 

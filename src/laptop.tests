@@ -4,6 +4,7 @@ import io
 import system
 import unix { FileInfo, Metadata }
 import ./given { Folders }
+import ./patterns { Patterns }
 
 fn with_folders_made(path: Str) -> Path {
   io.make_folders(system.any_path(path.cut_last('/').0))
@@ -79,11 +80,11 @@ pub fn list_mount(path: Str, kind: Str) {
 }
 
 // Gives the survey /school and /usb, and nothing else.
-pub fn given_folders() -> Folders {
+pub fn given_folders(ignored: [Text] = []) -> Folders {
   put_mounts()
   io.make_folders("/school")
   io.make_folders("/usb")
-  var folders = Folders.new()
+  var folders = Folders.new(Patterns.new(ignored))
   _ = folders.add("/school")
   _ = folders.add("/usb")
   folders

@@ -9,6 +9,7 @@ import ./assessment { Assessment, Surveyed }
 import ./chains { Graph }
 import ./given { Folders }
 import ./inspect
+import ./patterns { Patterns }
 import ./report
 import ./sizes { SizeOption }
 import ./survey { Survey }
@@ -56,13 +57,16 @@ claim before Graph.set_role(_, _, role) { role is :folder(_) }
 
 // Finds the stand-ins among your lessons, and lists what to fetch before you go offline.
 data Options {
-  timetable: cli.File,    // a CSV file with the columns date, time, lesson and path
-  lessons: cli.File,      // the folder that the timetable's paths start from
-  also: List<cli.File>,   // another folder where the real files may be
-  allowance: SizeOption,  // how much you may download, such as 500MB
-  guess: SizeOption?,     // what to charge for a download of unknown size (default: 10MB)
-  from: time.Date?,       // leave out the lessons before this day
+  timetable: cli.File,        // a CSV file with the columns date, time, lesson and path
+  lessons: cli.File,          // the folder that the timetable's paths start from
+  also: List<cli.File>,       // another folder where the real files may be
+  allowance: SizeOption,      // how much you may download, such as 500MB
+  guess: SizeOption?,         // what to charge for a download of unknown size (default: 10MB)
+  from: time.Date?,           // leave out the lessons before this day
+  ignore: List<cli.AnyText>,  // a name to leave out of the lessons, such as *.tmp
 }
+  where ignore.all(pattern => patterns.is_valid(pattern.text())),
+    "--ignore can't be empty or have a /"
 
 Options is cli.Cli {
   timetable as "TIMETABLE"
@@ -71,6 +75,7 @@ Options is cli.Cli {
   allowance as "--allowance SIZE"
   guess as "--guess SIZE"
   from as "--from DATE"
+  ignore as "--ignore PATTERN"
 }
 
 const default_guess = 10_000_000
@@ -135,7 +140,7 @@ fn run(options: Options) -> Exit {
   }
 
   // A verdict comes only after the whole report on that assessment has been printed.
-  claim before report.write(reported, _, _) {
+  claim before report.write(reported, _, _, _) {
     last assessment.assess returned found and identical(reported, found)
   }
 
@@ -145,7 +150,8 @@ fn run(options: Options) -> Exit {
       and is_every_lesson_ready() == (result is :all_ready)
   }
 
-  var folders = Folders.new()
+  ignored = options.ignore.map(pattern => pattern.text())
+  var folders = Folders.new(Patterns.new(ignored))
   lessons_folder = folders.add(options.lessons.path())
   for folder in options.also { _ = folders.add(folder.path()) }
   lessons = read_timetable(options)
@@ -163,7 +169,7 @@ fn run(options: Options) -> Exit {
 
   guess = options.guess?.bytes else default_guess
   found = assessment.assess(survey.graph, surveyed, options.allowance.bytes, guess)
-  io.with_stdout(add => add(report.write(found, lookalikes, lessons_folder))) catch e {
+  io.with_stdout(add => add(report.write(found, lookalikes, lessons_folder, ignored))) catch e {
     complain("the report is incomplete: {e}")
     return :output_lost
   }

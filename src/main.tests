@@ -963,6 +963,139 @@ test "a chosen source's line comes where the page names it" with scenarios {
   })
 }
 
+test "--ignore leaves out the files whose names match" with scenarios {
+  rows = ["2027-02-01,Maths,maths", "2027-02-02,Art,art"]
+  with_school(rows, () => {
+    scenarios.write_file("school/maths/notes.txt", "Halves and quarters.\n")
+    scenarios.write_file("school/maths/.#notes.txt", "./pupil@laptop.1234")
+    scenarios.write_file("school/maths/fractions.mp4", "\0\0\0\0\0\0\0\0")
+    scenarios.write_file("school/art/brief.txt", "Paint the reef.\n")
+    scenarios.write_file("school/art/old/SCRATCH.TMP", "\0\0\0\0\0")
+    scenarios.write_file("school/art/old/sketch.txt", "A fish.\n")
+    scenarios.write_file("school/art/.tmp", "\0\0\0")
+    options = "--ignore '.#*' --ignore '*.tmp'"
+    expect run_command("term.csv school --allowance 50MB {options}") == CommandResult {
+      exit_code: 1,
+      stdout: """
+        Lessons
+          2027-02-01 Maths: NOT READY until fetched
+            maths/fractions.mp4: starts or ends with nothing but zeros
+          2027-02-02 Art: ready
+
+        Fetch, most urgent first
+          1.       8 B  maths/fractions.mp4
+                        for 2027-02-01 Maths
+
+        Ready now: 1 of 2 lessons.
+        Fetching takes 8 B of the 50.0 MB allowance, and completes 1 more.
+        Survey again afterwards, since a fetched file may be a stand-in itself.
+        Names left out: .#*, *.tmp
+
+        """,
+    }
+  })
+}
+
+test "a folder that's left out brings in nothing, unless the timetable gives it" with scenarios {
+  rows = [
+    "2027-02-01,English,english", "2027-02-02,Poems,poems/drafts", "2027-02-03,Spelling,words.bak",
+  ]
+  with_school(rows, () => {
+    scenarios.write_file("school/english/story.txt", "Once upon a time.\n")
+    scenarios.write_file("school/english/drafts/first.pdf", "\0\0\0\0\0\0\0\0\0")
+    scenarios.write_file("school/poems/drafts/ode.pdf", "\0\0\0\0\0\0")
+    scenarios.write_file("school/poems/drafts/ode.bak", "\0\0\0\0\0\0\0")
+    scenarios.write_file("school/words.bak", "\0\0\0\0")
+    options = "--ignore drafts --ignore '*.bak'"
+    expect run_command("term.csv school --allowance 50MB {options}") == CommandResult {
+      exit_code: 1,
+      stdout: """
+        Lessons
+          2027-02-01 English: ready
+          2027-02-02 Poems: NOT READY until fetched
+            poems/drafts/ode.pdf: starts or ends with nothing but zeros
+          2027-02-03 Spelling: NOT READY until fetched
+            words.bak: starts or ends with nothing but zeros
+
+        Fetch, most urgent first
+          1.       6 B  poems/drafts/ode.pdf
+                        for 2027-02-02 Poems
+          2.       4 B  words.bak
+                        for 2027-02-03 Spelling
+
+        Ready now: 1 of 3 lessons.
+        Fetching takes 10 B of the 50.0 MB allowance, and completes 2 more.
+        Survey again afterwards, since a fetched file may be a stand-in itself.
+        Names left out: drafts, *.bak
+
+        """,
+    }
+  })
+}
+
+test "only a star is special in a pattern" with scenarios {
+  rows = ["2027-02-01,Science,science"]
+  with_school(rows, () => {
+    scenarios.write_file("school/science/reef.mp4", "\0\0\0\0\0\0\0\0")
+    scenarios.write_file("school/science/reef.mp3.mp3", "\0\0\0\0\0")
+    scenarios.write_file("school/science/rf.mp3", "\0\0\0\0")
+    options = "--ignore reef --ignore 'ree?.mp4' --ignore '[r]eef.mp4' --ignore 'r*f*.mp3'"
+    expect run_command("term.csv school --allowance 50MB {options}") == CommandResult {
+      exit_code: 1,
+      stdout: """
+        Lessons
+          2027-02-01 Science: NOT READY until fetched
+            science/reef.mp4: starts or ends with nothing but zeros
+
+        Fetch, most urgent first
+          1.       8 B  science/reef.mp4
+                        for 2027-02-01 Science
+
+        Ready now: 0 of 1 lesson.
+        Fetching takes 8 B of the 50.0 MB allowance, and completes 1 more.
+        Survey again afterwards, since a fetched file may be a stand-in itself.
+        Names left out: reef, ree?.mp4, [r]eef.mp4, r*f*.mp3
+
+        """,
+    }
+  })
+}
+
+test "a pattern that's empty or has a slash is refused" with scenarios {
+  with_school(["2027-02-01,Art,art"], () => {
+    scenarios.write_file("school/art/brief.txt", "Paint the reef.\n")
+    pattern = each("art/*.gif", "", "/", "drafts/")
+    outcome = run_command("term.csv school --allowance 50MB --ignore '*.tmp' --ignore '{pattern}'")
+    expect outcome.exit_code == 2 and outcome.stdout == "" and outcome.stderr.contains("--ignore")
+  })
+}
+
+test "the last line has each pattern as given, on one line" with scenarios {
+  with_laptop(() => {
+    options = "--ignore Z --ignore '-old*' --ignore Z --ignore ' ' --ignore 'a\nb'"
+    expect run_command("term.csv school --allowance 0 {options}").stdout
+      .ends_with("lessons.\nNames left out: Z, -old*, Z,  , a\u{fffd}b\n")
+  })
+}
+
+test "a lesson isn't ready if all that it holds is left out" with scenarios {
+  with_school(["2027-02-01,Maths,maths"], () => {
+    scenarios.write_file("school/maths/sums.txt", "1 + 1")
+    expect run_command("term.csv school --allowance 1GB --ignore '*'") == CommandResult {
+      exit_code: 1,
+      stdout: """
+        Lessons
+          2027-02-01 Maths: NOT READY, and fetching alone won't mend it
+            maths: a folder with no files
+
+        Ready now: 0 of 1 lesson.
+        Names left out: *
+
+        """,
+    }
+  })
+}
+
 // Lesson n has the slots 2n and 2n + 1, and each is a row of the timetable.
 type Slot = Int where 0 <= it < 6
 type Thing = real | empty | zeros | web | link(Slot) | shortcut(Slot) | page(Slot, Slot) | nothing

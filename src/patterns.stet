@@ -1,11 +1,14 @@
 // The patterns that `--ignore` gives, for the names to leave out of the lessons.
 import glob
 
-// `wildcards` has each pattern in the form that `glob` takes.
-pub type Patterns { pub readonly given: List<Text>, wildcards: List<Text> }
+// No name is empty or has a slash, so such a pattern is a mistake.
+pub fn is_valid(pattern: Str) -> Bool { not pattern.is_empty() and not pattern.has('/') }
 
-pub fn Patterns.new(take given: List<Text>) -> Patterns {
-  Patterns { wildcards: given.map(pattern => as_wildcard(pattern)), given }
+// `wildcards` has each pattern in the form that `glob` takes.
+pub type Patterns { wildcards: List<Text> }
+
+pub fn Patterns.new(given: [Text]) -> Patterns {
+  Patterns { wildcards: given.map(pattern => as_wildcard(pattern)) }
 }
 
 // In a pattern only `*` is special, but to `glob` so are `?` and `\`.

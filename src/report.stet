@@ -15,11 +15,17 @@ type Report {
   text: Text = "",
 }
 
-pub fn write(found: Assessment, lookalikes: Map<NodeId, Text>, lessons_folder: Str) -> Text {
+pub fn write(
+  found: Assessment,
+  lookalikes: Map<NodeId, Text>,
+  lessons_folder: Str,
+  ignored: [Text],
+) -> Text {
   var report = Report { found, lookalikes, lessons_folder }
   report.add_lessons()
   report.add_fetches()
   report.add_summary()
+  if not ignored.is_empty() { report.line("Names left out: {ignored.join(", ")}") }
   report.text
 }
 

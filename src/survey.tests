@@ -8,13 +8,14 @@ import ./laptop {
   Encoding, WithHoles, encoded, given_folders, list_mount, put, put_hollow, put_link, put_mounts,
 }
 import ./placeholders
+import ./plan
 
 with Fs, Disk, FileInfo, FileControl = FakeDisk.new()
 
 // What the lessons at `paths` lack between them, as the place and role of each such node. The
 // disk that holds `remote` is a network's.
-fn lacks(paths: [Str], remote: Str? = none) -> List<Text> {
-  var survey = Survey.new(given_folders()), starts = List<NodeId>()
+fn lacks(paths: [Str], remote: Str? = none, ignored: [Text] = []) -> List<Text> {
+  var survey = Survey.new(given_folders(ignored)), starts = List<NodeId>()
   if remote is some(path) { list_mount(path, "nfs4") }
   for path in paths { starts.push(survey.explore("/school", path)) }
   survey.graph.reach(starts)
@@ -180,6 +181,79 @@ test "what can't be looked at isn't taken for housekeeping, since it may be a fo
   put("/school/art/.keep/reef.mp4", "")
   Fs.denied = ["/school/art/.keep"]
   expect lacks(["art"]) == [`/school/art/.keep: unreadable("access is denied")`]
+}
+
+test "an entry that's left out makes no difference to a lesson" with FileInfo = WithHoles {} {
+  path = "/school/art/{each("", "week/")}{each("a.tmp", ".TMP")}"
+  put("/usb/films/reef.mp4", "")
+  put("/usb/notes", "real")
+  match each("stored", "hollow", "shortcut", "folder", "link", "folder link", "broken", "denied") {
+    "stored" => put(path, "real")
+    "hollow" => put_hollow(path, 5000)
+    "shortcut" => put(path, "https://school.example/reef")
+    "folder" => put("{path}/reef.mp4", "")
+    "link" => put_link(path, "/usb/notes")
+    "folder link" => put_link(path, "/usb/films")
+    "broken" => put_link(path, "nowhere")
+    else => {
+      put(path, "real")
+      Fs.denied = [path]
+    }
+  }
+
+  put_link("/school/music/art", "../art")
+  expect lacks([each("art", "music")], ignored: ["*.tmp"]) == ["/school/art: empty_folder"]
+
+  put("/school/art/notes", "real")
+  expect lacks(["art", "music"], ignored: ["*.tmp"]).is_empty()
+}
+
+test "a stand-in that stays is followed to its end, whatever the names on the way" {
+  put("/usb/reef.tmp", [0; 4])
+  put("/usb/films.tmp/reef.mp4", "")
+  put("/usb/films.tmp/old.tmp", [0; 4])
+  put_link("/usb/link.tmp", "reef.tmp")
+  (target, lacking) = each(
+    ("reef.tmp", "/usb/reef.tmp: zeros 4"),
+    ("link.tmp", "/usb/reef.tmp: zeros 4"),
+    ("gone.tmp", "/usb/gone.tmp: missing"),
+    ("films.tmp", "/usb/films.tmp/reef.mp4: empty -1"),
+  )
+  put("/school/art/notes", "real")
+  if each(true, false) {
+    put_link("/school/art/reef", "/usb/{target}")
+  } else {
+    put("/school/art/reef", "/usb/{target}")
+  }
+
+  expect lacks(["art"], ignored: ["*.tmp"]) == [lacking]
+}
+
+test "a web shortcut and a stub go by their own names" {
+  put("/school/art/watch.txt", "https://school.example/reef.mp4")
+  put("/school/art/reef.mp4.part", "half")
+  online = "https://school.example/reef.mp4: online -1"
+  both: List<Text> = ["/school/art/reef.mp4.part: unfinished -1", online]
+  expect lacks(["art"], ignored: ["*.mp4", "school.example"]) == both
+  expect lacks(["art"], ignored: ["*.part"]) == [online]
+
+  // The empty file stays, so it still needs its download.
+  put("/school/art/reef.mp4", "")
+  expect lacks(["art"], ignored: ["*.part"]) == both
+}
+
+test "a path that the timetable gives is kept for its own row, even if it's missing or a link" {
+  put("/school/art/notes", "real")
+  put("/school/art/reef.tmp", [0; 4])
+  put_link("/school/art/link.tmp", "reef.tmp")
+  expect lacks([each("art/reef.tmp", "art/link.tmp")], ignored: ["*"])
+    == ["/school/art/reef.tmp: zeros 4"]
+  expect lacks(["art/gone.tmp"], ignored: ["*"]) == ["/school/art/gone.tmp: missing"]
+
+  var survey = Survey.new(given_folders(["*.tmp", "art", "school"]))
+  _ = survey.explore("/school", "art/reef.tmp")
+  start = survey.explore("/school", "art")
+  expect survey.graph.demand([start], 1) == plan.Demand { downloads: Set() }
 }
 
 test "no entry of a large folder is passed over" {
@@ -545,6 +619,13 @@ test "a web shortcut ends at real data that was downloaded from its address" {
 
   put_download("/usb/saved.mp4", "real", "https://SCHOOL.example/reef.mp4")
   expect lacks(["art"]).is_empty()
+}
+
+test "a copy is found, though its name and its folder's are left out" {
+  put_pointer("/school/art/reef.mp4")
+  put_shortcut("/school/art/reef.url", "https://school.example/reef")
+  put_download("/school/art/old.tmp/reef.tmp", "real", "https://school.example/reef")
+  expect lacks(["art"], ignored: ["*.tmp"]).is_empty()
 }
 
 test "a search goes on past a folder that it can't look at, and says so" {
