@@ -1096,6 +1096,120 @@ test "a lesson isn't ready if all that it holds is left out" with scenarios {
   })
 }
 
+test "a part is left out by its last name, whether or not it exists" with scenarios {
+  rows = ["2027-02-01,History,history", "2027-02-02,Music,music"]
+  with_school(rows, () => {
+    scenarios.write_file(
+      "school/history/fleet.html",
+      """
+        <h1>The fleet</h1>
+        <img src="../shared/school%20logo.png?v=2">
+        <img src="/no-such-site/Spacer.GIF">
+        <img src="map.svg">
+
+        """,
+    )
+    scenarios.write_file("school/history/map.svg", "<svg></svg>\n")
+    scenarios.write_file(
+      "school/music/week1.m3u",
+      """
+        #EXTM3U
+        ..\\shared\\cover.gif
+        round.mp3
+
+        """,
+    )
+    scenarios.write_file("school/music/round.mp3", "a whole round\n")
+    scenarios.write_file("school/shared/cover.gif", "\0\0\0\0")
+    options = "--ignore 'school logo.png' --ignore '*.gif'"
+    expect run_command("term.csv school --allowance 50MB {options}") == CommandResult {
+      stdout: """
+        Lessons
+          2027-02-01 History: ready
+          2027-02-02 Music: ready
+
+        Ready now: 2 of 2 lessons.
+        Names left out: school logo.png, *.gif
+
+        """,
+    }
+  })
+}
+
+test "an online part is left out by its host alone" with scenarios {
+  rows = ["2027-02-01,Science,science"]
+  with_school(rows, () => {
+    scenarios.write_file(
+      "school/science/reef.html",
+      """
+        <h1>The reef</h1>
+        <img src="//WWW.tracker.example/tr?id=1">
+        <iframe src="https://tags.tracker.example:8443/ns.html"></iframe>
+        <video src="https://video.example/reef.mp4"></video>
+
+        """,
+    )
+    options = "--ignore '*.tracker.example' --ignore '*.mp4'"
+    expect run_command("term.csv school --allowance 15MB {options}") == CommandResult {
+      exit_code: 1,
+      stdout: """
+        Lessons
+          2027-02-01 Science: NOT READY until fetched
+            science/reef.html (uses) -> https://video.example/reef.mp4: only online
+
+        Fetch, most urgent first
+          1.  ~10.0 MB  https://video.example/reef.mp4
+                        for 2027-02-01 Science
+                        wanted by science/reef.html
+
+        Ready now: 0 of 1 lesson.
+        Fetching takes 10.0 MB of the 15.0 MB allowance, and completes 1 more.
+        Survey again afterwards, since a fetched file may be a stand-in itself.
+        A size with ~ is a guess (see --guess), and the real download may be larger.
+        Names left out: *.tracker.example, *.mp4
+
+        """,
+    }
+  })
+}
+
+test "a video's source is chosen from those that remain" with scenarios {
+  rows = ["2027-02-01,Tides,tides.html"]
+  with_school(rows, () => {
+    scenarios.write_file(
+      "school/tides.html",
+      """
+        <video>
+        <source src="media/tides.webm">
+        <source src="media/tides.mp4">
+        </video>
+
+        """,
+    )
+    scenarios.write_file("school/media/tides.webm", "\0\0\0\0\0\0\0\0\0")
+    scenarios.write_file("school/media/tides.mp4", "\0\0\0\0\0\0")
+    options = "--ignore '*.webm'"
+    expect run_command("term.csv school --allowance 50MB {options}") == CommandResult {
+      exit_code: 1,
+      stdout: """
+        Lessons
+          2027-02-01 Tides: NOT READY until fetched
+            tides.html (uses) -> media/tides.mp4: starts or ends with nothing but zeros
+
+        Fetch, most urgent first
+          1.       6 B  media/tides.mp4
+                        for 2027-02-01 Tides
+
+        Ready now: 0 of 1 lesson.
+        Fetching takes 6 B of the 50.0 MB allowance, and completes 1 more.
+        Survey again afterwards, since a fetched file may be a stand-in itself.
+        Names left out: *.webm
+
+        """,
+    }
+  })
+}
+
 // Lesson n has the slots 2n and 2n + 1, and each is a row of the timetable.
 type Slot = Int where 0 <= it < 6
 type Thing = real | empty | zeros | web | link(Slot) | shortcut(Slot) | page(Slot, Slot) | nothing

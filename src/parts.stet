@@ -21,6 +21,36 @@ pub type Address =
   | path(Text)     // from the folder of the file that names it, unless it's absolute
   | unclear(Text)  // an address that lacks a host or a path
 
+// What `--ignore` goes by. It's empty if the address has no host or last name.
+pub fn Address.name(self) -> Str {
+  match self {
+    :web(online) => host_of(online)
+    :path(path) => last_name(path)
+    :unclear(_) => ""
+  }
+}
+
+// Without a user or a port. An IPv6 address has colons of its own, inside its brackets.
+fn host_of(address: Str) -> Str {
+  site = (address.cut_text("://").1 else panic("a web address has a scheme")).cut('/').0
+  host = site.cut_last('@').1 else site
+  if host.ends_with("]") { host } else { host.cut_last(':').0 }
+}
+
+// `.` and `..` aren't names, or a pattern for hidden files would match them.
+fn last_name(path: Str) -> Str {
+  var last: Str = ""
+  for step in path.split('/') {
+    match step {
+      "" | "." => {}
+      ".." => last = ""
+      else => last = step
+    }
+  }
+
+  last
+}
+
 // Parts with the same `player` are the alternatives of one video or audio.
 pub data Part { address: Address, player: Size? = none }
 

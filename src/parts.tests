@@ -142,7 +142,22 @@ test "a link to a PDF goes by its decoded name" {
   expect addresses(:page, `<a href="file://server/a.pdf?x">`) == [:web("file://server/a.pdf?x")]
 }
 
+test "a local part goes by the last name in its path, as decoded" {
+  value = each("a b", "../x/a%20b?c/d#e/f", `x\a b`, "x%2Fa b", "file:///x/a%20b", "a b/", "a b/./")
+  expect image_at(value).name() == "a b"
+  expect addresses(:playlist, `x\a%20b?#1`)[0].name() == "a%20b?#1"
+  expect image_at(each("/", ".", "./", "..", "a/..", "https://")).name() == ""
+}
+
+test "an online part goes by its host alone" {
+  (written, host) = each(("A.example", "a.example"), ("10.0.0.1", "10.0.0.1"), ("[::1]", "[::1]"))
+  site = "{each("", "me@", "me:p@ss@")}{written}{each("", ":", ":8443")}"
+  rest = each("", "/b.gif", "?u=me@b.example:1/c", "#/me@b:1", "/https://b.example/")
+  expect image_at("{each("//", "ftp://", "file://")}{site}{rest}").name() == host
+  expect addresses(:playlist, "https://{site}{rest}")[0].name() == host
+}
+
 test "no page or playlist makes the reader panic" (contents: List<u8>, value: Text) {
-  _ = read(each(Format.all), contents)
-  _ = value_address("{each("", "file:", "file://", "//", "a:")}{value}")
+  for part in read(each(Format.all), contents) { _ = part.address.name() }
+  _ = value_address("{each("", "file:", "file://", "//", "a:")}{value}")?.name()
 }

@@ -192,6 +192,7 @@ fn Survey.add_folder(edit self, place: Str, take entries: List<Text>) -> NodeId 
 }
 
 fn Survey.add_document(edit self, place: Str, take parts: Set<Part>) -> NodeId {
+  parts.retain(part => not @folders.ignored.matches(part.address.name()))
   id = @graph.add(place, :local_data([]))
   @unfollowed.push_back((id, parts))
   id

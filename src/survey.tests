@@ -908,6 +908,34 @@ test "a source that one player passes over is still a part where it's needed" {
   expect lacks(["page.html"]) == ["/school/gone: missing"]
 }
 
+test "a part goes by the name that it's given, and not by its folder or where it leads" {
+  put("/school/drafts/reef.mp4", "")
+  put("/school/drafts/old.tmp", [0; 4])
+  put_link("/school/link", "drafts/old.tmp")
+  put_link("/school/link.tmp", "drafts/reef.mp4")
+  put_link("/school/album", "drafts")
+  (part, lacking) = each(
+    ("drafts/old.tmp", ""),
+    ("drafts/", ""),
+    ("link.tmp", ""),
+    ("/elsewhere/gone.tmp", ""),
+    ("drafts/reef.mp4", "/school/drafts/reef.mp4: empty -1"),
+    ("album", "/school/drafts/reef.mp4: empty -1"),
+    ("link", "/school/drafts/old.tmp: zeros 4"),
+  )
+  put("/school/list.m3u", "#EXTM3U\n{part}\n")
+  put("/school/page.html", "<embed src='{part}'>")
+  expect lacks([each("list.m3u", "page.html")], ignored: ["*.tmp", "drafts"]).join("") == lacking
+}
+
+test "a source that's left out isn't chosen, even if it's real data or the only one" {
+  put("/school/film.webm", "real")
+  put("/school/page.html", "<video src=film.webm><source src=a.mp4><source src=b.ogg></video>")
+  expect lacks(["page.html"], ignored: ["*.webm"]) == ["/school/a.mp4: missing"]
+  expect lacks(["page.html"], ignored: ["*.webm", "*.mp4"]) == ["/school/b.ogg: missing"]
+  expect lacks(["page.html"], ignored: ["*.*"]).is_empty()
+}
+
 // A file of zeros has a known size, and an empty PDF has an unknown one.
 type SmallSize = Int where 0 <= it <= 3
 data SmallFile { is_atlas: Bool, size: SmallSize }
