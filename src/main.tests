@@ -1264,11 +1264,15 @@ fn model_end(things: [Thing], slot: Int) -> End {
 }
 
 // The ends of the chains from a lesson's slots, and from all the parts that they lead to.
-fn model_ends(things: [Thing], lesson: Int) -> List<End> {
+fn model_ends(things: [Thing], lesson: Int, ignored: [Slot]) -> List<End> {
   var slots = Set.of([2 * lesson, 2 * lesson + 1])
   for _ in 0..things.size {
     for slot in slots.keys() {
-      if model_end(things, slot) is :page(first, second) { slots.extend([first, second]) }
+      if model_end(things, slot) is :page(first, second) {
+        for part in [first, second] {
+          if not ignored.has(part) { slots.add(part) }
+        }
+      }
     }
   }
 
@@ -1278,11 +1282,11 @@ fn model_ends(things: [Thing], lesson: Int) -> List<End> {
 // Each lesson's line in the report, and each download as "PLACE for LESSON".
 data Verdicts { lessons: List<Text> = [], fetches: List<Text> = [] }
 
-fn model_verdicts(things: [Thing], days: [Day], allowance: Int) -> Verdicts {
+fn model_verdicts(things: [Thing], days: [Day], allowance: Int, ignored: [Slot]) -> Verdicts {
   var verdicts = Verdicts {}, fetched = Set<Text>(), left = allowance
   for lesson in [0, 1, 2].sorted_by(lesson => days[lesson]) {
     title = "2027-02-0{days[lesson]} L{lesson}"
-    ends = model_ends(things, lesson)
+    ends = model_ends(things, lesson, ignored)
     var lacking = Map<Text, Int>()
     for end in ends {
       if end is :fetch(place, bytes) and not fetched.has(place) { lacking[place] = bytes }
@@ -1324,6 +1328,7 @@ test "the report and the exit code agree with a plain model" (
   things: [Thing; 6],
   days: [Day; 3],
   allowance: Allowance,
+  clutter: [Slot; 2],
 ) with scenarios {
   with_laptop(() => {
     var rows = "date,lesson,path\n"
@@ -1333,9 +1338,12 @@ test "the report and the exit code agree with a plain model" (
     }
 
     scenarios.write_file("term.csv", rows)
-    outcome = run_command("term.csv school --allowance {allowance} --guess {guess}")
+    ignored = clutter[..each(0, 2)]
+    options = ignored.map(slot => " --ignore '{slot}*'")
+    command = "term.csv school --allowance {allowance} --guess {guess}"
+    outcome = run_command(command + options.join(""))
     printed = printed_verdicts(outcome.stdout)
-    expected = model_verdicts(things, days, allowance)
+    expected = model_verdicts(things, days, allowance, ignored)
     expect printed.lessons == expected.lessons
 
     // The list goes lesson by lesson, but a lesson's own downloads may be in any order.
@@ -1345,5 +1353,9 @@ test "the report and the exit code agree with a plain model" (
 
     is_all_ready = expected.lessons.all(line => line.ends_with(": ready"))
     expect outcome.exit_code == if is_all_ready { 0 } else { 1 }
+
+    // The order of the patterns shows only in the last line.
+    turned = run_command(command + options.reversed().join(""))
+    expect turned.stdout.cut_text("Names left out").0 == outcome.stdout.cut_text("Names left out").0
   })
 }

@@ -1022,20 +1022,27 @@ fn model_end(things: [Thing], slot: Int) -> End {
   :broken
 }
 
+fn remaining(slots: [Int], ignored: [Slot]) -> List<Int> {
+  slots.filter(slot => not ignored.any(other => other == slot))
+}
+
 // The ends of the chains from `slots`, and from all the parts that they lead to.
-fn model_ends(things: [Thing], slots: [Int]) -> List<End> {
+fn model_ends(things: [Thing], slots: [Int], ignored: [Slot]) -> List<End> {
   var reached = Set.of(slots)
   for _ in 0..things.size {
     for slot in reached.keys() {
       :here(at) = model_end(things, slot) else continue
       match things[at] {
-        :page(first, second) | :playlist(first, second) => reached.extend([first, second])
+        :page(first, second) | :playlist(first, second) => {
+          reached.extend(remaining([first, second], ignored))
+        }
         :player(first, second) => {
-          sources: [Int; 2] = [first, second]
+          sources = remaining([first, second], ignored)
+          if sources.is_empty() { continue }
           reached.add(
             sources.first_where(source => model_end(things, source) is :here(_))
               else sources.first_where(source => model_end(things, source) is :fetch(_))
-              else first
+              else sources[0]
           )
         }
         else => {}
@@ -1046,7 +1053,8 @@ fn model_ends(things: [Thing], slots: [Int]) -> List<End> {
   reached.map(slot => model_end(things, slot))
 }
 
-test "each lesson lacks what a plain model says" (things: [Thing; 6]) with FileInfo = WithHoles {} {
+test "each lesson lacks what a plain model says" (things: [Thing; 6], clutter: [Slot; 2])
+    with FileInfo = WithHoles {} {
   for slot, thing in things {
     path = slot_path(things, slot)
     match thing {
@@ -1065,10 +1073,12 @@ test "each lesson lacks what a plain model says" (things: [Thing; 6]) with FileI
     }
   }
 
-  var survey = Survey.new(given_folders()), ids = Map<Text, NodeId>()
+  // The patterns for slots 0 to 2 match the lessons' folders too, which the timetable gives.
+  ignored = clutter[..each(0..=2)]
+  var survey = Survey.new(given_folders(ignored.map(slot => "{slot}*"))), ids = Map<Text, NodeId>()
   for lesson in 0..3 {
     slots = [2 * lesson, 2 * lesson + 1].filter(slot => things[slot] is not :nothing)
-    ends = model_ends(things, slots)
+    ends = model_ends(things, remaining(slots, ignored), ignored)
     start = survey.explore("/school", "{lesson}")
     demand = survey.graph.demand([start], 1)
     expect demand.is_blocked == (ends.is_empty() or ends.has(:broken))
