@@ -11,11 +11,11 @@ def put(path, contents):
         file.write(contents)
 
 
-def lesson_lines(path):
+def lesson_lines(path, *options):
     """Returns the verdict on a lesson that has only `path`, and the lines under it."""
     with open("term.csv", "w") as timetable:
         timetable.write(f"date,lesson,path\n2027-02-01,Art,{path}\n")
-    arguments = [os.environ["PROGRAM"], "term.csv", "school", "--allowance", "1GB"]
+    arguments = [os.environ["PROGRAM"], "term.csv", "school", "--allowance", "1GB", *options]
     run = subprocess.run(arguments, capture_output=True, text=True, timeout=50)
     assert (run.returncode, run.stderr) == (1, ""), run.stderr
     return [line.strip() for line in run.stdout.split("\n\n")[0].splitlines()[1:]]
@@ -49,6 +49,13 @@ for name, filler, ending, encoding in [
 value = "image/png;base64," + "iVBORw0KGgo/" * 500_000 + "=="
 put("pasted.html", f'<img src="{value}">'.encode())
 assert lesson_lines("pasted.html") == [BLOCKED, f"pasted.html (uses) -> {value}: missing"]
+
+# One name fills a page, and a matcher that went back to try each star again would never finish.
+ending = '.gif"><img src=reef.mp4>'
+put("long.html", ('<img src="'.ljust(LIMIT - len(ending), "a") + ending).encode())
+patterns = ["--ignore", "*a" * 50 + "*b*", "--ignore", "*" + "a" * 1000 + "?*", "--ignore", "A*.GIF"]
+assert lesson_lines("long.html", *patterns) == [TO_FETCH, f"long.html (uses) -> {EMPTY}"]
+os.remove("school/long.html")
 
 # Each page frames the next and the first, and passes over a source at the top of one long chain.
 for n in range(DEPTH):

@@ -97,3 +97,16 @@ assert touched.pop("site/shared/reserved.html") == 1, "a page of zeros was opene
 assert set(touched) == {"site/art/index.html", "site/art/list.m3u", "site/shared/film.mp4"}, touched
 assert "Art: NOT READY until fetched" in report and report.count("(uses)") == 7, report
 assert "unseen" not in report and "spare" not in report, report
+
+# What's left out isn't opened, whether a folder holds it or a page names it.
+put("tidy/art/index.html", b"<iframe src=../shared/advert.html></iframe><img src=reef.png>")
+put("tidy/art/reef.png", size=5000)
+put("tidy/art/drafts/first.txt", b"real")
+put("tidy/shared/advert.html", b"<img src=unseen.png>")
+os.symlink("pupil@laptop.1234", "tidy/art/.#index.html")
+options = ["--ignore", "drafts", "--ignore", "advert.*", "--ignore", ".#*"]
+report, touched = watch_run(
+    ["tidy/art", "tidy/art/drafts", "tidy/shared"], ["term.csv", "tidy", "--allowance", "1GB", *options]
+)
+assert set(touched) == {"tidy/art/index.html"}, touched
+assert "Art: NOT READY until fetched" in report, report
