@@ -72,6 +72,11 @@ pub fn at_path(edit folders: Folders, path: Str, needs_data: Bool = false) -> Fi
     }
   }
 
+  // What a folder brings in has been through `materials_in`.
+  claim if result is :folder(entries) {
+    last materials_in(_, path) returned found and found == entries
+  }
+
   // It's for `inside` to tell a page or a playlist from other real data.
   claim result is not :document(_)
 
@@ -98,7 +103,7 @@ fn examine(edit folders: Folders, path: Str, needs_data: Bool) -> Finding {
     }
     :stored(bytes, file) => examine_contents(edit folders, path, bytes, file)
     :placeholder(absence, bytes, file) => :placeholder(absence, bytes, file)
-    :folder => :folder(folders.list(path).filter(inner => is_material(edit folders, inner)))
+    :folder => :folder(materials_in(edit folders, path))
     :link => :stand_in(:link, follow(edit folders, places.parent(path), places.name(path)))
     :special => :fault(:not_a_file)
     :missing => :fault(:missing)
@@ -176,6 +181,25 @@ pub fn follow_part(edit folders: Folders, document: Str, address: Address) -> Le
       target: :dead_end(written, :unreadable("it isn't a whole address")),
     }
   }
+}
+
+fn materials_in(edit folders: Folders, folder: Str) -> List<Text> {
+  // Nothing that matches a pattern is brought in.
+  claim if succeeds {
+    every entry in result { not (old folders).ignored.matches(places.name(entry)) }
+  }
+
+  // And nothing else is lost, but for git's files and housekeeping.
+  claim if succeeds {
+    last Folders.list(_, folder) returned listed and every entry in listed {
+      result.has(entry)
+        or (old folders).ignored.matches(places.name(entry))
+        or places.name(entry) == ".git"
+        or is_housekeeping_name(places.name(entry))
+    }
+  }
+
+  folders.list(folder).filter(entry => is_material(edit folders, entry))
 }
 
 // Whether a folder's entry is part of a lesson. Git's own files aren't, nor are housekeeping files

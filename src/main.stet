@@ -139,6 +139,15 @@ fn run(options: Options) -> Exit {
     every each in surveyed { has_explored_every_path(each) }
   }
 
+  // The survey leaves out names by the user's patterns, and the report is given the same ones.
+  claim before Survey.new(folders) {
+    identical(folders.ignored, Patterns.new(options.ignore.map(pattern => pattern.text())))
+  }
+
+  claim before report.write(_, _, _, ignored) {
+    ignored == options.ignore.map(pattern => pattern.text())
+  }
+
   // A verdict comes only after the whole report on that assessment has been printed.
   claim before report.write(reported, _, _, _) {
     last assessment.assess returned found and identical(reported, found)
@@ -157,13 +166,16 @@ fn run(options: Options) -> Exit {
   lessons = read_timetable(options)
 
   var survey = Survey.new(folders), surveyed = List<Surveyed>()
-  for lesson in take lessons {
+  spec listed = lessons
+  for at, lesson in take lessons {
+    invariant surveyed.map(each => each.lesson) == listed[..at]
     invariant every each in surveyed { has_explored_every_path(each) }
 
     starts = lesson.paths.map(path => survey.explore(lessons_folder, path))
     surveyed.push(Surveyed { lesson, starts })
   }
 
+  prove surveyed.map(each => each.lesson) == listed
   lookalikes = survey.lookalikes()
   for path in survey.copies.skipped { complain("{path}: couldn't be searched for copies") }
 

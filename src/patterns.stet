@@ -20,3 +20,12 @@ pub fn Patterns.matches(self, name: Str) -> Bool {
   lower = name.lower_ascii()
   @wildcards.any(wildcard => glob.matches_wildcard(wildcard, lower))
 }
+
+pub proof fn no_patterns_leave_out_nothing(name: Str) { claim not Patterns.new([]).matches(name) }
+
+// Neither the order of the patterns nor a repeat changes what's left out.
+pub proof fn order_makes_no_difference(given: [Text], turned: [Text], name: Str) {
+  require every pattern in given { turned.has(pattern) }
+  require every pattern in turned { given.has(pattern) }
+  claim Patterns.new(given).matches(name) == Patterns.new(turned).matches(name)
+}

@@ -192,6 +192,11 @@ fn Survey.add_folder(edit self, place: Str, take entries: List<Text>) -> NodeId 
 }
 
 fn Survey.add_document(edit self, place: Str, take parts: Set<Part>) -> NodeId {
+  // The parts to follow are exactly those that aren't left out.
+  claim @unfollowed.last() is some((document, kept)) and document == result and every part: Part {
+    kept.has(part) == ((old parts).has(part) and not @folders.ignored.matches(part.address.name()))
+  }
+
   parts.retain(part => not @folders.ignored.matches(part.address.name()))
   id = @graph.add(place, :local_data([]))
   @unfollowed.push_back((id, parts))
