@@ -13,8 +13,8 @@
 1. The survey never opens or reads a file that it suspects is a placeholder, even one that's named
    as a page or playlist.
 2. A lesson is called ready only when it has real material, and every chain of stand-ins in it ends
-   at real local data. So must every part of every page and playlist that it reaches, however deep. What
-   `--ignore` leaves out is neither material nor a part, and it never cuts a chain short.
+   at real local data. So must every part of every page and playlist that it reaches, however deep.
+   What `--ignore` leaves out is neither material nor a part, and it never cuts a chain short.
 3. A file that several lessons need is listed once, and charged to the allowance once, by whatever
    names they reach it, and whether pages, playlists, stand-ins or folders lead to it.
 4. The list never costs more than the allowance.
