@@ -95,3 +95,105 @@ Not ready, or charged too much:
 
 Slow: a flat folder of 50,000 files takes 0.6 s. It takes 17 s if 1,000 lessons name it, and 29 s if
 one lesson has 2,000 links to it.
+
+## 2027-01-09, a second review, at 8e85fd7
+
+The code is as it was, so the four bugs above are still open, and the new ones are numbered from 5.
+I ran the built program on about 120 more folders: other formats of video, quotes and escapes in
+launchers, SVG and templates in pages, a lesson folder inside an annex, given folders that overlap
+or have Latin-1 names, and timetables with odd columns and times. I tried files and folders that may
+not be read, a full or closed output, and the report piped in as a timetable. I ran 600 surveys
+while a page was being swapped with a hollow file, a pipe and a link, and none hung or panicked. A
+chain of 20,000 shortcuts took 0.7 s, and 5,000 pages with 200 pictures each took 9 s. I didn't try
+a real network disk, browser, desktop or git-annex, so the launchers and annexes are made by hand.
+
+The cases are set up as in the first review.
+
+### Bugs, worst first
+
+**5. An empty or absent video is called ready if it's a `.wmv`, `.mpg`, `.ogv` or the like.**
+- Input: `: > a/reef.wmv`. Or `s/reef.wmv` is hollow, and `a/1.html` is
+  `<a href="../s/reef.wmv">Watch</a>`.
+- Right: not ready, with the video to fetch, as it is when it's named `reef.mp4`. README.md says
+  that an empty "PDF, video or the like" is a stand-in, and that a page's link to one is a part.
+  Neither it nor NOTES.md says that only some formats of video count.
+- Seen: `ready`, exit code 0, and no line for the video.
+- So is an empty `.mpg`, `.mpeg`, `.ogv`, `.flv`, `.3gp`, `.aac`, `.wma`, `.bmp`, `.tiff`, `.heic`,
+  `.avif`, `.rtf` or `.ppsx`, and a playlist whose `.ts` segment is empty. So is a `.mpg` with 3 kB
+  of data and then zeros up to 5 MB, which is caught once it's renamed `.mp4`.
+- A `video` whose first source is a hollow `.mp4`, and whose second is an empty `.ogv`, is ready too.
+
+**6. A launcher's web address is missed or cut short if it's in quotes.**
+- Input:
+
+      printf '[Desktop Entry]\nType=Application\nName=Quiz\nExec=chromium --app="https://school.example/quiz"\n' > a/quiz.desktop
+
+- Right: not ready, since the quiz is only online. That's the answer without the quotes, or with
+  them around the whole option. README.md lets a launcher pass only if it has no web address.
+- Seen: `ready`, exit code 0. It's the same with single quotes.
+- With `--allowance 10MB`, two launchers that have `Exec=vlc "https://x.example/week 1.mp4"` and
+  `Exec=vlc "https://x.example/week 2.mp4"` should be 10 MB over. README.md says that double quotes
+  keep a word's spaces. It lists one download, `https://x.example/week`, which neither names, and
+  says that this completes the lesson.
+- A launcher has to write `%` as `%%`, but that's read as two. `Exec=vlc PATH/s/100%%.mp4`, where
+  PATH is the lessons' folder, is a dead end though `s/100%.mp4` is real. So is a `file:` address
+  with `week%%201.mp4` for `week 1.mp4`, and an online one is listed with the `%%` still in it.
+
+**7. A file with only an absolute path is called ready unless that starts with A to Z.**
+- Input: `printf '/école/term1/notes.txt' > a/notes.txt`, or `/2027/term1/notes.txt`. Neither exists.
+- Right: a dead end, as `/ecole/term1/notes.txt` is. NOTES.md says that a file with only a path is
+  a link if that starts with `/`.
+- Seen: `ready`, exit code 0.
+
+**8. An archive, a script or a sentence is taken for a path, if it has no line break.**
+- Input: `icons/a.svg` is `<svg xmlns="http://www.w3.org/2000/svg"/>` with no line break after it,
+  and `tar cf a/icons.tar -C icons .`.
+- Right: ready. It's a whole archive of 10 kB with NUL bytes in it, and not a file with only a path
+  or the one-line script that the owner has accepted.
+- Seen: `fetching alone won't mend it`, and a line of 30 kB that has the archive's bytes as a path.
+- So is a phonics note whose only line is `/sh/ as in ship, and /ch/ as in chip.`, and a `.min.js`
+  that's `/MSIE/.test(navigator.userAgent)&&alert("old");`. Both are `outside the given folders`.
+
+**9. A link into an annex is a dead end if the lessons' folder is below the top of the repository,**
+even when its copy is in the given folders.
+- Input: the lessons' folder is `repo/term1`, and `usb/reef.mp4` is real. KEY is that file's
+  `SHA256E-sSIZE--HASH.mp4`, and `a/reef.mp4` is a link to `../../.git/annex/objects/Xx/Yy/KEY/KEY`,
+  which isn't there. Give `--also usb`.
+- Right: ready. README.md says that a link into an annex counts as here when a file in the given
+  folders has its size and SHA-256. An unlocked pointer with the same key is ready.
+- Seen: `fetching alone won't mend it`, and `outside the given folders (see --also)`. With no copy,
+  the film isn't listed to fetch. Adding `--also repo/.git` gets round it, though that holds no film.
+
+### For the owner to decide
+
+I saw each of these. Most follow a rule in README.md or NOTES.md, but could hurt a pupil.
+
+Called ready, with exit code 0, though something is absent:
+- `a/i.html` is a link to `s/w/i.html`, whose picture is beside the real page only. A browser that
+  opens the link looks for the picture in `a`.
+- The lesson's folder holds only an empty `.nomedia`, a Mac's empty `Icon` file, or an empty
+  `index.html`.
+- A saved page has `<video src="blob:https://…">`, a `.pls` playlist has an online song, or a
+  launcher has `chromium --app-id=…` or `firefox www.school.example`.
+- An unfinished download ends with `.partial`, `.download` or `.!qB`.
+- A pointer's only copy is in `.Trash-1000`. The report does show where.
+
+The list is wrong, or the allowance goes to the wrong lesson:
+- An afternoon lesson at `1:30` is served before one at `11:00`. A column named `Start time` is
+  passed over without a word, so a day's lessons are served in the order of their rows.
+- Three shortcuts to `https://mega.example/#!id1!key`, `#!id2!key` and `#!id3!key` are one download,
+  listed as `https://mega.example/`, which is said to complete the lesson.
+- A `.part` with 200 MB reserved, and a hollow `.nextcloud` of 900 MB, are each charged ~10 MB.
+- A hollow film that records its address, and a shortcut to that address, are charged separately.
+- A launcher for `http://localhost:8080/`, as for an offline wiki, is `only online` and is charged.
+
+A dead end, though the pupil could do the lesson:
+- A page has `<template><img src="{{url}}"></template>`, or `no/../1.html` where the folder `no` is
+  missing. Or a `video` has a real source, and a link to a missing `.webm` as its fallback text.
+- A playlist has `My%20Song.mp3` for `My Song.mp3`. A playlist in git-annex has its songs looked for
+  inside the annex, which README.md gives as a limit only for pages.
+- A launcher has KDE's `URL[$e]=file:$HOME/…`, or a `.url` file has a `file:` address with both a
+  bare `%` and a `%20`.
+- Two saved pages record a shortcut's address, and only the second has its picture.
+- The lessons' folder is a link, and is given as an absolute path with `//` in it or `/.` at its
+  end. Links that go through that name are then called outside.
