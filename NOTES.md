@@ -1,14 +1,5 @@
 # Notes
 
-## Open questions
-- Should `--ignore` leave out what a link or a shortcut leads to, if only the target's name matches?
-  The ticket says that whatever matches isn't reported or charged, but the link goes by its own name
-  and stays, and rule 2 needs its chain to end at real data. So the target is followed, reported and
-  charged, even if it's a folder. The pupil can leave out the link by its own name.
-- Should a folder be passed over if `--ignore` leaves out all that it holds? It counts as a folder
-  with no files, as an unplugged memory stick does. So it's a dead end if the timetable, a stand-in,
-  a page or a playlist names it, even if the lesson has real data elsewhere.
-
 ## Rules that must always hold
 1. The survey never opens or reads a file that it suspects is a placeholder, even one that's named
    as a page or playlist.
@@ -36,7 +27,8 @@
   shortcut or pointer, a Mac alias, a `.lnk` with no relative path, a file that can't be read, a
   page or playlist of over 100 MB, and a part whose address lacks a host or a path.
 - A folder with no files, or only housekeeping files and names that are left out, is a dead end if
-  the timetable, a stand-in, a page or a playlist names it.
+  the timetable, a stand-in, a page or a playlist names it, even if the lesson has real data
+  elsewhere.
 - A link with a housekeeping name is housekeeping too, unless it leads to a folder in the given
   folders. An entry with such a name that can't be checked is a dead end, since it may be a folder.
 - A missing or empty file leads to the stub or unfinished download beside it. A folder with such a
@@ -73,6 +65,8 @@
   the chosen one's line comes where the page names it.
 - A path that the timetable gives is kept only for its own row. A folder that holds it still leaves
   it out, if its name matches a pattern.
+- What a link or a shortcut leads to is followed, reported and charged, even if it's a folder, when
+  only the target's name matches a pattern.
 - A stub or an unfinished download goes by its own name, so `*.mp4` doesn't leave out
   `reef.mp4.part` from a folder.
 - A part's last name is taken before any link is followed, and without a `/` or `/.` at the end. A
