@@ -83,7 +83,7 @@
 - A partly stored file is charged in full, even if it's named as an unfinished download. Any other
   unfinished download is charged the guess.
 - A file of zeros looks stored, so it takes a read of its start or end to find. It's not opened
-  again. The end isn't checked for a .wav, a disc image or an unknown format, which may be padded.
+  again. The end isn't checked for a disc image or an unknown format, which may be padded.
 - A disk's kind is looked up when the survey first meets a file on it, so one that's mounted on
   demand is known too. A disk that isn't listed, such as a Btrfs subvolume, is local.
 - If the list of mounts is damaged or can't be read, a file on a disk not yet met can't be checked.

@@ -31,15 +31,19 @@ pub fn has_header(path: Str) -> Bool { formats_with_header.has(places.extension(
 
 const formats_with_header: Set<Text> = Set.of(
   """
-    pdf epub doc docx ppt pptx xls xlsx odt odp ods zip h5p sb3
-    mp4 m4v mkv mov avi webm mp3 m4a ogg opus wav flac jpg jpeg png gif webp svg
+    pdf epub rtf doc docx ppt pptx pps ppsx xls xlsx odt odp ods zip h5p sb3
+    mp4 m4v mkv mov avi webm wmv mpg mpeg ogv flv 3gp
+    mp3 m4a ogg oga opus wav flac aac wma
+    jpg jpeg png gif webp svg bmp tif tiff heic avif
     """.words()
     .map(word => Text(word))
 )
 
 // Whether a whole file of this format wouldn't end with a long run of zeros, as a disc image's
-// padding or a recording's silence may.
-pub fn ends_with_data(path: Str) -> Bool { has_header(path) and places.extension(path) != "wav" }
+// padding, a recording's silence or a picture's black rows may.
+pub fn ends_with_data(path: Str) -> Bool {
+  has_header(path) and places.extension(path) is not ("wav" | "bmp" | "tif" | "tiff")
+}
 
 // The size of the real file, if the placeholder's own size tells it.
 pub fn real_size(absence: Absence, file: Metadata) -> ByteCount? {
