@@ -39,6 +39,8 @@
   the guess. A link to a folder doesn't pass its name on to the files in it. On a remote disk it's a
   download by any name, so the first chain that reaches it settles its label and its size.
 - An empty file isn't the copy of a web shortcut, or of a pointer that gives no size.
+- A web page that's named as a PDF, video or the like may be in UTF-8, or in UTF-16 with a
+  byte-order mark. It has no parts. If it ends with zeros too, it's listed as a file of zeros.
 - A pointer or a shortcut may be saved with a byte-order mark, in UTF-8 or UTF-16.
 - An annex's unfinished or rejected file counts as a copy only by its SHA-256. The file that a link
   leads to in an annex has to have the size in its key, but isn't hashed.

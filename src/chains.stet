@@ -34,6 +34,7 @@ pub table Absence | label: Str {
   zeros           | "starts or ends with nothing but zeros"
   remote_disk     | "on a network or cloud disk"
   empty           | "empty, which no such file should be"
+  web_page        | "a web page, which no such file should be"
   sync_stub       | "a sync program's stub"
   unfinished      | "an unfinished download"
   online          | "only online"

@@ -160,9 +160,11 @@ fn Folders.open_stored(self, path: Str) -> io.File {
 }
 
 // The start of a file that `look` found to be stored.
-pub fn Folders.read_start(self, path: Str, bytes: Size) -> List<u8> {
+pub fn Folders.read_start(self, path: Str, bytes: Size) -> List<u8> { @read_at(path, 0, bytes) }
+
+pub fn Folders.read_at(self, path: Str, at: Size, bytes: Size) -> List<u8> {
   file = @open_stored(path)
-  file.read_exact(0, bytes) else fail file.error(:changed)
+  file.read_exact(at, bytes) else fail file.error(:changed)
 }
 
 // The end of a file that `look` found to be stored.

@@ -1,4 +1,5 @@
 // Finds out what one thing is, and where it leads if it's a stand-in.
+import ./binary_shortcuts as binary
 import ./chains { Absence, Fault, StandIn }
 import ./given { FileId, Folders }
 import ./links
@@ -52,6 +53,11 @@ pub fn at_path(edit folders: Folders, path: Str, needs_data: Bool = false) -> Fi
           and pointers.read(start) returned none
           and shortcuts.read(path, start, _) returned none
       }
+  }
+
+  // Nor is it a web page under a name that no page may have.
+  claim if result is :local_data(_) and placeholders.is_never_a_page(path) {
+    last is_web_page(_, path, _, _) returned false
   }
 
   // An empty file that's reached as a PDF, video or the like isn't real data, and isn't opened.
@@ -129,8 +135,12 @@ fn examine_contents(edit folders: Folders, path: Str, bytes: ByteCount, file: Fi
     return :stand_in(:pointer, Lead { target: :content(content) })
   }
 
-  shortcut =
-    shortcuts.read(path, start, is_whole: bytes <= sample_size) else return :local_data(bytes)
+  shortcut = shortcuts.read(path, start, is_whole: bytes <= sample_size) else {
+    // A server may send its sign-in page in place of the file that was asked for.
+    is_wrong = placeholders.is_never_a_page(path) and is_web_page(folders, path, bytes, start)
+    return if is_wrong { :placeholder(:web_page, none, file) } else { :local_data(bytes) }
+  }
+
   match shortcut {
     :web(address) => :stand_in(:shortcut, Lead { target: :web(address) })
     :path(written) => :stand_in(:shortcut, follow(edit folders, places.parent(path), written))
@@ -144,6 +154,33 @@ fn has_unfilled_end(folders: Folders, path: Str, bytes: ByteCount) -> Bool {
   bytes > sample_size
     and placeholders.ends_with_data(path)
     and is_zeros(folders.read_end(path, sample_size))
+}
+
+// It reads on from `start` only while there's too much white space to tell.
+fn is_web_page(folders: Folders, path: Str, bytes: ByteCount, start: [u8]) -> Bool {
+  var opening = opening_of(start), at = 0
+  while opening.size < placeholders.doctype.size and at + sample_size < bytes {
+    // The samples overlap by the size of a doctype in UTF-16.
+    at += sample_size - 2 * placeholders.doctype.size
+    sample = folders.read_at(path, at, min(bytes - at, sample_size))
+
+    // The file's first four bytes have any byte-order mark, and otherwise only white space.
+    opening = opening_of(concat([start.first_items(4), sample]))
+  }
+
+  placeholders.starts_as_page(opening)
+}
+
+// As much text as a doctype has, after any byte-order mark and white space.
+fn opening_of(sample: [u8]) -> List<u8> {
+  decoded = binary.utf16_text(sample)
+  text = if decoded is some(utf8) {
+    utf8.bytes
+  } else {
+    sample.strip_prefix("\u{feff}") else sample
+  }
+
+  copy text.trim_start().first_items(placeholders.doctype.size)
 }
 
 const max_document_size = 100_000_000

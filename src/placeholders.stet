@@ -45,13 +45,25 @@ pub fn ends_with_data(path: Str) -> Bool {
   has_header(path) and places.extension(path) is not ("wav" | "bmp" | "tif" | "tiff")
 }
 
+// Old Office programs save a page under their own endings, and open it again.
+pub fn is_never_a_page(path: Str) -> Bool {
+  has_header(path) and places.extension(path) is not ("doc" | "xls" | "ppt")
+}
+
+pub const doctype = "<!doctype html"
+
+// `text` has no byte-order mark or white space at its start.
+pub fn starts_as_page(text: [u8]) -> Bool {
+  text.starts_with_no_case_ascii(doctype) or text.starts_with_no_case_ascii("<html")
+}
+
 // The size of the real file, if the placeholder's own size tells it.
 pub fn real_size(absence: Absence, file: Metadata) -> ByteCount? {
   match absence {
     :hollow | :partly_stored | :zeros | :remote_disk => file.size
     // A download that has gaps was given its length at the start.
     :unfinished if has_gaps(file) => file.size
-    :empty | :sync_stub | :unfinished | :online | :no_copy => none
+    :empty | :web_page | :sync_stub | :unfinished | :online | :no_copy => none
   }
 }
 

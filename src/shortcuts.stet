@@ -166,7 +166,7 @@ fn mac_link(text: Str) -> Shortcut? {
 // A file that holds one address or path and nothing else, as a link does when git or a zip has put
 // it on a disk that has no links.
 fn bare_address(path: Str, text: Str) -> Shortcut? {
-  if text.has('\n') { return none }
+  if text.has('\n') or placeholders.starts_as_page(text) { return none }
 
   // A line of text may be somebody's note, but not in a file that's named as a video or the like.
   is_no_note = placeholders.has_header(path)

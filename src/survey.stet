@@ -232,7 +232,7 @@ pub fn Survey.lookalikes(edit self) -> Map<NodeId, Text> {
 fn usual_name(absence: Absence, place: Str) -> Text? {
   name = places.name(place)
   match absence {
-    :hollow | :partly_stored | :zeros | :remote_disk | :empty => name
+    :hollow | :partly_stored | :zeros | :remote_disk | :empty | :web_page => name
     :sync_stub | :unfinished => name.cut_last('.').0.trim_prefix(".")
     :online => places.name(place.cut('?').0).percent_decode()
     :no_copy => none  // The search has shown that no file has its bytes.

@@ -61,6 +61,10 @@ test "each kind of placeholder is charged once for all its hard links"
       remote = "/usb"
     }
     :empty => {}
+    :web_page => {
+      put("/usb/blob", "<html>Sign in")
+      ending = ".pdf"
+    }
     :sync_stub => ending = ".mp4.nextcloud"
     :unfinished => ending = ".mp4.part"
     :online | :no_copy => return  // There's no file to link to.
