@@ -967,6 +967,21 @@ test "a part with a name that no file can have is a dead end" {
   expect survey.graph.demand([start], 1).is_blocked
 }
 
+test "only a short page with a page's name has both its refresh and its picture as parts" {
+  refresh = each(Refresh.all)
+  name = each("a.html", "a.HTM", "a.pdf", "a.txt", "a.m3u")
+  size = each(200, 4096, 4097)
+  page = "{refresh.markup.replace("@", "next")}<img src=picture>".pad_end(size, 'x')
+  is_page = name is "a.html" | "a.HTM"
+  if size > 4096 and not is_page { return }
+
+  put("/school/{name}", encoded(page, each(Encoding.all)))
+  var expected = List<Text>()
+  if size <= 4096 { expected.push("/school/next: missing") }
+  if is_page and (refresh.is_page_seen or size > 4096) { expected.push("/school/picture: missing") }
+  expect lacks([name]) == expected
+}
+
 // Each source's file, what it lacks, and its rank: real data, a download or neither.
 table Source | lacking: Str                    | rank: Int {
   real       | ""                              | 0
@@ -1083,7 +1098,20 @@ type Thing =
   | shortcut(Slot)
   | page(Slot, Slot)
   | playlist(Slot, Slot)
-  | player(Slot, Slot)  // a page with one video, which has two sources
+  | player(Slot, Slot)                           // a page with one video, which has two sources
+  | refresh(Refresh, next: Slot, picture: Slot)  // a short page with a refresh and a picture
+
+// A refresh, with @ for its address, and whether the pupil gets to see the page that has it.
+table Refresh    | markup: Str                                       | is_page_seen: Bool {
+  at_once        | `<meta http-equiv=refresh content="0; url=@">`    | false
+  nearly_at_once | `<meta http-equiv=refresh content="0.99; url=@">` | false
+  no_delay       | `<meta http-equiv=refresh content="url=@">`       | false
+  after_noscript | `<noscript></noscript><meta http-equiv=refresh content="00,@">` | false
+  second         | `<meta http-equiv=refresh content="1; url=@">`    | true
+  minutes        | `<META content="0600.5, URL='@'" http-equiv=Refresh>` | true
+  for_ages       | `<meta http-equiv=refresh content="99999999999999999999;@">` | true
+  in_noscript    | `<NOSCRIPT><p><meta http-equiv=refresh content="0; url=@"></noscript>` | true
+}
 
 // There are three lessons, with two slots each. The second of each is named as a video, unless it's
 // a page or a playlist.
@@ -1091,7 +1119,7 @@ fn is_video(slot: Int) -> Bool { slot % 2 == 1 }
 
 fn slot_path(things: [Thing], slot: Int) -> Text {
   ending = match things[slot] {
-    :page(_, _) | :player(_, _) => ".html"
+    :page(_, _) | :player(_, _) | :refresh(_, _, _) => ".html"
     :playlist(_, _) => ".m3u"
     else => if is_video(slot) { ".mp4" } else { "" }
   }
@@ -1105,7 +1133,7 @@ type End = here(slot: Int) | broken | fetch(place: Text)
 fn model_end(things: [Thing], slot: Int) -> End {
   var at = slot, has_video = false
   for _ in 0..things.size {
-    if is_video(at) { has_video = true }
+    if slot_path(things, at).ends_with(".mp4") { has_video = true }
     match things[at] {
       :nothing => return :broken
       :real | :page(_, _) | :playlist(_, _) | :player(_, _) => return :here(at)
@@ -1113,6 +1141,7 @@ fn model_end(things: [Thing], slot: Int) -> End {
       :hollow => return :fetch(slot_path(things, at))
       :web(page) => return :fetch("https://school.example/{page}")
       :link(next) | :shortcut(next) => at = next
+      :refresh(refresh, next, _) => if refresh.is_page_seen { return :here(at) } else { at = next }
     }
   }
 
@@ -1130,7 +1159,7 @@ fn model_ends(things: [Thing], slots: [Int], ignored: [Slot]) -> List<End> {
     for slot in reached.keys() {
       :here(at) = model_end(things, slot) else continue
       match things[at] {
-        :page(first, second) | :playlist(first, second) => {
+        :page(first, second) | :playlist(first, second) | :refresh(_, first, second) => {
           reached.extend(remaining([first, second], ignored))
         }
         :player(first, second) => {
@@ -1166,6 +1195,10 @@ test "each lesson lacks what a plain model says" (things: [Thing; 6], clutter: [
       :playlist(a, b) => put(path, "{slot_path(things, a)}\n{slot_path(things, b)}")
       :player(a, b) => {
         put(path, "<video src={slot_path(things, a)}><source src={slot_path(things, b)}>")
+      }
+      :refresh(refresh, a, b) => {
+        tag = refresh.markup.replace("@", slot_path(things, a))
+        put(path, "{tag}<img src={slot_path(things, b)}>")
       }
     }
   }
