@@ -53,8 +53,11 @@
 - A link to a folder makes all of that folder part of the lesson. `.git` folders aren't part of a
   lesson, but are searched for copies.
 - A link to real data inside the lesson's own folder isn't reported.
-- A file that's a shortcut, such as a redirect page or a playlist with only an address, has no
-  parts.
+- A file that's a shortcut, such as a page that redirects at once or a playlist with only an
+  address, has no parts.
+- A redirect page starts with `<`, and has up to 4 KiB without the white space around it. Its first
+  refresh with an address decides whether it's a shortcut. If it isn't one, its parts include each
+  refresh up to the first that's outside `noscript`, read as any other value in a page is.
 - A part is followed as a shortcut to it would be. So a folder brings in all that it holds, and `..`
   after a link leads where Linux would go. A name before the page doesn't pass on to its parts.
 - As in a browser, a page's value loses the spaces around it and the tabs and line breaks in it, its

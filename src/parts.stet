@@ -56,15 +56,17 @@ pub data Part { address: Address, player: Size? = none }
 
 // Each part once, in the order that they're first named.
 pub fn read(format: Format, contents: [u8]) -> Set<Part> {
-  text = binary.utf16_text(contents) else system.decode_file_name(contents)
+  decoded = binary.utf16_text(contents) else system.decode_file_name(contents)
+  text = decoded.trim_prefix("\u{feff}").trim()
   match format {
     :page => of_page(text)
-    :playlist => of_playlist(text.trim_prefix("\u{feff}"))
+    :playlist => of_playlist(text)
   }
 }
 
 fn of_page(text: Str) -> Set<Part> {
   var parts = Set<Part>(), open_players = List<Size>(), player_count: Size = 0
+  refreshes = shortcuts.refreshes(text)
   for token in html.tokenizer(text) {
     if token is :end(name) and is_player(name) { _ = open_players.pop() }
     :start(tag) = token else continue
@@ -73,7 +75,7 @@ fn of_page(text: Str) -> Set<Part> {
       player_count += 1
     }
 
-    address = address_in(tag) else continue
+    address = address_in(tag, refreshes) else continue
     is_alternative = is_player(tag.name) or tag.name == "source"
     parts.add(Part { address, player: if is_alternative { open_players.last() } else { none } })
   }
@@ -83,12 +85,13 @@ fn of_page(text: Str) -> Set<Part> {
 
 fn is_player(tag_name: Str) -> Bool { tag_name is "video" | "audio" }
 
-fn address_in(tag: html.Tag) -> Address? {
+fn address_in(tag: html.Tag, refreshes: [shortcuts.Refresh]) -> Address? {
   match tag.name {
     "img" | "video" | "audio" | "source" | "track" | "iframe" | "frame" | "embed" => {
       value_address(try tag.get("src"))
     }
     "object" => value_address(try tag.get("data"))
+    "meta" => value_address(try refreshes.first_where(refresh => refresh.tag == tag)?.address)
     "script" => unless_online(try tag.get("src"))
     "link" if is_style_sheet(tag) => unless_online(try tag.get("href"))
     "a" => {

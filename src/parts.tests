@@ -113,6 +113,26 @@ test "only a player's own src and sources are its alternatives" {
   ]
 }
 
+fn refresh(content: Str) -> Text {
+  `<meta http-equiv=refresh content="@">`.replace("@", content)
+}
+
+test "a refresh's address is a part in its place, and is read as any other value is" {
+  (value, address) = each(
+    (`wiki\Help:a%20b.html?t=1:30`, Address.path("wiki/Help:a b.html")),
+    ("//A.example/quiz#top", Address.web("https://a.example/quiz")),
+  )
+  page = "\n <img src=before>{refresh("5; url={value}")}<img src=after>"
+  expect addresses(:page, encoded(page, each(Encoding.all)))
+    == [:path("before"), address, :path("after")]
+  expect addresses(:page, refresh(each("5", "5; url=#top", "5; url=about:blank"))).is_empty()
+}
+
+test "a refresh is a part only if a browser may follow it, with or without scripts" {
+  page = "<noscript>{refresh("0;plain")}</noscript>{refresh("0;next")}{refresh("9;never")}"
+  expect addresses(:page, page) == [:path("plain"), :path("next")]
+}
+
 fn image_at(value: [u8]) -> Address {
   [address] = addresses(:page, concat([`<img src="`, value, `">`])) else panic("it has one part")
   address

@@ -3,6 +3,7 @@ import html
 import json
 import system
 import ./binary_shortcuts as binary
+import ./parts
 import ./placeholders
 import ./places
 import ./pointers
@@ -30,7 +31,7 @@ pub fn read(path: Str, contents: [u8], is_whole: Bool = true) -> Shortcut? {
   found = internet_shortcut(text)
     else desktop_entry(text)
     else web_location(text)
-    else redirect_page(text)
+    else redirect_page(path, text)
     else mac_link(text)
     else bare_address(path, text)
   if found is some(shortcut) { return shortcut }
@@ -126,19 +127,42 @@ fn google_document(text: Str) -> Shortcut? {
 const max_redirect_size = 4096
 
 // A page with <meta http-equiv="refresh" content="0; url=ADDRESS">.
-fn redirect_page(text: Str) -> Shortcut? {
-  if text.size > max_redirect_size or not text.starts_with("<") { return none }
+fn redirect_page(path: Str, text: Str) -> Shortcut? {
+  found = refreshes(text)
+  refresh = try found.first()
+
+  // The pupil gets to see such a page, so it's part of the lesson and no mere stand-in.
+  is_seen = refresh.waits or refresh.is_in_noscript
+  if is_seen and parts.format_of(path) is some(:page) { return none }
+
+  address = refresh.address
+  if address.starts_with("//") { return to_address("https:{address}") }
+  if address.contains(":") { to_address(address) } else { url_path(address) }
+}
+
+// It `waits` if its delay is a second or more.
+pub data Refresh { tag: html.Tag, address: Text, waits: Bool, is_in_noscript: Bool }
+
+// The refreshes of a redirect page that a browser may follow, with or without scripts. Any other
+// text has none.
+pub fn refreshes(text: Str) -> List<Refresh> {
+  if text.size > max_redirect_size or not text.starts_with("<") { return [] }
+  var found = List<Refresh>(), is_in_noscript = false
   for token in html.tokens(text) {
+    if token is :end("noscript") { is_in_noscript = false }
     :start(tag) = token else continue
+    if tag.name == "noscript" { is_in_noscript = true }
     is_refresh = (tag.get("http-equiv") else "").equals_no_case_ascii("refresh")
     if tag.name != "meta" or not is_refresh { continue }
 
-    address = refresh_address(tag.get("content") else "") else continue
-    if address.starts_with("//") { return to_address("https:{address}") }
-    return if address.contains(":") { to_address(address) } else { url_path(address) }
+    content = (tag.get("content") else "").trim()
+    address = refresh_address(content) else continue
+    waits = content.trim_start_chars("0").get(0) is some('1'..='9')
+    found.push(Refresh { tag, address, waits, is_in_noscript })
+    if not is_in_noscript { break }
   }
 
-  none
+  found
 }
 
 const delay_digits = ascii_set("0123456789.")
@@ -146,8 +170,7 @@ const separators = ascii_set(";, \t\r\n")
 
 // What follows the delay. It may have "url=" before it, and quotes around it.
 fn refresh_address(content: Str) -> Text? {
-  trimmed = content.trim()
-  rest = trimmed[trimmed.skip(trimmed.skip(0, delay_digits), separators)..]
+  rest = content[content.skip(content.skip(0, delay_digits), separators)..]
   if rest.is_empty() { return none }
 
   (label, value) = rest.cut('=')
