@@ -1429,6 +1429,69 @@ test "a refresh that waits under a second is still a shortcut" with scenarios {
   })
 }
 
+test "a launcher's address is read whole, in either kind of quotes" with scenarios {
+  rows = ["2027-02-01,Maths,maths", "2027-02-02,Science,science"]
+  with_school(rows, () => {
+    scenarios.write_file(
+      "school/maths/1.desktop",
+      "[Desktop Entry]\nType=Application\nName=Lesson\nExec=chromium --app=\"https://school.example/quiz\"\n",
+    )
+    scenarios.write_file(
+      "school/maths/2.desktop",
+      "[Desktop Entry]\nType=Application\nName=Lesson\nExec=chromium --app='https://school.example/quiz' --kiosk\n",
+    )
+    scenarios.write_file(
+      "school/maths/3.desktop",
+      "[Desktop Entry]\nType=Application\nName=Lesson\nExec=sh -c \"firefox https://school.example/quiz --kiosk\"\n",
+    )
+    scenarios.write_file(
+      "school/science/1.desktop",
+      "[Desktop Entry]\nType=Application\nName=Lesson\nExec=vlc \"https://x.example/week 1.mp4\"\n",
+    )
+    scenarios.write_file(
+      "school/science/2.desktop",
+      "[Desktop Entry]\nType=Application\nName=Lesson\nExec=vlc 'https://x.example/week 2.mp4' --loop\n",
+    )
+    scenarios.write_file(
+      "school/science/3.desktop",
+      "[Desktop Entry]\nType=Application\nName=Lesson\nExec=vlc https://x.example/week%%201.mp4\n",
+    )
+    expect run_command("term.csv school --allowance 20MB") == CommandResult {
+      exit_code: 1,
+      stdout: """
+        Lessons
+          2027-02-01 Maths: NOT READY until fetched
+            maths/1.desktop (shortcut) -> https://school.example/quiz: only online
+            maths/2.desktop (shortcut) -> https://school.example/quiz: only online
+            maths/3.desktop (shortcut) -> https://school.example/quiz: only online
+          2027-02-02 Science: NOT READY, and 10.0 MB over the allowance
+            science/1.desktop (shortcut) -> https://x.example/week%201.mp4: only online
+            science/2.desktop (shortcut) -> https://x.example/week%202.mp4: only online
+            science/3.desktop (shortcut) -> https://x.example/week%201.mp4: only online
+
+        Fetch, most urgent first
+          1.  ~10.0 MB  https://school.example/quiz
+                        for 2027-02-01 Maths
+                        wanted by maths/1.desktop
+
+        Still lacking after that
+          2.  ~10.0 MB  https://x.example/week%201.mp4
+                        for 2027-02-02 Science
+                        wanted by science/1.desktop
+          3.  ~10.0 MB  https://x.example/week%202.mp4
+                        for 2027-02-02 Science
+                        wanted by science/2.desktop
+
+        Ready now: 0 of 2 lessons.
+        Fetching takes 10.0 MB of the 20.0 MB allowance, and completes 1 more.
+        Survey again afterwards, since a fetched file may be a stand-in itself.
+        A size with ~ is a guess (see --guess), and the real download may be larger.
+
+        """,
+    }
+  })
+}
+
 // Lesson n has the slots 2n and 2n + 1, and each is a row of the timetable.
 type Slot = Int where 0 <= it < 6
 type Thing = real | empty | zeros | web | link(Slot) | shortcut(Slot) | page(Slot, Slot) | nothing
