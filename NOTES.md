@@ -49,7 +49,8 @@
 - A file with only a path is a link if that starts with `/`, `./` or `../`, or leads into an annex.
   Any other path counts only if both it and the file are named as a PDF, video or the like.
 - A launcher's program is its first word, so `env /usr/bin/vlc` leads to /usr/bin/vlc. A quote that's
-  left open runs to the end of the command, and a backslash escapes nothing.
+  left open runs to the end of the command, and a backslash escapes nothing. A quote around a web
+  address closes only at the end of a word, so the address may have an apostrophe.
 - A link to a folder makes all of that folder part of the lesson. `.git` folders aren't part of a
   lesson, but are searched for copies.
 - A link to real data inside the lesson's own folder isn't reported.
@@ -80,9 +81,9 @@
   another computer goes by its host too.
 - A pattern may start with a dash. The report shows a control character in one as it does in a name.
 - Downloads are the same if they have the same inode, the same hash and size, or the same address
-  apart from its fragment and the case of its host. A fragment with a `/` is a web app's route, and
-  does count. A hollow file and a pointer to the same bytes are charged separately, since only
-  reading the file could show that they match.
+  apart from its fragment, the case of its host and `%20` for a space. A fragment with a `/` is a
+  web app's route, and does count. A hollow file and a pointer to the same bytes are charged
+  separately, since only reading the file could show that they match.
 - A lesson's shortfall is what it lacks, less what's fetched for earlier lessons and what they leave
   of the allowance. Adding that much may not complete it, if an earlier lesson then fits.
 - A partly stored file is charged in full, even if it's named as an unfinished download. Any other

@@ -65,9 +65,9 @@ fn desktop_entry(text: Str) -> Shortcut? {
     return to_address(address)
   }
 
-  command = try ini_value(text, section, "Exec")
-  words = command.words().map(word => word.trim_chars(quotes).trim_prefix("--app="))
-  if words.first_where(word => is_online(word)) is some(address) { return to_address(address) }
+  written = try ini_value(text, section, "Exec")
+  command = written.replace("%%", "%")
+  if online_address_in(command) is some(address) { return to_address(address) }
 
   for argument in arguments_of(command) {
     if argument.starts_with("/") or argument.lower_ascii().starts_with("file:") {
@@ -79,6 +79,37 @@ fn desktop_entry(text: Str) -> Shortcut? {
 }
 
 const quotes = ascii_set(`"'`)
+const spaces = ascii_set(" \t\r\u{c}")
+
+// The first one, even if it's within a quoted command. A quote just before it keeps its spaces.
+fn online_address_in(command: Str) -> Str? {
+  var rest = command
+  while not rest.is_empty() {
+    word = rest.cut_in(spaces).0
+    address = word.trim_start_chars(quotes).trim_prefix("--app=").trim_start_chars(quotes)
+    if is_online(address) {
+      start = word.size - address.size
+      quote = word[..start].bytes.last_where(byte => quotes.has(byte))
+        else return address.trim_end_chars(quotes)
+      return up_to_closing(rest[start..], quote)
+    }
+
+    rest = rest[word.size..].trim_start_chars(spaces)
+  }
+
+  none
+}
+
+const word_ends = ascii_set(" \t\r\u{c}\"';&|)")
+
+// A quote closes only at the end of a word, since an address may have an apostrophe.
+fn up_to_closing(text: Str, quote: u8) -> Str {
+  for at, byte in text.bytes {
+    if byte == quote and (at + 1 == text.size or word_ends.has(text[at + 1])) { return text[..at] }
+  }
+
+  text
+}
 
 // The words after a command's program. Double quotes keep a word's spaces. A shell's rules won't
 // do, since they refuse a name with an apostrophe.
@@ -245,5 +276,5 @@ pub fn web_address(written: Str) -> Text? {
   route = if fragment is some(part) and part.contains("/") { "#{part}" } else { "" }
   user_size = (rest[..host_size].find_last('@') else -1) + 1
   site = "{scheme.lower_ascii()}://{rest[..user_size]}{rest[user_size..host_size].lower_ascii()}"
-  "{site}/{path.trim_prefix("/").replace(" ", "%20")}{route}"
+  "{site}/{path.trim_prefix("/")}{route}".replace(" ", "%20")
 }
