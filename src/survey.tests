@@ -807,6 +807,117 @@ test "a hollow file keeps its own size, whatever is beside it" with FileInfo = W
   expect lacks(["art/reef.mp4"]) == ["/school/art/reef.mp4: hollow 5000"]
 }
 
+// What has the name that a download would get, and what it lacks if it's a placeholder.
+table Awaited   | lacking: Str {
+  hollow        | "hollow 5000"
+  partly_stored | "partly_stored 5000"
+  zeros         | "zeros 4"
+  empty         | "empty -1"
+  web_page      | "web_page -1"
+  nothing       | ""
+  whole         | ""
+  folder        | ""
+  link          | ""
+  shortcut      | ""
+}
+
+fn Awaited.put(self, path: Str) {
+  put_hollow("/usb/hollow", 5000)
+  match self {
+    :hollow => put_hollow(path, 5000)
+    :partly_stored => put_hollow(path, 5000, blocks: 1)
+    :zeros => put(path, [0; 4])
+    :empty => put(path, "")
+    :web_page => put(path, "<html>Sign in")
+    :nothing => {}
+    :whole => put(path, "real")
+    :folder => put("{path}/notes", "real")
+    :link => put_link(path, "/usb/hollow")
+    :shortcut => put(path, "/usb/hollow")
+  }
+}
+
+// The downloads of reef.mp4. An empty file leads to the first two, in this order.
+table Unfinished | file: Str {
+  part           | "reef.mp4.part"
+  chrome         | "reef.mp4.crdownload"
+  upper_case     | "reef.mp4.PART"
+  firefox        | "reef.Ab3-E_9h.mp4.part"
+}
+
+test "a placeholder and all its unfinished downloads are one download, whichever comes first" (
+  downloads: [Unfinished; 3],
+) with FileInfo = WithHoles {} {
+  awaited = each(Awaited.all)
+  awaited.put("/school/art/reef.mp4")
+  paths = downloads.map(download => "/school/art/{download.file}")
+  for path in paths { put(path, "half") }
+
+  if awaited.lacking.is_empty() {
+    expect lacks(paths) == Set.of(paths.map(path => "{path}: unfinished -1")).keys().sorted()
+    return
+  }
+
+  stub = [Unfinished.part, Unfinished.chrome].filter(kind => downloads.has(kind)).first()
+  expected = if awaited == :empty and stub is some(first) {
+    "/school/art/{first.file}: unfinished -1"
+  } else {
+    "/school/art/reef.mp4: {awaited.lacking}"
+  }
+
+  expect lacks([paths[0]]) == [expected]
+  expect lacks([paths[0], "art/reef.mp4", paths[1], "art"]) == [expected]
+  expect lacks(["art/reef.mp4", paths[0], "art"]) == [expected]
+  expect lacks(["art"], ignored: ["*.mp4"]) == [expected]
+}
+
+test "a .part loses only a piece of eight, between its first two dots" {
+  (download, file, is_awaited) = each(
+    ("reef.12345678.part", "reef", true),
+    ("reef.abcdefgh.tar.gz.part", "reef.tar.gz", true),
+    ("reef.abcdefg.mp4.part", "reef.mp4", false),
+    ("reef.abcdefghi.mp4.part", "reef.mp4", false),
+    ("reef.abc efgh.mp4.part", "reef.mp4", false),
+    ("reef.abcdefé.mp4.part", "reef.mp4", false),
+    ("reef.2.abcdefgh.mp4.part", "reef.2.mp4", false),
+    ("reef.abcdefgh.mp4.crdownload", "reef.mp4", false),
+    (".part", "reef", false),
+    ("..part", "reef", false),
+    ("...part", "reef", false),
+    (".abcdefgh.part", "reef", false),
+  )
+  put("/school/week.1/{download}", "half")
+  put("/school/week.1/{file}", [0; 4])
+  expect lacks(["week.1/{download}"]).join("")
+    == "/school/week.1/{if is_awaited { "{file}: zeros 4" } else { "{download}: unfinished -1" }}"
+}
+
+test "a .part keeps its piece of eight if anything has that name" with FileInfo = WithHoles {} {
+  (download, file) = ("/school/reef.chapter1.mp4.part", "/school/reef.chapter1.mp4")
+  put(download, "half")
+  put("/school/reef.mp4", [0; 7])
+  awaited = each(Awaited.all)
+  awaited.put(file)
+  expect lacks([download]).join("")
+    == if awaited == :nothing {
+      "/school/reef.mp4: zeros 7"
+    } else if awaited.lacking.is_empty() {
+      "{download}: unfinished -1"
+    } else {
+      "{file}: {awaited.lacking}"
+    }
+}
+
+test "a download never makes a placeholder of a blank text, but joins it in leading to a stub" {
+  put("/school/art/notes.txt", "")
+  put("/school/art/notes.Ab3dEf9h.txt.part", "half")
+  expect lacks(["art"]) == ["/school/art/notes.Ab3dEf9h.txt.part: unfinished -1"]
+
+  put("/school/art/notes.txt.nextcloud", " ")
+  put("/school/art/notes.txt.part", "half")
+  expect lacks(["art"]) == ["/school/art/notes.txt.nextcloud: sync_stub -1"]
+}
+
 test "a folder or a link with a stub's name doesn't stand for a file" {
   put("/school/art/reef.mp4", "")
   put("/school/art/reef.mp4.part/0", "the first piece")

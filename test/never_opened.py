@@ -98,6 +98,16 @@ assert set(touched) == {"site/art/index.html", "site/art/list.m3u", "site/shared
 assert "Art: NOT READY until fetched" in report and report.count("(uses)") == 7, report
 assert "unseen" not in report and "spare" not in report, report
 
+# An unfinished download leads to the placeholder beside it, and neither is opened.
+for name in ["reef.mp4.part", "fleet.Ab3dEf9h.mp4.part", "song.mp3.crdownload"]:
+    put(f"halves/art/{name}", b"a start")
+put("halves/art/reef.mp4", size=5_000_000)
+put("halves/art/fleet.mp4")
+put("halves/art/song.mp3", bytes(200_000))
+report, touched = watch_run(["halves/art"], ["term.csv", "halves", "--allowance", "1GB"])
+assert touched == {"halves/art/song.mp3": 1}, touched
+assert report.count("(unfinished) ->") == 3 and "Fetching takes 15.2 MB" in report, report
+
 # What's left out isn't opened, whether a folder holds it or a page names it.
 put("tidy/art/index.html", b"<iframe src=../shared/advert.html></iframe><img src=reef.png>")
 put("tidy/art/reef.png", size=5000)
