@@ -33,6 +33,10 @@
   folders. An entry with such a name that can't be checked is a dead end, since it may be a folder.
 - A missing or empty file leads to the stub or unfinished download beside it. A folder with such a
   name, or a link to real data, doesn't stand for the file.
+- An unfinished download leads to a file that's hollow, partly stored, remote, zeros, or wrongly
+  empty or a web page by its own name. It also leads to an empty file that leads to another stub. It
+  doesn't lead to a link, a shortcut, a pointer, or a missing file's stub. The letters in Firefox's
+  piece of eight are A to Z, in either case.
 - An empty file is real data, since a blank page may be meant, unless it has a stub beside it, or it
   or a stand-in before it is named as a PDF, video or the like.
 - An empty file that's reached as a PDF, video or the like is listed once, under its own path, at
@@ -74,7 +78,7 @@
 - What a link or a shortcut leads to is followed, reported and charged, even if it's a folder, when
   only the target's name matches a pattern.
 - A stub or an unfinished download goes by its own name, so `*.mp4` doesn't leave out
-  `reef.mp4.part` from a folder.
+  `reef.mp4.part` from a folder, or the placeholder `reef.mp4` that it leads to.
 - A part's last name is taken before any link is followed, and without a `/` or `/.` at the end. A
   part that ends with `..`, or has no name or host at all, matches only a pattern of stars.
 - An online part's host has no user name, and keeps an IPv6 address's brackets. A `file:` address on
@@ -87,7 +91,8 @@
 - A lesson's shortfall is what it lacks, less what's fetched for earlier lessons and what they leave
   of the allowance. Adding that much may not complete it, if an earlier lesson then fits.
 - A partly stored file is charged in full, even if it's named as an unfinished download. Any other
-  unfinished download is charged the guess.
+  unfinished download is charged the guess. One that leads to its file adds nothing to that file's
+  charge.
 - A file of zeros looks stored, so it takes a read of its start or end to find. It's not opened
   again. The end isn't checked for a disc image or an unknown format, which may be padded.
 - A disk's kind is looked up when the survey first meets a file on it, so one that's mounted on

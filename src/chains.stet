@@ -22,6 +22,7 @@ pub table StandIn | label: Str {
   pointer         | "pointer"
   local_copy      | "has a copy"
   reserved_name   | "empty"
+  unfinished      | "unfinished"
   missing         | "missing"
   wrong_size      | "wrong size"
   uses            | "uses"

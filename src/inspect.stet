@@ -311,6 +311,29 @@ fn stub_of(edit folders: Folders, file: Str) -> Text? {
   none
 }
 
+// The file beside an unfinished download that it would become, if that's a placeholder too.
+pub fn awaited_by(edit folders: Folders, download: Str) -> Text? {
+  // A download isn't passed over for real data, or for a link or a shortcut that may lead to some.
+  claim if result is some(file) {
+    last at_path(_, file, _) returned :placeholder(_, _, _) | :stand_in(:reserved_name, _)
+  }
+
+  for file in placeholders.finished_paths(download) {
+    entry = folders.look(file) catch _ { return none }
+    if entry is :missing { continue }
+    if entry is not (:stored(_, _) | :placeholder(_, _, _)) { return none }
+
+    // It takes a read to find zeros or a web page. An empty file may lead here instead.
+    return match at_path(edit folders, file) {
+      :placeholder(_, _, _) => file
+      :stand_in(:reserved_name, stub) if stub.target != :path(download) => file
+      else => none
+    }
+  }
+
+  none
+}
+
 // Whether `top` is a folder with no materials but other folders, however deep.
 fn is_empty_folder(edit folders: Folders, top: Str) -> Bool {
   var pending: List<Text> = [top]

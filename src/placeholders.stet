@@ -72,3 +72,19 @@ pub fn stubs_for(path: Str) -> List<Text> {
   hidden = places.join(places.parent(path), ".{places.name(path)}.icloud")
   ["{path}.nextcloud", "{path}.owncloud", hidden, "{path}.part", "{path}.crdownload"]
 }
+
+const random_chars = ascii_set_where(char => char is 'a'..='z' | 'A'..='Z' | '0'..='9' | '-' | '_')
+
+// The paths that an unfinished download may have once it's finished, with the likelier first.
+pub fn finished_paths(download: Str) -> List<Text> {
+  var paths: List<Text> = [download.cut_last('.').0]
+
+  // Firefox saves reef.mp4 as reef.Ab3dEf9h.mp4.part, with a random piece.
+  (stem, some(rest)) = places.name(download).cut('.') else return paths
+  is_random = rest.skip(0, random_chars) == 8 and rest.get(8) == '.'
+  if is_random and places.extension(download) == "part" {
+    paths.push(places.join(places.parent(download), "{stem}{rest[8..].cut_last('.').0}"))
+  }
+
+  paths
+}

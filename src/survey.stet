@@ -170,7 +170,14 @@ fn Survey.examine(edit self, lead: Lead) -> Finding {
   match lead.target {
     :path(path) => {
       finding = inspect.at_path(edit @folders, path, lead.needs_data)
-      if finding is :local_data(bytes) { inspect.inside(@folders, path, bytes) } else { finding }
+      match finding {
+        :local_data(bytes) => inspect.inside(@folders, path, bytes)
+        :placeholder(:unfinished, _, _) => {
+          awaited = inspect.awaited_by(edit @folders, path) else return finding
+          :stand_in(:unfinished, Lead { target: :path(awaited) })
+        }
+        else => finding
+      }
     }
     :web(address) => {
       path = @copies.downloaded_from(edit @folders, address) else return :absent(:online, none)

@@ -901,7 +901,7 @@ test "a .part keeps its piece of eight if anything has that name" with FileInfo 
   expect lacks([download]).join("")
     == if awaited == :nothing {
       "/school/reef.mp4: zeros 7"
-    } else if awaited.lacking.is_empty() {
+    } else if awaited.lacking.is_empty() or awaited == :empty {
       "{download}: unfinished -1"
     } else {
       "{file}: {awaited.lacking}"
