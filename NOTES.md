@@ -37,6 +37,8 @@
   empty or a web page by its own name. It also leads to an empty file that leads to another stub. It
   doesn't lead to a link, a shortcut, a pointer, or a missing file's stub. The letters in Firefox's
   piece of eight are A to Z, in either case.
+- An unfinished download with no placeholder beside it leads to one that's beside a hard link to it,
+  if that's in the given folders and has an unfinished download's name too.
 - An empty file is real data, since a blank page may be meant, unless it has a stub beside it, or it
   or a stand-in before it is named as a PDF, video or the like.
 - An empty file that's reached as a PDF, video or the like is listed once, under its own path, at

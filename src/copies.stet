@@ -14,12 +14,14 @@ fn StoredFile.could_have(self, bytes: ByteCount?) -> Bool {
   if bytes is none { @bytes > 0 } else { bytes == @bytes }
 }
 
-// An index of the stored files, which is filled in only as far as the searches need.
+// An index of the stored files and unfinished downloads, which is filled in only as far as the
+// searches need.
 pub type Copies {
   by_name: Map<Text, List<StoredFile>> = Map(),
   unhashed_by_size: Map<ByteCount, List<Text>> = Map(),
   by_content: Map<Content, Text> = Map(),
   by_origin: Map<Text, List<Text>> = Map(),
+  unfinished: Map<FileId, List<Text>> = Map(),
   // Thousands of stand-ins may share a name, such as index.html, so each search is made once.
   found_by_name: Map<(Text, ByteCount?), Text?> = Map(),
   has_listed: Bool = false,
@@ -45,6 +47,7 @@ fn Copies.list_files(edit self, edit folders: Folders) {
           @by_name.get_or_insert(places.name(path), []).push(StoredFile { path, bytes, id })
           @unhashed_by_size.get_or_insert(bytes, []).push(path)
         }
+        :placeholder(:unfinished, _, id) => @unfinished.get_or_insert(id, []).push(path)
         :placeholder(_, _, _) | :link | :special | :missing | :outside => {}
       }
     } catch _ {
@@ -127,6 +130,24 @@ fn Copies.read_origins(edit self, folders: Folders) {
       @by_origin.get_or_insert(address, []).push(file.path)
     }
   }
+}
+
+// A hard link to an unfinished download that's beside the placeholder that it would become.
+pub fn Copies.beside_its_file(edit self, edit folders: Folders, download: FileId) -> Text? {
+  @list_files(edit folders)
+  edit paths = try @unfinished.get(download)
+  while paths.last() is some(path) {
+    if is_beside_its_file(edit folders, path) { return path }
+    _ = paths.pop()
+  }
+
+  none
+}
+
+// The chain has to end at the file, or it might come back to the download by another of its names.
+fn is_beside_its_file(edit folders: Folders, download: Str) -> Bool {
+  file = inspect.awaited_by(edit folders, download) else return false
+  inspect.at_path(edit folders, file) is :placeholder(absence, _, _) and absence != :unfinished
 }
 
 fn is_real(edit folders: Folders, path: Str) -> Bool {

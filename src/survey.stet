@@ -172,10 +172,7 @@ fn Survey.examine(edit self, lead: Lead) -> Finding {
       finding = inspect.at_path(edit @folders, path, lead.needs_data)
       match finding {
         :local_data(bytes) => inspect.inside(@folders, path, bytes)
-        :placeholder(:unfinished, _, _) => {
-          awaited = inspect.awaited_by(edit @folders, path) else return finding
-          :stand_in(:unfinished, Lead { target: :path(awaited) })
-        }
+        :placeholder(:unfinished, _, file) => @toward_awaited(path, file) else finding
         else => finding
       }
     }
@@ -190,6 +187,16 @@ fn Survey.examine(edit self, lead: Lead) -> Finding {
     }
     :dead_end(_, fault) => :fault(fault)
   }
+}
+
+// An unfinished download stands in for the placeholder that it would become, by all of its names.
+fn Survey.toward_awaited(edit self, download: Str, file: FileId) -> Finding? {
+  if inspect.awaited_by(edit @folders, download) is some(awaited) {
+    return :stand_in(:unfinished, Lead { target: :path(awaited) })
+  }
+
+  other = try @copies.beside_its_file(edit @folders, file)
+  :stand_in(:hard_link, Lead { target: :path(other) })
 }
 
 fn Survey.add_folder(edit self, place: Str, take entries: List<Text>) -> NodeId {

@@ -871,6 +871,20 @@ test "a placeholder and all its unfinished downloads are one download, whichever
   expect lacks(["art"], ignored: ["*.mp4"]) == [expected]
 }
 
+test "the hard links to an unfinished download are one download, wherever its file is"
+    with FileInfo = WithHoles {} {
+  awaited = each(Awaited.all)
+  awaited.put("/school/art/reef.mp4")
+  download = "/school/art/{each(Unfinished.all).file}"
+  put(download, "half")
+  other = "/school/{each("reef.mp4.part", "art/reef.12345678.mp4.part", "art/reef.mp4.part.part")}"
+  file_details.make_hard_link(system.any_path(download), system.any_path(other))
+
+  found = lacks(each([download[..], other[..]], [other[..], download[..]]))
+  expect found.size == 1 and not found[0].contains("loops")
+  if awaited is :hollow | :zeros { expect found == ["/school/art/reef.mp4: {awaited.lacking}"] }
+}
+
 test "a .part loses only a piece of eight, between its first two dots" {
   (download, file, is_awaited) = each(
     ("reef.12345678.part", "reef", true),
