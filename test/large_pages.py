@@ -64,3 +64,12 @@ for n in range(DEPTH):
     put(f"{n}", f"./{n + 1}".encode())
 put(f"{DEPTH}.html", b"<video src=reef.mp4></video>")
 assert lesson_lines("0.html") == [TO_FETCH, f"{DEPTH}.html (uses) -> {EMPTY}"]
+
+# Each slide moves on to the next, and the last has a video.
+for n in range(DEPTH):
+    put(f"{n}.html", f'<meta http-equiv=refresh content="30; url={n + 1}.html">'.encode())
+assert lesson_lines("0.html") == [TO_FETCH, f"{DEPTH}.html (uses) -> {EMPTY}"]
+
+# No amount of white space hides a page that's named as a PDF.
+put("sheet.pdf", b"\n" * LIMIT + b"<html>Sign in")
+assert lesson_lines("sheet.pdf") == [TO_FETCH, "sheet.pdf: a web page, which no such file should be"]
