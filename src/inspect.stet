@@ -198,7 +198,7 @@ pub fn inside(folders: Folders, path: Str, bytes: ByteCount) -> Finding {
       and identical(found, named)
   }
 
-  claim before Folders.read_start(_, _, size) { size <= 100_000_000 }
+  claim before Folders.read_at(_, _, _, size) { size <= 100_000_000 }
 
   format = parts.format_of(path) else return :local_data(bytes)
 
