@@ -46,7 +46,8 @@
   download by any name, so the first chain that reaches it settles its label and its size.
 - An empty file isn't the copy of a web shortcut, or of a pointer that gives no size.
 - A web page that's named as a PDF, video or the like may be in UTF-8, or in UTF-16 with a
-  byte-order mark. It has no parts. If it ends with zeros too, it's listed as a file of zeros.
+  byte-order mark. It has no parts. It isn't suspected of being hollow, so it may be opened again.
+  But if it ends with zeros too, it's a file of zeros.
 - A pointer or a shortcut may be saved with a byte-order mark, in UTF-8 or UTF-16.
 - An annex's unfinished or rejected file counts as a copy only by its SHA-256. The file that a link
   leads to in an annex has to have the size in its key, but isn't hashed.
@@ -54,9 +55,9 @@
   show it. The report suggests it, but the lesson isn't ready and the download is charged.
 - A file with only a path is a link if that starts with `/`, `./` or `../`, or leads into an annex.
   Any other path counts only if both it and the file are named as a PDF, video or the like.
-- A launcher's program is its first word, so `env /usr/bin/vlc` leads to /usr/bin/vlc. A quote that's
-  left open runs to the end of the command, and a backslash escapes nothing. A quote around a web
-  address closes only at the end of a word, so the address may have an apostrophe.
+- A launcher's program is its first word, so `env /usr/bin/vlc` leads to /usr/bin/vlc. A quote
+  that's left open runs to the end of the command, and a backslash escapes nothing. A quote around a
+  web address closes only at the end of a word, so the address may have an apostrophe.
 - A link to a folder makes all of that folder part of the lesson. `.git` folders aren't part of a
   lesson, but are searched for copies.
 - A link to real data inside the lesson's own folder isn't reported.

@@ -1,5 +1,9 @@
 # Reviews
 
+Each review tells what was seen at its commit. Bugs 1, 5 and 6 have since been fixed, and so have
+two of the first review's gaps: a `.pdf` that holds a sign-in page, and a film that's charged again
+for its `.part`. The owner has made rules of NOTES.md's two open questions. The rest still stands.
+
 ## 2027-01-09, at 4dca203
 
 I ran the built program on about 140 folders made by hand: odd HTML, playlists, redirects, launchers,
