@@ -67,16 +67,16 @@ pub fn put_link(path: Str, target: Str) {
   file_details.make_symlink(system.any_path(target), with_folders_made(path))
 }
 
-// Lists one disk, which is local.
-pub fn put_mounts() {
-  put("/proc/self/mountinfo", "32 2 254:0 / / rw - ext4 /dev/vda rw\n")
-}
+pub const mounts_path = "/proc/self/mountinfo"
+pub const one_local_disk = "32 2 254:0 / / rw - ext4 /dev/vda rw\n"
+
+pub fn put_mounts() { put(mounts_path, one_local_disk) }
 
 // Lists the disk that holds `path` as being of the given kind.
 pub fn list_mount(path: Str, kind: Str) {
   details = file_details.metadata(system.any_path(path), follow: false) else panic("it exists")
   device = "{details.device >> 8}:{details.device & 0xff}"
-  put("/proc/self/mountinfo", "40 32 {device} / /mnt rw - {kind} school rw\n")
+  put(mounts_path, "40 32 {device} / /mnt rw - {kind} school rw\n")
 }
 
 // Gives the survey /school and /usb, and nothing else.

@@ -1,7 +1,7 @@
 // These tests run the real main on a simulated machine. Its disk has no hollow files, so those are
 // in test/.
 import server/scenarios { CommandResult, run_command, start_command }
-import ./laptop { list_mount, put_link }
+import ./laptop { list_mount, mounts_path, one_local_disk, put_link }
 
 const term = """
   date,time,lesson,path
@@ -9,21 +9,24 @@ const term = """
   2027-02-01,09:00,Maths,maths
   """
 
-fn with_laptop(scene: fn()) {
-  files = [
-    ("/proc/self/mountinfo", "32 2 254:0 / / rw - ext4 /dev/vda rw\n"),
-    ("term.csv", term),
-    ("school/maths/sums.txt", "1 + 1"),
-    ("bad.csv", "date\nsoon"),
-  ]
-  scenarios.run(main, autostart: false, files: files.map(x => (x.0, x.1.bytes)), scene)
+// Runs `scene` on a laptop with an empty folder, school, and this timetable in term.csv.
+pub fn with_timetable(contents: Str, scene: fn()) {
+  files = [(mounts_path, one_local_disk), ("term.csv", contents)]
+  scenarios.run(main, autostart: false, files: files.map(x => (x.0, x.1.bytes)), () => {
+    io.make_folders("/here/school")
+    scene()
+  })
 }
 
-// A laptop with no lesson files yet, whose timetable has these rows of date, lesson and path.
-fn with_school(rows: [Str], scene: fn()) {
-  with_laptop(() => {
-    io.remove_tree("/here/school/maths")
-    scenarios.write_file("term.csv", "date,lesson,path\n{rows.join("\n")}\n")
+// The timetable has these rows of date, lesson and path.
+pub fn with_school(rows: [Str], scene: fn()) {
+  with_timetable("date,lesson,path\n{rows.join("\n")}\n", scene)
+}
+
+// Maths is ready, and Art, which comes a day later, has no folder yet.
+pub fn with_maths_and_art(scene: fn()) {
+  with_timetable(term, () => {
+    scenarios.write_file("school/maths/sums.txt", "1 + 1")
     scene()
   })
 }
@@ -33,7 +36,7 @@ fn refusal(message: Str) -> CommandResult {
 }
 
 test "the exit code says whether every lesson is ready" with scenarios {
-  with_laptop(() => {
+  with_maths_and_art(() => {
     expect run_command("term.csv school --allowance 1GB").exit_code == 1
     scenarios.write_file("school/art/colours.txt", "red")
     expect run_command("term.csv school --allowance 0") == CommandResult {
@@ -56,7 +59,7 @@ fn mount(path: Str, kind: Str) {
 }
 
 test "a file on a network disk is to be fetched, and isn't read" with scenarios {
-  with_laptop(() => {
+  with_maths_and_art(() => {
     // If this were read, it would be reported as a shortcut.
     scenarios.write_file("school/art/reef.txt", "https://school.example/reef")
     mount("school/art", "cifs")
@@ -82,7 +85,7 @@ test "a file on a network disk is to be fetched, and isn't read" with scenarios 
 }
 
 test "a timetable on a network disk is refused" with scenarios {
-  with_laptop(() => {
+  with_maths_and_art(() => {
     scenarios.write_file("drive/term.csv", term)
     mount("drive", "fuse.rclone")
     expect run_command("drive/term.csv school --allowance 0")
@@ -91,7 +94,7 @@ test "a timetable on a network disk is refused" with scenarios {
 }
 
 test "an unknown size is charged a guess, and marked" with scenarios {
-  with_laptop(() => {
+  with_maths_and_art(() => {
     scenarios.write_file("school/art/reef.mp4.nextcloud", " ")
     expect run_command("term.csv school --allowance 1GB").stdout.contains("1.  ~10.0 MB")
     expect run_command("term.csv school --allowance 1GB --guess 250MB").stdout == """
@@ -114,7 +117,7 @@ test "an unknown size is charged a guess, and marked" with scenarios {
 }
 
 test "a file with the same name is suggested, but doesn't make the lesson ready" with scenarios {
-  with_laptop(() => {
+  with_maths_and_art(() => {
     scenarios.write_file("school/art/watch.txt", "https://school.example/the%20reef.mp4?hd")
     scenarios.write_file("school/art/atlas.pdf.nextcloud", " ")
     scenarios.write_file("school/old/the reef.mp4", "a film")
@@ -135,7 +138,7 @@ test "a file with the same name is suggested, but doesn't make the lesson ready"
 }
 
 test "a file is suggested only if it has the size that the placeholder gives" with scenarios {
-  with_laptop(() => {
+  with_maths_and_art(() => {
     scenarios.write_file("school/art/reef.mp4", List.filled(6, u8(0)))
     scenarios.write_file("school/cut/reef.mp4", "a fi")
     expect not run_command("term.csv school --allowance 1kB").stdout.contains("first check")
@@ -147,7 +150,7 @@ test "a file is suggested only if it has the size that the placeholder gives" wi
 }
 
 test "a shared download that doesn't fit is listed once" with scenarios {
-  with_laptop(() => {
+  with_maths_and_art(() => {
     scenarios.write_file("school/maths/reef.txt", "https://school.example/reef")
     scenarios.write_file("school/art/reef.txt", "https://school.example/reef")
     expect run_command("term.csv school --allowance 0").stdout.contains("""
@@ -162,7 +165,7 @@ test "a shared download that doesn't fit is listed once" with scenarios {
 }
 
 test "every --also folder counts, and no other" with scenarios {
-  with_laptop(() => {
+  with_maths_and_art(() => {
     for disk in ["usb", "card"] {
       scenarios.write_file("{disk}/notes", "real")
       put_link("school/art/{disk}", "../../{disk}/notes")
@@ -174,7 +177,7 @@ test "every --also folder counts, and no other" with scenarios {
 }
 
 test "a link may reach an --also folder by the name that the user gave it" with scenarios {
-  with_laptop(() => {
+  with_maths_and_art(() => {
     scenarios.write_file("media/usb/notes", "real")
     put_link("/here/stick", "media/usb")
     put_link("school/art/notes", "../../stick/notes")
@@ -183,7 +186,7 @@ test "a link may reach an --also folder by the name that the user gave it" with 
 }
 
 test "a long chain is shortened, and its end is shown" with scenarios {
-  with_laptop(() => {
+  with_maths_and_art(() => {
     scenarios.write_file("school/art/reef", "../0")
     for n in 0..9 { scenarios.write_file("school/{n}", "./{n + 1}") }
     scenarios.write_file("school/9", "https://school.example/reef")
@@ -194,7 +197,7 @@ test "a long chain is shortened, and its end is shown" with scenarios {
 }
 
 test "a lesson that only leads back to itself isn't ready" with scenarios {
-  with_laptop(() => {
+  with_maths_and_art(() => {
     scenarios.write_file("school/art/circle", "../art")
     expect run_command("term.csv school --allowance 0").stdout.contains("""
       Art: NOT READY, and fetching alone won't mend it
@@ -205,7 +208,7 @@ test "a lesson that only leads back to itself isn't ready" with scenarios {
 }
 
 test "a link is reported unless it leads to real data in its own lesson" with scenarios {
-  with_laptop(() => {
+  with_maths_and_art(() => {
     scenarios.write_file("school/art/red.txt", "red")
     scenarios.write_file("school/art/old/reef.mp4", "")
     put_link("school/art/own", "red.txt")
@@ -224,7 +227,7 @@ test "a link is reported unless it leads to real data in its own lesson" with sc
 }
 
 test "a missing file that has a stub isn't reported as a link" with scenarios {
-  with_laptop(() => {
+  with_maths_and_art(() => {
     scenarios.write_file("term.csv", "date,lesson,path\n2027-02-01,Art,art/reef.mp4")
     scenarios.write_file("school/art/reef.mp4.nextcloud", " ")
     expect run_command("term.csv school --allowance 0").stdout.lines()[2]
@@ -233,7 +236,7 @@ test "a missing file that has a stub isn't reported as a link" with scenarios {
 }
 
 test "a place that can't be searched is named, and the survey goes on" with scenarios {
-  with_laptop(() => {
+  with_maths_and_art(() => {
     scenarios.write_file("school/art/reef.txt", "https://school.example/reef")
     scenarios.write_file("school/old/reef", "a film")
     scenarios.main_host().edit_disk(disk => { disk.denied = ["school/old"] })
@@ -244,7 +247,7 @@ test "a place that can't be searched is named, and the survey goes on" with scen
 }
 
 test "a timetable that can't be used is refused before any verdict" with scenarios {
-  with_laptop(() => {
+  with_maths_and_art(() => {
     scenarios.write_file("empty.csv", "date,lesson,path\n")
     scenarios.write_file("term.csv.part", term)
     expect run_command("empty.csv school --allowance 0")
@@ -255,7 +258,7 @@ test "a timetable that can't be used is refused before any verdict" with scenari
 }
 
 test "--from leaves out the lessons that are over" with scenarios {
-  with_laptop(() => {
+  with_maths_and_art(() => {
     stdout = run_command("term.csv school --allowance 0 --from 2027-02-02").stdout
     expect stdout.contains("Art") and not stdout.contains("Maths")
     expect run_command("term.csv school --allowance 0 --from 2027-02-03")
@@ -264,11 +267,12 @@ test "--from leaves out the lessons that are over" with scenarios {
 }
 
 test "a survey that can't start says why" with scenarios {
-  with_laptop(() => {
+  with_maths_and_art(() => {
     expect run_command("x.csv school --allowance 0") == refusal("x.csv: no such file or folder")
     expect run_command("term.csv x --allowance 0") == refusal("x: no such file or folder")
     expect run_command("term.csv school --also x --allowance 0")
       == refusal("x: no such file or folder")
+    scenarios.write_file("bad.csv", "date\nsoon")
     expect run_command("bad.csv school --allowance 0").exit_code == 2
     expect run_command("term.csv school --allowance lots").exit_code == 2
     expect run_command("term.csv school").exit_code == 2
@@ -276,7 +280,7 @@ test "a survey that can't start says why" with scenarios {
 }
 
 test "a reader that goes away ends the tool with 141" with scenarios {
-  with_laptop(() => {
+  with_maths_and_art(() => {
     process = start_command("term.csv school --allowance 0")
     process.close_output()
     expect process.wait_for_exit(1m) == 141
@@ -1071,7 +1075,7 @@ test "a pattern that's empty or has a slash is refused" with scenarios {
 }
 
 test "the last line has each pattern as given, on one line" with scenarios {
-  with_laptop(() => {
+  with_maths_and_art(() => {
     options = "--ignore Z --ignore '-old*' --ignore Z --ignore ' ' --ignore 'a\nb'"
     expect run_command("term.csv school --allowance 0 {options}").stdout
       .ends_with("lessons.\nNames left out: Z, -old*, Z,  , a\u{fffd}b\n")
@@ -1687,7 +1691,7 @@ test "the report and the exit code agree with a plain model" (
   allowance: Allowance,
   clutter: [Slot; 2],
 ) with scenarios {
-  with_laptop(() => {
+  with_maths_and_art(() => {
     var rows = "date,lesson,path\n"
     for slot in 0..things.size {
       put_thing(things, slot)
