@@ -1,5 +1,6 @@
-// These tests run the real main on a simulated machine. Its disk has no hollow files, so those are
-// in test/.
+// These tests run the real main on a simulated machine. This file has the command line and the exit
+// codes, and scenes/ has a file for each other subject. The machine's disk has no hollow files, so
+// those are in test/.
 import server/scenarios { CommandResult, run_command, start_command }
 import ./laptop { list_mount, mounts_path, one_local_disk, put_link }
 
@@ -93,29 +94,6 @@ test "a timetable on a network disk is refused" with scenarios {
   })
 }
 
-test "an unknown size is charged a guess, and marked" with scenarios {
-  with_maths_and_art(() => {
-    scenarios.write_file("school/art/reef.mp4.nextcloud", " ")
-    expect run_command("term.csv school --allowance 1GB").stdout.contains("1.  ~10.0 MB")
-    expect run_command("term.csv school --allowance 1GB --guess 250MB").stdout == """
-      Lessons
-        2027-02-01 09:00 Maths: ready
-        2027-02-02 09:00 Art: NOT READY until fetched
-          art/reef.mp4.nextcloud: a sync program's stub
-
-      Fetch, most urgent first
-        1. ~250.0 MB  art/reef.mp4.nextcloud
-                      for 2027-02-02 09:00 Art
-
-      Ready now: 1 of 2 lessons.
-      Fetching takes 250.0 MB of the 1.0 GB allowance, and completes 1 more.
-      Survey again afterwards, since a fetched file may be a stand-in itself.
-      A size with ~ is a guess (see --guess), and the real download may be larger.
-
-      """
-  })
-}
-
 test "a file with the same name is suggested, but doesn't make the lesson ready" with scenarios {
   with_maths_and_art(() => {
     scenarios.write_file("school/art/watch.txt", "https://school.example/the%20reef.mp4?hd")
@@ -149,21 +127,6 @@ test "a file is suggested only if it has the size that the placeholder gives" wi
   })
 }
 
-test "a shared download that doesn't fit is listed once" with scenarios {
-  with_maths_and_art(() => {
-    scenarios.write_file("school/maths/reef.txt", "https://school.example/reef")
-    scenarios.write_file("school/art/reef.txt", "https://school.example/reef")
-    expect run_command("term.csv school --allowance 0").stdout.contains("""
-      Still lacking after that
-        1.  ~10.0 MB  https://school.example/reef
-                      for 2027-02-01 09:00 Maths, and 1 other lesson
-                      wanted by maths/reef.txt
-
-      Ready now: 0 of 2 lessons.
-      """)
-  })
-}
-
 test "every --also folder counts, and no other" with scenarios {
   with_maths_and_art(() => {
     for disk in ["usb", "card"] {
@@ -182,47 +145,6 @@ test "a link may reach an --also folder by the name that the user gave it" with 
     put_link("/here/stick", "media/usb")
     put_link("school/art/notes", "../../stick/notes")
     expect run_command("term.csv school --allowance 0 --also /here/stick").exit_code == 0
-  })
-}
-
-test "a long chain is shortened, and its end is shown" with scenarios {
-  with_maths_and_art(() => {
-    scenarios.write_file("school/art/reef", "../0")
-    for n in 0..9 { scenarios.write_file("school/{n}", "./{n + 1}") }
-    scenarios.write_file("school/9", "https://school.example/reef")
-    expect run_command("term.csv school --allowance 0").stdout.contains(
-      "    art/reef (shortcut) -> 0 (shortcut) -> 1 (shortcut) -> 2 (shortcut) -> ... -> https://school.example/reef: only online\n"
-    )
-  })
-}
-
-test "a lesson that only leads back to itself isn't ready" with scenarios {
-  with_maths_and_art(() => {
-    scenarios.write_file("school/art/circle", "../art")
-    expect run_command("term.csv school --allowance 0").stdout.contains("""
-      Art: NOT READY, and fetching alone won't mend it
-          art/circle (shortcut) -> art: a folder
-          it has no files
-      """)
-  })
-}
-
-test "a link is reported unless it leads to real data in its own lesson" with scenarios {
-  with_maths_and_art(() => {
-    scenarios.write_file("school/art/red.txt", "red")
-    scenarios.write_file("school/art/old/reef.mp4", "")
-    put_link("school/art/own", "red.txt")
-    put_link("school/art/own folder", "old")
-    put_link("school/art/own placeholder", "old/reef.mp4")
-    put_link("school/art/borrowed", "../maths/sums.txt")
-    expect run_command("term.csv school --allowance 1GB").stdout.contains("""
-      Art: NOT READY until fetched
-          art/borrowed (link) -> maths/sums.txt: here
-          art/old/reef.mp4: empty, which no such file should be
-          art/own placeholder (link) -> art/old/reef.mp4: empty, which no such file should be
-
-      Fetch
-      """)
   })
 }
 
@@ -284,70 +206,6 @@ test "a reader that goes away ends the tool with 141" with scenarios {
     process = start_command("term.csv school --allowance 0")
     process.close_output()
     expect process.wait_for_exit(1m) == 141
-  })
-}
-
-test "a folder with only housekeeping files has no files" with scenarios {
-  rows = [
-    "2027-02-01,Maths,maths", "2027-02-02,Science,science", "2027-02-03,Art,art",
-    "2027-02-04,English,english",
-  ]
-  with_school(rows, () => {
-    scenarios.write_file("school/maths/.gitkeep", "")
-    scenarios.write_file("school/science/.DS_Store", "Bud1")
-    scenarios.write_file("school/science/._reef.mp4", "Mac OS X")
-    scenarios.write_file("school/science/week1/Desktop.ini", "[.ShellClassInfo]\n")
-    scenarios.write_file("school/art/colour.txt", "Mix blue and yellow.\n")
-    scenarios.write_file("school/art/Thumbs.db", "\0\0\0\0")
-    scenarios.write_file("school/english/blank.txt", "")
-    scenarios.write_file("school/english/.keep", "")
-    expect run_command("term.csv school --allowance 50MB") == CommandResult {
-      exit_code: 1,
-      stdout: """
-        Lessons
-          2027-02-01 Maths: NOT READY, and fetching alone won't mend it
-            maths: a folder with no files
-          2027-02-02 Science: NOT READY, and fetching alone won't mend it
-            science: a folder with no files
-          2027-02-03 Art: ready
-          2027-02-04 English: ready
-
-        Ready now: 2 of 4 lessons.
-
-        """,
-    }
-  })
-}
-
-test "a stub, a file that's named and any other hidden file aren't housekeeping" with scenarios {
-  rows = [
-    "2027-02-01,Science,science", "2027-02-02,Coding,coding/.gitignore", "2027-02-03,Shell,shell",
-  ]
-  with_school(rows, () => {
-    scenarios.write_file("school/science/notes.txt", "Watch the film.\n")
-    scenarios.write_file("school/science/._reef.mp4.icloud", "bplist00")
-    scenarios.write_file("school/coding/.gitignore", "*.o\n")
-    scenarios.write_file("school/shell/.profile", "umask 022\n")
-    expect run_command("term.csv school --allowance 50MB") == CommandResult {
-      exit_code: 1,
-      stdout: """
-        Lessons
-          2027-02-01 Science: NOT READY until fetched
-            science/._reef.mp4.icloud: a sync program's stub
-          2027-02-02 Coding: ready
-          2027-02-03 Shell: ready
-
-        Fetch, most urgent first
-          1.  ~10.0 MB  science/._reef.mp4.icloud
-                        for 2027-02-01 Science
-
-        Ready now: 2 of 3 lessons.
-        Fetching takes 10.0 MB of the 50.0 MB allowance, and completes 1 more.
-        Survey again afterwards, since a fetched file may be a stand-in itself.
-        A size with ~ is a guess (see --guess), and the real download may be larger.
-
-        """,
-    }
   })
 }
 
@@ -1568,155 +1426,5 @@ test "an empty file leads to its download, and another film's download is its ow
 
         """,
     }
-  })
-}
-
-// Lesson n has the slots 2n and 2n + 1, and each is a row of the timetable.
-type Slot = Int where 0 <= it < 6
-type Thing = real | empty | zeros | web | link(Slot) | shortcut(Slot) | page(Slot, Slot) | nothing
-type Day = Int where 1 <= it <= 3
-type Allowance = Int where 0 <= it <= 60
-
-const guess = 7
-
-fn zeros_size(slot: Int) -> Int { 10 + slot }
-
-fn is_video(slot: Int) -> Bool { slot % 2 == 1 }
-
-fn slot_name(things: [Thing], slot: Int) -> Text {
-  if things[slot] is :page(_, _) { return "{slot}.html" }
-  if is_video(slot) { "{slot}.mp4" } else { "{slot}" }
-}
-
-fn put_thing(things: [Thing], slot: Slot) {
-  path = "school/{slot_name(things, slot)}"
-  match things[slot] {
-    :real => scenarios.write_file(path, "real")
-    :empty => scenarios.write_file(path, "")
-    :zeros => scenarios.write_file(path, List.filled(zeros_size(slot), u8(0)))
-    :web => scenarios.write_file(path, "https://school.example/")
-    :link(next) => put_link(path, slot_name(things, next))
-    :shortcut(next) => scenarios.write_file(path, "./{slot_name(things, next)}")
-    :page(a, b) => {
-      scenarios.write_file(path, "<img src={slot_name(things, a)}><img src={slot_name(things, b)}>")
-    }
-    :nothing => {}
-  }
-}
-
-type End = here | page(Slot, Slot) | broken | fetch(place: Text, bytes: Int)
-
-fn model_end(things: [Thing], slot: Int) -> End {
-  var at = slot, has_video = false
-  for _ in 0..things.size {
-    if is_video(at) { has_video = true }
-    match things[at] {
-      :real => return :here
-      :page(first, second) => return :page(first, second)
-      :empty => return if has_video { :fetch(slot_name(things, at), guess) } else { :here }
-      :zeros => return :fetch(slot_name(things, at), zeros_size(at))
-      :web => return :fetch("https://school.example/", guess)
-      :link(next) | :shortcut(next) => at = next
-      :nothing => return :broken
-    }
-  }
-
-  :broken
-}
-
-// The ends of the chains from a lesson's slots, and from all the parts that they lead to.
-fn model_ends(things: [Thing], lesson: Int, ignored: [Slot]) -> List<End> {
-  var slots = Set.of([2 * lesson, 2 * lesson + 1])
-  for _ in 0..things.size {
-    for slot in slots.keys() {
-      if model_end(things, slot) is :page(first, second) {
-        for part in [first, second] {
-          if not ignored.has(part) { slots.add(part) }
-        }
-      }
-    }
-  }
-
-  slots.map(slot => model_end(things, slot))
-}
-
-// Each lesson's line in the report, and each download as "PLACE for LESSON".
-data Verdicts { lessons: List<Text> = [], fetches: List<Text> = [] }
-
-fn model_verdicts(things: [Thing], days: [Day], allowance: Int, ignored: [Slot]) -> Verdicts {
-  var verdicts = Verdicts {}, fetched = Set<Text>(), left = allowance
-  for lesson in [0, 1, 2].sorted_by(lesson => days[lesson]) {
-    title = "2027-02-0{days[lesson]} L{lesson}"
-    ends = model_ends(things, lesson, ignored)
-    var lacking = Map<Text, Int>()
-    for end in ends {
-      if end is :fetch(place, bytes) and not fetched.has(place) { lacking[place] = bytes }
-    }
-
-    cost = lacking.values().sum()
-    if ends.has(:broken) {
-      verdicts.lessons.push("{title}: NOT READY, and fetching alone won't mend it")
-    } else if ends.all(end => end is :here | :page(_, _)) {
-      verdicts.lessons.push("{title}: ready")
-    } else if cost > left {
-      verdicts.lessons.push("{title}: NOT READY, and {cost - left} B over the allowance")
-    } else {
-      verdicts.lessons.push("{title}: NOT READY until fetched")
-      left -= cost
-      fetched.extend(lacking.keys())
-      verdicts.fetches.append(lacking.keys().map(place => "{place} for {title}"))
-    }
-  }
-
-  verdicts
-}
-
-fn printed_verdicts(stdout: Str) -> Verdicts {
-  var verdicts = Verdicts {}
-  lines = stdout.cut_text("Still lacking").0.lines()
-  for at, line in lines {
-    if line.starts_with("  2027") { verdicts.lessons.push(line.trim()) }
-    if line.trim().starts_with("for ") {
-      place = lines[at - 1].cut_last(' ').1 else panic("a download's line has its rank first")
-      verdicts.fetches.push("{place} {line.trim().cut(',').0}")
-    }
-  }
-
-  verdicts
-}
-
-test "the report and the exit code agree with a plain model" (
-  things: [Thing; 6],
-  days: [Day; 3],
-  allowance: Allowance,
-  clutter: [Slot; 2],
-) with scenarios {
-  with_maths_and_art(() => {
-    var rows = "date,lesson,path\n"
-    for slot in 0..things.size {
-      put_thing(things, slot)
-      rows.add("2027-02-0{days[slot / 2]},L{slot / 2},{slot_name(things, slot)}\n")
-    }
-
-    scenarios.write_file("term.csv", rows)
-    ignored = clutter[..each(0, 2)]
-    options = ignored.map(slot => " --ignore '{slot}*'")
-    command = "term.csv school --allowance {allowance} --guess {guess}"
-    outcome = run_command(command + options.join(""))
-    printed = printed_verdicts(outcome.stdout)
-    expected = model_verdicts(things, days, allowance, ignored)
-    expect printed.lessons == expected.lessons
-
-    // The list goes lesson by lesson, but a lesson's own downloads may be in any order.
-    expect printed.fetches.sorted() == expected.fetches.sorted()
-    expect printed.fetches.map(fetch => fetch.cut(' ').1)
-      == expected.fetches.map(fetch => fetch.cut(' ').1)
-
-    is_all_ready = expected.lessons.all(line => line.ends_with(": ready"))
-    expect outcome.exit_code == if is_all_ready { 0 } else { 1 }
-
-    // The order of the patterns shows only in the last line.
-    turned = run_command(command + options.reversed().join(""))
-    expect turned.stdout.cut_text("Names left out").0 == outcome.stdout.cut_text("Names left out").0
   })
 }
