@@ -32,6 +32,12 @@ pub fn with_maths_and_art(scene: fn()) {
   })
 }
 
+// Makes the folder `path` a disk of its own, of the given kind.
+pub fn mount(path: Str, kind: Str) {
+  scenarios.main_host().edit_disk(disk => disk.mount(path))
+  list_mount(path, kind)
+}
+
 fn refusal(message: Str) -> CommandResult {
   CommandResult { exit_code: 2, stderr: "really-here: {message}\n" }
 }
@@ -47,38 +53,6 @@ test "the exit code says whether every lesson is ready" with scenarios {
           2027-02-02 09:00 Art: ready
 
         Ready now: 2 of 2 lessons.
-
-        """,
-    }
-  })
-}
-
-// Makes the folder `path` a disk of its own, of the given kind.
-fn mount(path: Str, kind: Str) {
-  scenarios.main_host().edit_disk(disk => disk.mount(path))
-  list_mount(path, kind)
-}
-
-test "a file on a network disk is to be fetched, and isn't read" with scenarios {
-  with_maths_and_art(() => {
-    // If this were read, it would be reported as a shortcut.
-    scenarios.write_file("school/art/reef.txt", "https://school.example/reef")
-    mount("school/art", "cifs")
-    expect run_command("term.csv school --allowance 1kB") == CommandResult {
-      exit_code: 1,
-      stdout: """
-        Lessons
-          2027-02-01 09:00 Maths: ready
-          2027-02-02 09:00 Art: NOT READY until fetched
-            art/reef.txt: on a network or cloud disk
-
-        Fetch, most urgent first
-          1.      27 B  art/reef.txt
-                        for 2027-02-02 09:00 Art
-
-        Ready now: 1 of 2 lessons.
-        Fetching takes 27 B of the 1.0 kB allowance, and completes 1 more.
-        Survey again afterwards, since a fetched file may be a stand-in itself.
 
         """,
     }
@@ -148,15 +122,6 @@ test "a link may reach an --also folder by the name that the user gave it" with 
   })
 }
 
-test "a missing file that has a stub isn't reported as a link" with scenarios {
-  with_maths_and_art(() => {
-    scenarios.write_file("term.csv", "date,lesson,path\n2027-02-01,Art,art/reef.mp4")
-    scenarios.write_file("school/art/reef.mp4.nextcloud", " ")
-    expect run_command("term.csv school --allowance 0").stdout.lines()[2]
-      == "    art/reef.mp4 (missing) -> art/reef.mp4.nextcloud: a sync program's stub"
-  })
-}
-
 test "a place that can't be searched is named, and the survey goes on" with scenarios {
   with_maths_and_art(() => {
     scenarios.write_file("school/art/reef.txt", "https://school.example/reef")
@@ -206,38 +171,6 @@ test "a reader that goes away ends the tool with 141" with scenarios {
     process = start_command("term.csv school --allowance 0")
     process.close_output()
     expect process.wait_for_exit(1m) == 141
-  })
-}
-
-test "an empty file is absent only for the lessons that reach it as a video" with scenarios {
-  rows = ["2027-02-01,English,english", "2027-02-02,Science,science", "2027-02-03,Art,art"]
-  with_school(rows, () => {
-    scenarios.write_file("school/store/blob", "")
-    scenarios.write_file("school/english/page.txt", "../store/blob")
-    scenarios.write_file("school/science/reef.mp4", "../store/blob")
-    scenarios.write_file("school/art/coral.mp4", "../store/blob")
-    expect run_command("term.csv school --allowance 50MB") == CommandResult {
-      exit_code: 1,
-      stdout: """
-        Lessons
-          2027-02-01 English: ready
-            english/page.txt (shortcut) -> store/blob: here
-          2027-02-02 Science: NOT READY until fetched
-            science/reef.mp4 (shortcut) -> store/blob: empty, which no such file should be
-          2027-02-03 Art: NOT READY until fetched
-            art/coral.mp4 (shortcut) -> store/blob: empty, which no such file should be
-
-        Fetch, most urgent first
-          1.  ~10.0 MB  store/blob
-                        for 2027-02-02 Science, and 1 other lesson
-
-        Ready now: 1 of 3 lessons.
-        Fetching takes 10.0 MB of the 50.0 MB allowance, and completes 2 more.
-        Survey again afterwards, since a fetched file may be a stand-in itself.
-        A size with ~ is a guess (see --guess), and the real download may be larger.
-
-        """,
-    }
   })
 }
 
@@ -319,23 +252,6 @@ test "a launcher that opens a file is a shortcut to it" with scenarios {
         Fetching takes 10.0 MB of the 50.0 MB allowance, and completes 1 more.
         Survey again afterwards, since a fetched file may be a stand-in itself.
         A size with ~ is a guess (see --guess), and the real download may be larger.
-
-        """,
-    }
-  })
-}
-
-test "a whole file is ready, though an old download is beside it" with scenarios {
-  rows = ["2027-02-01,Maths,maths/notes.txt"]
-  with_school(rows, () => {
-    scenarios.write_file("school/maths/notes.txt", "Halves and quarters.\n")
-    scenarios.write_file("school/maths/notes.txt.part", "Halv")
-    expect run_command("term.csv school --allowance 50MB") == CommandResult {
-      stdout: """
-        Lessons
-          2027-02-01 Maths: ready
-
-        Ready now: 1 of 1 lesson.
 
         """,
     }
@@ -1072,137 +988,6 @@ test "a video's source is chosen from those that remain" with scenarios {
   })
 }
 
-test "an empty .wmv is to be fetched, and so is one of zeros that a page links to" with scenarios {
-  rows = [
-    "2027-02-01,Science,science", "2027-02-02,History,history", "2027-02-03,Computing,computing",
-  ]
-  with_school(rows, () => {
-    scenarios.write_file("school/science/reef.wmv", "")
-    scenarios.write_file("school/science/tides.MPG", "")
-    scenarios.write_file(
-      "school/history/index.html",
-      "<a href=\"../shared/fleet.wmv\">Watch</a>\n<video><source src=\"../shared/gold.mp4\"><source src=\"../shared/gold.ogv\"></video>\n",
-    )
-    scenarios.write_file("school/shared/fleet.wmv", [0; 7])
-    scenarios.write_file("school/shared/gold.mp4", [0; 9])
-    scenarios.write_file("school/shared/gold.ogv", "")
-    scenarios.write_file("school/computing/start.ts", "")
-    scenarios.write_file("school/computing/answers.txt", "")
-    expect run_command("term.csv school --allowance 50MB") == CommandResult {
-      exit_code: 1,
-      stdout: """
-        Lessons
-          2027-02-01 Science: NOT READY until fetched
-            science/reef.wmv: empty, which no such file should be
-            science/tides.MPG: empty, which no such file should be
-          2027-02-02 History: NOT READY until fetched
-            history/index.html (uses) -> shared/fleet.wmv: starts or ends with nothing but zeros
-            history/index.html (uses) -> shared/gold.mp4: starts or ends with nothing but zeros
-          2027-02-03 Computing: ready
-
-        Fetch, most urgent first
-          1.  ~10.0 MB  science/reef.wmv
-                        for 2027-02-01 Science
-          2.  ~10.0 MB  science/tides.MPG
-                        for 2027-02-01 Science
-          3.       7 B  shared/fleet.wmv
-                        for 2027-02-02 History
-          4.       9 B  shared/gold.mp4
-                        for 2027-02-02 History
-
-        Ready now: 1 of 3 lessons.
-        Fetching takes 20.0 MB of the 50.0 MB allowance, and completes 2 more.
-        Survey again afterwards, since a fetched file may be a stand-in itself.
-        A size with ~ is a guess (see --guess), and the real download may be larger.
-
-        """,
-    }
-  })
-}
-
-test "a sign-in page that was saved as a PDF is to be fetched" with scenarios {
-  rows = ["2027-02-01,Maths,maths", "2027-02-02,Revision,revision", "2027-02-03,Science,science"]
-  with_school(rows, () => {
-    scenarios.write_file(
-      "school/maths/worksheet.pdf",
-      "<!DOCTYPE html>\n<html><title>Sign in</title><img src=\"logo.png\"><form></form></html>\n",
-    )
-    scenarios.write_file(
-      "school/revision/index.html",
-      "<a href=\"../maths/worksheet.pdf\">Again</a>\n",
-    )
-    scenarios.write_file(
-      "school/science/reef.MP4",
-      "\u{feff}\r\n  <HTML lang=\"en\"><h1>Not found</h1></HTML>\n",
-    )
-    expect run_command("term.csv school --allowance 15MB") == CommandResult {
-      exit_code: 1,
-      stdout: """
-        Lessons
-          2027-02-01 Maths: NOT READY until fetched
-            maths/worksheet.pdf: a web page, which no such file should be
-          2027-02-02 Revision: NOT READY until fetched
-            revision/index.html (uses) -> maths/worksheet.pdf: a web page, which no such file should be
-          2027-02-03 Science: NOT READY, and 5.0 MB over the allowance
-            science/reef.MP4: a web page, which no such file should be
-
-        Fetch, most urgent first
-          1.  ~10.0 MB  maths/worksheet.pdf
-                        for 2027-02-01 Maths, and 1 other lesson
-
-        Still lacking after that
-          2.  ~10.0 MB  science/reef.MP4
-                        for 2027-02-03 Science
-
-        Ready now: 0 of 3 lessons.
-        Fetching takes 10.0 MB of the 15.0 MB allowance, and completes 2 more.
-        Survey again afterwards, since a fetched file may be a stand-in itself.
-        A size with ~ is a guess (see --guess), and the real download may be larger.
-
-        """,
-    }
-  })
-}
-
-test "a .doc may be a page, and a redirect page that's named as a PDF is a shortcut"
-    with scenarios {
-  rows = ["2027-02-01,English,english", "2027-02-02,Art,art"]
-  with_school(rows, () => {
-    scenarios.write_file(
-      "school/english/essay.doc",
-      "<html><body>Write about the reef.</body></html>\n",
-    )
-    scenarios.write_file("school/english/marks.xls", "<!DOCTYPE html>\n<table></table>\n")
-    scenarios.write_file("school/english/map.svg", "<?xml version=\"1.0\"?>\n<svg></svg>\n")
-    scenarios.write_file("school/english/tags.pdf", "%PDF-1.4\n<html> starts a page.\n%%EOF\n")
-    scenarios.write_file("school/english/sample.txt", "<html></html>\n")
-    scenarios.write_file(
-      "school/art/gallery.pdf",
-      "<html><meta http-equiv=\"refresh\" content=\"5; url=https://school.example/gallery.pdf\"></html>\n",
-    )
-    expect run_command("term.csv school --allowance 50MB") == CommandResult {
-      exit_code: 1,
-      stdout: """
-        Lessons
-          2027-02-01 English: ready
-          2027-02-02 Art: NOT READY until fetched
-            art/gallery.pdf (shortcut) -> https://school.example/gallery.pdf: only online
-
-        Fetch, most urgent first
-          1.  ~10.0 MB  https://school.example/gallery.pdf
-                        for 2027-02-02 Art
-                        wanted by art/gallery.pdf
-
-        Ready now: 1 of 2 lessons.
-        Fetching takes 10.0 MB of the 50.0 MB allowance, and completes 1 more.
-        Survey again afterwards, since a fetched file may be a stand-in itself.
-        A size with ~ is a guess (see --guess), and the real download may be larger.
-
-        """,
-    }
-  })
-}
-
 test "a page that refreshes after a while, or without scripts, is an ordinary page" with scenarios {
   rows = [
     "2027-02-01,Science,science/watch.html", "2027-02-02,Music,music", "2027-02-03,History,history",
@@ -1346,81 +1131,6 @@ test "a launcher's address is read whole, in either kind of quotes" with scenari
 
         Ready now: 0 of 2 lessons.
         Fetching takes 10.0 MB of the 20.0 MB allowance, and completes 1 more.
-        Survey again afterwards, since a fetched file may be a stand-in itself.
-        A size with ~ is a guess (see --guess), and the real download may be larger.
-
-        """,
-    }
-  })
-}
-
-test "an unfinished download is charged with the placeholder that it would become" with scenarios {
-  rows = [
-    "2027-02-01,Preview,science/reef.mp4.part", "2027-02-02,Science,science",
-    "2027-02-03,History,history",
-  ]
-  with_school(rows, () => {
-    scenarios.write_file("school/science/reef.mp4", [0; 8])
-    scenarios.write_file("school/science/reef.mp4.part", "the start\n")
-    scenarios.write_file("school/history/fleet.mp4", "")
-    scenarios.write_file("school/history/fleet.Ab3dEf9h.mp4.part", "the start\n")
-    expect run_command("term.csv school --allowance 11MB") == CommandResult {
-      exit_code: 1,
-      stdout: """
-        Lessons
-          2027-02-01 Preview: NOT READY until fetched
-            science/reef.mp4.part (unfinished) -> science/reef.mp4: starts or ends with nothing but zeros
-          2027-02-02 Science: NOT READY until fetched
-            science/reef.mp4: starts or ends with nothing but zeros
-            science/reef.mp4.part (unfinished) -> science/reef.mp4: starts or ends with nothing but zeros
-          2027-02-03 History: NOT READY until fetched
-            history/fleet.Ab3dEf9h.mp4.part (unfinished) -> history/fleet.mp4: empty, which no such file should be
-            history/fleet.mp4: empty, which no such file should be
-
-        Fetch, most urgent first
-          1.       8 B  science/reef.mp4
-                        for 2027-02-01 Preview, and 1 other lesson
-          2.  ~10.0 MB  history/fleet.mp4
-                        for 2027-02-03 History
-
-        Ready now: 0 of 3 lessons.
-        Fetching takes 10.0 MB of the 11.0 MB allowance, and completes 3 more.
-        Survey again afterwards, since a fetched file may be a stand-in itself.
-        A size with ~ is a guess (see --guess), and the real download may be larger.
-
-        """,
-    }
-  })
-}
-
-test "an empty file leads to its download, and another film's download is its own" with scenarios {
-  rows = ["2027-02-01,Art,art", "2027-02-02,Music,music"]
-  with_school(rows, () => {
-    scenarios.write_file("school/art/coral.mp4", "")
-    scenarios.write_file("school/art/coral.mp4.part", "the start\n")
-    scenarios.write_file("school/music/round.mp3", [0; 6])
-    scenarios.write_file("school/music/round.slower.mp3.part", "the start\n")
-    expect run_command("term.csv school --allowance 50MB") == CommandResult {
-      exit_code: 1,
-      stdout: """
-        Lessons
-          2027-02-01 Art: NOT READY until fetched
-            art/coral.mp4 (empty) -> art/coral.mp4.part: an unfinished download
-            art/coral.mp4.part: an unfinished download
-          2027-02-02 Music: NOT READY until fetched
-            music/round.mp3: starts or ends with nothing but zeros
-            music/round.slower.mp3.part: an unfinished download
-
-        Fetch, most urgent first
-          1.  ~10.0 MB  art/coral.mp4.part
-                        for 2027-02-01 Art
-          2.       6 B  music/round.mp3
-                        for 2027-02-02 Music
-          3.  ~10.0 MB  music/round.slower.mp3.part
-                        for 2027-02-02 Music
-
-        Ready now: 0 of 2 lessons.
-        Fetching takes 20.0 MB of the 50.0 MB allowance, and completes 2 more.
         Survey again afterwards, since a fetched file may be a stand-in itself.
         A size with ~ is a guess (see --guess), and the real download may be larger.
 
