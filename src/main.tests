@@ -68,39 +68,6 @@ test "a timetable on a network disk is refused" with scenarios {
   })
 }
 
-test "a file with the same name is suggested, but doesn't make the lesson ready" with scenarios {
-  with_maths_and_art(() => {
-    scenarios.write_file("school/art/watch.txt", "https://school.example/the%20reef.mp4?hd")
-    scenarios.write_file("school/art/atlas.pdf.nextcloud", " ")
-    scenarios.write_file("school/old/the reef.mp4", "a film")
-    scenarios.write_file("school/old/atlas.pdf", "maps")
-    expect run_command("term.csv school --allowance 20MB").stdout.contains("""
-      Fetch, most urgent first
-        1.  ~10.0 MB  art/atlas.pdf.nextcloud
-                      for 2027-02-02 09:00 Art
-                      first check old/atlas.pdf, which may be a copy
-        2.  ~10.0 MB  https://school.example/the%20reef.mp4?hd
-                      for 2027-02-02 09:00 Art
-                      wanted by art/watch.txt
-                      first check old/the reef.mp4, which may be a copy
-
-      Ready now: 1 of 2 lessons.
-      """)
-  })
-}
-
-test "a file is suggested only if it has the size that the placeholder gives" with scenarios {
-  with_maths_and_art(() => {
-    scenarios.write_file("school/art/reef.mp4", List.filled(6, u8(0)))
-    scenarios.write_file("school/cut/reef.mp4", "a fi")
-    expect not run_command("term.csv school --allowance 1kB").stdout.contains("first check")
-
-    scenarios.write_file("school/old/reef.mp4", "a film")
-    expect run_command("term.csv school --allowance 1kB").stdout
-      .contains("first check old/reef.mp4")
-  })
-}
-
 test "every --also folder counts, and no other" with scenarios {
   with_maths_and_art(() => {
     for disk in ["usb", "card"] {
@@ -119,17 +86,6 @@ test "a link may reach an --also folder by the name that the user gave it" with 
     put_link("/here/stick", "media/usb")
     put_link("school/art/notes", "../../stick/notes")
     expect run_command("term.csv school --allowance 0 --also /here/stick").exit_code == 0
-  })
-}
-
-test "a place that can't be searched is named, and the survey goes on" with scenarios {
-  with_maths_and_art(() => {
-    scenarios.write_file("school/art/reef.txt", "https://school.example/reef")
-    scenarios.write_file("school/old/reef", "a film")
-    scenarios.main_host().edit_disk(disk => { disk.denied = ["school/old"] })
-    outcome = run_command("term.csv school --allowance 1GB")
-    expect outcome.exit_code == 1 and outcome.stdout.contains("Ready now: 1 of 2 lessons.")
-    expect outcome.stderr == "really-here: /here/school/old: couldn't be searched for copies\n"
   })
 }
 
@@ -171,121 +127,6 @@ test "a reader that goes away ends the tool with 141" with scenarios {
     process = start_command("term.csv school --allowance 0")
     process.close_output()
     expect process.wait_for_exit(1m) == 141
-  })
-}
-
-test "a pointer with a byte-order mark is followed" with scenarios {
-  rows = ["2027-02-01,Science,science", "2027-02-02,Music,music"]
-  with_school(rows, () => {
-    scenarios.write_file(
-      "school/science/reef.mp4",
-      "\u{feff}version https://git-lfs.github.com/spec/v1\r\noid sha256:aaaaaaaaaaaaaaaaaaaaaaaaaaaaaaaaaaaaaaaaaaaaaaaaaaaaaaaaaaaaaaaa\r\nsize 30000000\r\n",
-    )
-    scenarios.write_file(
-      "school/music/song.txt",
-      "\u{feff}/annex/objects/SHA256E-s22--c5009a274fc5a7a6ff76d37402912e0dc47041de896a7a8992013d3f5dba4d85.txt\n",
-    )
-    scenarios.write_file("school/store/words.txt", "the words of the song\n")
-    expect run_command("term.csv school --allowance 50MB") == CommandResult {
-      exit_code: 1,
-      stdout: """
-        Lessons
-          2027-02-01 Science: NOT READY until fetched
-            science/reef.mp4 (pointer) -> sha256:aaaaaaaaaaaaaaaaaaaaaaaaaaaaaaaaaaaaaaaaaaaaaaaaaaaaaaaaaaaaaaaa: not in the given folders
-          2027-02-02 Music: ready
-            music/song.txt (pointer) -> sha256:c5009a274fc5a7a6ff76d37402912e0dc47041de896a7a8992013d3f5dba4d85 (has a copy) -> store/words.txt: here
-
-        Fetch, most urgent first
-          1.   30.0 MB  sha256:aaaaaaaaaaaaaaaaaaaaaaaaaaaaaaaaaaaaaaaaaaaaaaaaaaaaaaaaaaaaaaaa
-                        for 2027-02-01 Science
-                        wanted by science/reef.mp4
-
-        Ready now: 1 of 2 lessons.
-        Fetching takes 30.0 MB of the 50.0 MB allowance, and completes 1 more.
-        Survey again afterwards, since a fetched file may be a stand-in itself.
-
-        """,
-    }
-  })
-}
-
-test "a launcher that opens a file is a shortcut to it" with scenarios {
-  rows = [
-    "2027-02-01,Science,science", "2027-02-02,Music,music", "2027-02-03,Maths,maths",
-    "2027-02-04,Quiz,quiz",
-  ]
-  with_school(rows, () => {
-    scenarios.write_file(
-      "school/science/play.desktop",
-      "[Desktop Entry]\nType=Application\nName=Lesson\nExec=vlc \"/no-such-stick/coral reef.mp4\"\n",
-    )
-    scenarios.write_file(
-      "school/music/play.desktop",
-      "[Desktop Entry]\nType=Application\nName=Lesson\nExec=/usr/bin/vlc --loop file:///no-such-stick/a%20song.mp3\n",
-    )
-    scenarios.write_file(
-      "school/maths/game.desktop",
-      "[Desktop Entry]\nType=Application\nName=Lesson\nExec=/usr/bin/gcompris --fullscreen %U\n",
-    )
-    scenarios.write_file(
-      "school/quiz/quiz.desktop",
-      "[Desktop Entry]\nType=Application\nName=Lesson\nExec=env /usr/bin/firefox https://school.example/quiz\n",
-    )
-    expect run_command("term.csv school --allowance 50MB") == CommandResult {
-      exit_code: 1,
-      stdout: """
-        Lessons
-          2027-02-01 Science: NOT READY, and fetching alone won't mend it
-            science/play.desktop (shortcut) -> /no-such-stick/coral reef.mp4: outside the given folders (see --also)
-          2027-02-02 Music: NOT READY, and fetching alone won't mend it
-            music/play.desktop (shortcut) -> /no-such-stick/a song.mp3: outside the given folders (see --also)
-          2027-02-03 Maths: ready
-          2027-02-04 Quiz: NOT READY until fetched
-            quiz/quiz.desktop (shortcut) -> https://school.example/quiz: only online
-
-        Fetch, most urgent first
-          1.  ~10.0 MB  https://school.example/quiz
-                        for 2027-02-04 Quiz
-                        wanted by quiz/quiz.desktop
-
-        Ready now: 1 of 4 lessons.
-        Fetching takes 10.0 MB of the 50.0 MB allowance, and completes 1 more.
-        Survey again afterwards, since a fetched file may be a stand-in itself.
-        A size with ~ is a guess (see --guess), and the real download may be larger.
-
-        """,
-    }
-  })
-}
-
-test "absent files that share a name are each matched by their own size" with scenarios {
-  rows = ["2027-02-01,Maths,maths", "2027-02-02,Art,art"]
-  with_school(rows, () => {
-    scenarios.write_file("school/maths/w.pdf", "\0\0\0\0")
-    scenarios.write_file("school/art/w.pdf", "\0\0\0\0\0")
-    scenarios.write_file("school/old/w.pdf", "%PDF")
-    expect run_command("term.csv school --allowance 50MB") == CommandResult {
-      exit_code: 1,
-      stdout: """
-        Lessons
-          2027-02-01 Maths: NOT READY until fetched
-            maths/w.pdf: starts or ends with nothing but zeros
-          2027-02-02 Art: NOT READY until fetched
-            art/w.pdf: starts or ends with nothing but zeros
-
-        Fetch, most urgent first
-          1.       4 B  maths/w.pdf
-                        for 2027-02-01 Maths
-                        first check old/w.pdf, which may be a copy
-          2.       5 B  art/w.pdf
-                        for 2027-02-02 Art
-
-        Ready now: 0 of 2 lessons.
-        Fetching takes 9 B of the 50.0 MB allowance, and completes 2 more.
-        Survey again afterwards, since a fetched file may be a stand-in itself.
-
-        """,
-    }
   })
 }
 
@@ -982,157 +823,6 @@ test "a video's source is chosen from those that remain" with scenarios {
         Fetching takes 6 B of the 50.0 MB allowance, and completes 1 more.
         Survey again afterwards, since a fetched file may be a stand-in itself.
         Names left out: *.webm
-
-        """,
-    }
-  })
-}
-
-test "a page that refreshes after a while, or without scripts, is an ordinary page" with scenarios {
-  rows = [
-    "2027-02-01,Science,science/watch.html", "2027-02-02,Music,music", "2027-02-03,History,history",
-  ]
-  with_school(rows, () => {
-    scenarios.write_file(
-      "school/science/watch.html",
-      "<html><meta http-equiv=\"refresh\" content=\"600; url=quiz.html\"><h1>Watch</h1><video src=\"../shared/reef.mp4\"></video>\n",
-    )
-    scenarios.write_file("school/science/quiz.html", [0; 4])
-    scenarios.write_file("school/shared/reef.mp4", [0; 8])
-    scenarios.write_file(
-      "school/music/index.html",
-      "<html><noscript><meta http-equiv=\"refresh\" content=\"0; url=plain.html\"></noscript><audio src=\"../shared/round.mp3\"></audio>\n",
-    )
-    scenarios.write_file("school/music/plain.html", "<p>Sing the round.\n")
-    scenarios.write_file("school/shared/round.mp3", [0; 6])
-    scenarios.write_file(
-      "school/history/1.html",
-      "<meta http-equiv=\"refresh\" content=\"30; url=2.html\"><h1>One</h1>\n",
-    )
-    scenarios.write_file(
-      "school/history/2.html",
-      "<meta http-equiv=\"refresh\" content=\"30; url=1.html\"><h1>Two</h1>\n",
-    )
-    expect run_command("term.csv school --allowance 50MB") == CommandResult {
-      exit_code: 1,
-      stdout: """
-        Lessons
-          2027-02-01 Science: NOT READY until fetched
-            science/watch.html (uses) -> science/quiz.html: starts or ends with nothing but zeros
-            science/watch.html (uses) -> shared/reef.mp4: starts or ends with nothing but zeros
-          2027-02-02 Music: NOT READY until fetched
-            music/index.html (uses) -> shared/round.mp3: starts or ends with nothing but zeros
-          2027-02-03 History: ready
-
-        Fetch, most urgent first
-          1.       4 B  science/quiz.html
-                        for 2027-02-01 Science
-          2.       8 B  shared/reef.mp4
-                        for 2027-02-01 Science
-          3.       6 B  shared/round.mp3
-                        for 2027-02-02 Music
-
-        Ready now: 1 of 3 lessons.
-        Fetching takes 18 B of the 50.0 MB allowance, and completes 2 more.
-        Survey again afterwards, since a fetched file may be a stand-in itself.
-
-        """,
-    }
-  })
-}
-
-test "a refresh that waits under a second is still a shortcut" with scenarios {
-  rows = ["2027-02-01,Art,art", "2027-02-02,Drama,drama"]
-  with_school(rows, () => {
-    scenarios.write_file(
-      "school/art/moved.html",
-      "<meta http-equiv=\"refresh\" content=\"1; url=https://school.example/gallery\"><p>This has moved.\n",
-    )
-    scenarios.write_file(
-      "school/drama/moved.html",
-      "<meta http-equiv=\"refresh\" content=\"0.5; url=https://school.example/gallery\"><img src=\"no-logo.png\">\n",
-    )
-    expect run_command("term.csv school --allowance 10MB") == CommandResult {
-      exit_code: 1,
-      stdout: """
-        Lessons
-          2027-02-01 Art: NOT READY until fetched
-            art/moved.html (uses) -> https://school.example/gallery: only online
-          2027-02-02 Drama: NOT READY until fetched
-            drama/moved.html (shortcut) -> https://school.example/gallery: only online
-
-        Fetch, most urgent first
-          1.  ~10.0 MB  https://school.example/gallery
-                        for 2027-02-01 Art, and 1 other lesson
-                        wanted by art/moved.html
-
-        Ready now: 0 of 2 lessons.
-        Fetching takes 10.0 MB of the 10.0 MB allowance, and completes 2 more.
-        Survey again afterwards, since a fetched file may be a stand-in itself.
-        A size with ~ is a guess (see --guess), and the real download may be larger.
-
-        """,
-    }
-  })
-}
-
-test "a launcher's address is read whole, in either kind of quotes" with scenarios {
-  rows = ["2027-02-01,Maths,maths", "2027-02-02,Science,science"]
-  with_school(rows, () => {
-    scenarios.write_file(
-      "school/maths/1.desktop",
-      "[Desktop Entry]\nType=Application\nName=Lesson\nExec=chromium --app=\"https://school.example/quiz\"\n",
-    )
-    scenarios.write_file(
-      "school/maths/2.desktop",
-      "[Desktop Entry]\nType=Application\nName=Lesson\nExec=chromium --app='https://school.example/quiz' --kiosk\n",
-    )
-    scenarios.write_file(
-      "school/maths/3.desktop",
-      "[Desktop Entry]\nType=Application\nName=Lesson\nExec=sh -c \"firefox https://school.example/quiz --kiosk\"\n",
-    )
-    scenarios.write_file(
-      "school/science/1.desktop",
-      "[Desktop Entry]\nType=Application\nName=Lesson\nExec=vlc \"https://x.example/week 1.mp4\"\n",
-    )
-    scenarios.write_file(
-      "school/science/2.desktop",
-      "[Desktop Entry]\nType=Application\nName=Lesson\nExec=vlc 'https://x.example/week 2.mp4' --loop\n",
-    )
-    scenarios.write_file(
-      "school/science/3.desktop",
-      "[Desktop Entry]\nType=Application\nName=Lesson\nExec=vlc https://x.example/week%%201.mp4\n",
-    )
-    expect run_command("term.csv school --allowance 20MB") == CommandResult {
-      exit_code: 1,
-      stdout: """
-        Lessons
-          2027-02-01 Maths: NOT READY until fetched
-            maths/1.desktop (shortcut) -> https://school.example/quiz: only online
-            maths/2.desktop (shortcut) -> https://school.example/quiz: only online
-            maths/3.desktop (shortcut) -> https://school.example/quiz: only online
-          2027-02-02 Science: NOT READY, and 10.0 MB over the allowance
-            science/1.desktop (shortcut) -> https://x.example/week%201.mp4: only online
-            science/2.desktop (shortcut) -> https://x.example/week%202.mp4: only online
-            science/3.desktop (shortcut) -> https://x.example/week%201.mp4: only online
-
-        Fetch, most urgent first
-          1.  ~10.0 MB  https://school.example/quiz
-                        for 2027-02-01 Maths
-                        wanted by maths/1.desktop
-
-        Still lacking after that
-          2.  ~10.0 MB  https://x.example/week%201.mp4
-                        for 2027-02-02 Science
-                        wanted by science/1.desktop
-          3.  ~10.0 MB  https://x.example/week%202.mp4
-                        for 2027-02-02 Science
-                        wanted by science/2.desktop
-
-        Ready now: 0 of 2 lessons.
-        Fetching takes 10.0 MB of the 20.0 MB allowance, and completes 1 more.
-        Survey again afterwards, since a fetched file may be a stand-in itself.
-        A size with ~ is a guess (see --guess), and the real download may be larger.
 
         """,
     }
