@@ -129,3 +129,43 @@ test "a reader that goes away ends the tool with 141" with scenarios {
     expect process.wait_for_exit(1m) == 141
   })
 }
+
+test "a page's parts and their copies may be in any of the given folders" with scenarios {
+  rows = ["2027-02-01,Science,science"]
+  with_school(rows, () => {
+    scenarios.write_file(
+      "school/science/index.html",
+      "<img src=\"../../usb/map.svg\">\n<video src=\"../shared/reef.mp4\"></video>\n",
+    )
+    scenarios.write_file(
+      "school/shared/reef.mp4",
+      "version https://git-lfs.github.com/spec/v1\noid sha256:5a8fc5965155ffc1b80f63bb657f4e37a529640a5aec59cd7800a322d0a54dad\nsize 13\n",
+    )
+    scenarios.write_file("usb/map.svg", "<svg></svg>\n")
+    scenarios.write_file("usb/reef.mp4", "a wrong film\n")
+    scenarios.write_file("card/old/VID_0001.mp4", "a whole film\n")
+    expect run_command("term.csv school --allowance 0 --also usb --also card") == CommandResult {
+      stdout: """
+        Lessons
+          2027-02-01 Science: ready
+
+        Ready now: 1 of 1 lesson.
+
+        """,
+    }
+  })
+}
+
+test "a time that can't be read is refused, with its line" with scenarios {
+  lines = [
+    "date,time,lesson,path",
+    "2027-02-01,09:00,Maths,maths",
+    "2027-02-01,after lunch,Art,art",
+  ]
+  with_timetable(lines.map(line => "{line}\n").join(""), () => {
+    scenarios.write_file("school/maths/sums.txt", "1 + 1\n")
+    scenarios.write_file("school/art/brief.txt", "Paint the reef.\n")
+    expect run_command("term.csv school --allowance 50MB")
+      == refusal("term.csv: line 3: expected a time such as 9:30 or 14:00")
+  })
+}

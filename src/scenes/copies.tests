@@ -111,3 +111,54 @@ test "a place that can't be searched is named, and the survey goes on" with scen
     expect outcome.stderr == "really-here: /here/school/old: couldn't be searched for copies\n"
   })
 }
+
+test "an annex's key finds a whole copy, and not one that's cut short or unfinished"
+    with scenarios {
+  rows = [
+    "2027-02-01,Science,science", "2027-02-02,History,history", "2027-02-03,Music,music",
+    "2027-02-04,Art,art",
+  ]
+  with_school(rows, () => {
+    scenarios.write_file("school/science/reef.mp4", "/annex/objects/MD5E-s13--abc.mp4\n")
+    scenarios.write_file("school/store/MD5E-s13--abc.mp4", "a whole film\n")
+    scenarios.write_file(
+      "school/history/fleet.mp4",
+      "../.git/annex/objects/Xx/Yy/MD5E-s900--def.mp4",
+    )
+    scenarios.write_file("school/.git/annex/objects/Xx/Yy/MD5E-s900--def.mp4", "the start\n")
+    scenarios.write_file("school/music/round.mp3", "/annex/objects/URL--round\n")
+    scenarios.write_file("school/.git/annex/tmp/URL--round", "the start\n")
+    scenarios.write_file(
+      "school/art/coral.jpg",
+      "version https://git-lfs.github.com/spec/v1\noid sha256:ab\n",
+    )
+    expect run_command("term.csv school --allowance 50MB") == CommandResult {
+      exit_code: 1,
+      stdout: """
+        Lessons
+          2027-02-01 Science: ready
+            science/reef.mp4 (pointer) -> annex:MD5E-s13--abc.mp4 (has a copy) -> store/MD5E-s13--abc.mp4: here
+          2027-02-02 History: NOT READY until fetched
+            history/fleet.mp4 (shortcut) -> .git/annex/objects/Xx/Yy/MD5E-s900--def.mp4 (wrong size) -> annex:MD5E-s900--def.mp4: not in the given folders
+          2027-02-03 Music: NOT READY until fetched
+            music/round.mp3 (pointer) -> annex:URL--round: not in the given folders
+          2027-02-04 Art: NOT READY, and fetching alone won't mend it
+            art/coral.jpg: can't be checked: it's a damaged pointer
+
+        Fetch, most urgent first
+          1.     900 B  annex:MD5E-s900--def.mp4
+                        for 2027-02-02 History
+                        wanted by .git/annex/objects/Xx/Yy/MD5E-s900--def.mp4
+          2.  ~10.0 MB  annex:URL--round
+                        for 2027-02-03 Music
+                        wanted by music/round.mp3
+
+        Ready now: 1 of 4 lessons.
+        Fetching takes 10.0 MB of the 50.0 MB allowance, and completes 2 more.
+        Survey again afterwards, since a fetched file may be a stand-in itself.
+        A size with ~ is a guess (see --guess), and the real download may be larger.
+
+        """,
+    }
+  })
+}

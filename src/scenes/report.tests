@@ -1,7 +1,7 @@
 // Which lines the report has, and how it words them.
-import server/scenarios { run_command }
+import server/scenarios { CommandResult, run_command }
 import ../laptop { put_link }
-import ../main { with_maths_and_art }
+import ../main { with_maths_and_art, with_school }
 
 test "an unknown size is charged a guess, and marked" with scenarios {
   with_maths_and_art(() => {
@@ -79,5 +79,38 @@ test "a link is reported unless it leads to real data in its own lesson" with sc
 
       Fetch
       """)
+  })
+}
+
+test "a long chain, a loop and a lesson that only leads to itself each have their line"
+    with scenarios {
+  rows = ["2027-02-01,Maths,maths", "2027-02-02,Art,art", "2027-02-03,Drama,drama"]
+  with_school(rows, () => {
+    scenarios.write_file("school/maths/start", "../1")
+    scenarios.write_file("school/1", "./2")
+    scenarios.write_file("school/2", "./3")
+    scenarios.write_file("school/3", "./4")
+    scenarios.write_file("school/4", "./5")
+    scenarios.write_file("school/5", "Halves and quarters.\n")
+    scenarios.write_file("school/art/notes.txt", "Paint the reef.\n")
+    scenarios.write_file("school/art/ping", "../pong")
+    scenarios.write_file("school/pong", "./art/ping")
+    scenarios.write_file("school/drama/circle", "../drama")
+    expect run_command("term.csv school --allowance 50MB") == CommandResult {
+      exit_code: 1,
+      stdout: """
+        Lessons
+          2027-02-01 Maths: ready
+            maths/start (shortcut) -> 1 (shortcut) -> 2 (shortcut) -> 3 (shortcut) -> ... -> 5: here
+          2027-02-02 Art: NOT READY, and fetching alone won't mend it
+            art/ping (shortcut) -> pong (shortcut) -> art/ping: goes round in a loop
+          2027-02-03 Drama: NOT READY, and fetching alone won't mend it
+            drama/circle (shortcut) -> drama: a folder
+            it has no files
+
+        Ready now: 1 of 3 lessons.
+
+        """,
+    }
   })
 }

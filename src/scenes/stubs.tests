@@ -102,3 +102,54 @@ test "an empty file leads to its download, and another film's download is its ow
     }
   })
 }
+
+test "a file is listed once, by whichever kind of stub is beside it" with scenarios {
+  rows = [
+    "2027-02-01,Science,science/reef.mp4", "2027-02-02,Weather,weather",
+    "2027-02-03,Geography,geography", "2027-02-04,Music,music",
+  ]
+  with_school(rows, () => {
+    scenarios.write_file("school/science/reef.mp4.owncloud", " ")
+    scenarios.write_file("school/weather/rain.csv", "")
+    scenarios.write_file("school/weather/rain.csv.crdownload", "day,mm\n")
+    scenarios.write_file("school/geography/.atlas.pdf.icloud", "bplist00")
+    scenarios.write_file("school/old/atlas.pdf", "%PDF-1.4\n")
+    scenarios.write_file("school/music/round.mp3", "")
+    scenarios.write_file("school/music/round.mp3.nextcloud", " ")
+    scenarios.write_file("school/music/round.mp3.part", "the start\n")
+    expect run_command("term.csv school --allowance 50MB") == CommandResult {
+      exit_code: 1,
+      stdout: """
+        Lessons
+          2027-02-01 Science: NOT READY until fetched
+            science/reef.mp4 (missing) -> science/reef.mp4.owncloud: a sync program's stub
+          2027-02-02 Weather: NOT READY until fetched
+            weather/rain.csv (empty) -> weather/rain.csv.crdownload: an unfinished download
+            weather/rain.csv.crdownload: an unfinished download
+          2027-02-03 Geography: NOT READY until fetched
+            geography/.atlas.pdf.icloud: a sync program's stub
+          2027-02-04 Music: NOT READY until fetched
+            music/round.mp3 (empty) -> music/round.mp3.nextcloud: a sync program's stub
+            music/round.mp3.nextcloud: a sync program's stub
+            music/round.mp3.part (unfinished) -> music/round.mp3 (empty) -> music/round.mp3.nextcloud: a sync program's stub
+
+        Fetch, most urgent first
+          1.  ~10.0 MB  science/reef.mp4.owncloud
+                        for 2027-02-01 Science
+          2.  ~10.0 MB  weather/rain.csv.crdownload
+                        for 2027-02-02 Weather
+          3.  ~10.0 MB  geography/.atlas.pdf.icloud
+                        for 2027-02-03 Geography
+                        first check old/atlas.pdf, which may be a copy
+          4.  ~10.0 MB  music/round.mp3.nextcloud
+                        for 2027-02-04 Music
+
+        Ready now: 0 of 4 lessons.
+        Fetching takes 40.0 MB of the 50.0 MB allowance, and completes 4 more.
+        Survey again afterwards, since a fetched file may be a stand-in itself.
+        A size with ~ is a guess (see --guess), and the real download may be larger.
+
+        """,
+    }
+  })
+}
