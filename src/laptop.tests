@@ -2,7 +2,7 @@
 import file_details
 import io
 import system
-import unix { FileInfo, Metadata }
+import unix { FileControl, FileInfo, Metadata }
 import ./given { Folders }
 import ./patterns { Patterns }
 
@@ -65,6 +65,21 @@ pub WithHoles is FileInfo {
 
 pub fn put_link(path: Str, target: Str) {
   file_details.make_symlink(system.any_path(target), with_folders_made(path))
+}
+
+pub fn put_shortcut(path: Str, address: Str) { put(path, "[InternetShortcut]\nURL={address}\n") }
+
+// of "real"
+pub const real_hash = "aa33996d60e89311b4d1a920dae03c6d7fa3ae1956c52662e273aad4683e577f"
+
+pub fn put_pointer(path: Str) {
+  put(path, "version https://git-lfs.github.com/spec/v1\noid sha256:{real_hash}\nsize 4\n")
+}
+
+pub fn put_download(path: Str, contents: Str, origin: Str) {
+  put(path, contents)
+  file = io.open_to_write(system.any_path(path))
+  expect FileControl.set_attribute(file.handle, "user.xdg.origin.url", origin) == :done
 }
 
 pub const mounts_path = "/proc/self/mountinfo"

@@ -5,7 +5,8 @@ import sha256
 import system { FakeDisk }
 import unix { FileControl, FileInfo }
 import ./laptop {
-  Encoding, WithHoles, encoded, given_folders, list_mount, put, put_hollow, put_link, put_mounts,
+  Encoding, WithHoles, encoded, given_folders, list_mount, put, put_download, put_hollow, put_link,
+  put_mounts, put_pointer, put_shortcut, real_hash,
 }
 import ./placeholders
 import ./plan
@@ -14,7 +15,7 @@ with Fs, Disk, FileInfo, FileControl = FakeDisk.new()
 
 // What the lessons at `paths` lack between them, as the place and role of each such node. The
 // disk that holds `remote` is a network's.
-fn lacks(paths: [Str], remote: Str? = none, ignored: [Text] = []) -> List<Text> {
+pub fn lacks(paths: [Str], remote: Str? = none, ignored: [Text] = []) -> List<Text> {
   var survey = Survey.new(given_folders(ignored)), starts = List<NodeId>()
   if remote is some(path) { list_mount(path, "nfs4") }
   for path in paths { starts.push(survey.explore("/school", path)) }
@@ -531,8 +532,6 @@ test "a folder that can't be listed is a dead end, however it's reached" {
     == [`/school/art/locked: unreadable("access is denied")`]
 }
 
-fn put_shortcut(path: Str, address: Str) { put(path, "[InternetShortcut]\nURL={address}\n") }
-
 test "a shortcut is followed if it has up to 64 KiB" {
   put("/school/art/reef.txt", "https://school.example/reef".pad_start(65_536))
   expect lacks(["art"]) == ["https://school.example/reef: online -1"]
@@ -575,12 +574,6 @@ test "shortcuts that lead to each other are a dead end" {
   put_link("/school/art/link", "pong.url")
   put_shortcut("/school/art/pong.url", "ping.url")
   expect lacks(["art"]) == ["/school/art/pong.url: loops"]
-}
-
-const real_hash = "aa33996d60e89311b4d1a920dae03c6d7fa3ae1956c52662e273aad4683e577f"  // of "real"
-
-fn put_pointer(path: Str) {
-  put(path, "version https://git-lfs.github.com/spec/v1\noid sha256:{real_hash}\nsize 4\n")
 }
 
 test "a file of text means the same, however an editor saved it" {
@@ -699,12 +692,6 @@ test "an empty file in an annex is real data only if its key says that it's empt
   put_link("/school/art/notes.txt", "../{object}")
   put("/school/{object}", "")
   expect lacks(["art"]).is_empty() == (size == 0)
-}
-
-fn put_download(path: Str, contents: Str, origin: Str) {
-  put(path, contents)
-  file = io.open_to_write(system.any_path(path))
-  expect FileControl.set_attribute(file.handle, "user.xdg.origin.url", origin) == :done
 }
 
 test "a web shortcut ends at real data that was downloaded from its address" {
@@ -1092,21 +1079,6 @@ test "a part with a name that no file can have is a dead end" {
   expect survey.graph.demand([start], 1).is_blocked
 }
 
-test "only a short page with a page's name has both its refresh and its picture as parts" {
-  refresh = each(Refresh.all)
-  name = each("a.html", "a.HTM", "a.pdf", "a.txt", "a.m3u")
-  size = each(200, 4096, 4097)
-  page = "{refresh.markup.replace("@", "next")}<img src=picture>".pad_end(size, 'x')
-  is_page = name is "a.html" | "a.HTM"
-  if size > 4096 and not is_page { return }
-
-  put("/school/{name}", encoded(page, each(Encoding.all)))
-  var expected = List<Text>()
-  if size <= 4096 { expected.push("/school/next: missing") }
-  if is_page and (refresh.is_page_seen or size > 4096) { expected.push("/school/picture: missing") }
-  expect lacks([name]) == expected
-}
-
 // Each source's file, what it lacks, and its rank: real data, a download or neither.
 table Source | lacking: Str                    | rank: Int {
   real       | ""                              | 0
@@ -1207,142 +1179,6 @@ test "each absent file is matched with a real one of its own name and size, if t
     match lookalikes.get(download.id) {
       some(path) => expect path.starts_with("/usb/") and fitting.has(files[path])
       none => expect fitting.is_empty()
-    }
-  }
-}
-
-type Slot = Int where 0 <= it < 6
-
-type Thing =
-  | nothing
-  | real
-  | empty
-  | hollow
-  | web(Slot)
-  | link(Slot)
-  | shortcut(Slot)
-  | page(Slot, Slot)
-  | playlist(Slot, Slot)
-  | player(Slot, Slot)                           // a page with one video, which has two sources
-  | refresh(Refresh, next: Slot, picture: Slot)  // a short page with a refresh and a picture
-
-// A refresh, with @ for its address, and whether the pupil gets to see the page that has it.
-table Refresh    | markup: Str                                       | is_page_seen: Bool {
-  at_once        | `<meta http-equiv=refresh content="0; url=@">`    | false
-  nearly_at_once | `<meta http-equiv=refresh content="0.99; url=@">` | false
-  no_delay       | `<meta http-equiv=refresh content="url=@">`       | false
-  after_noscript | `<noscript></noscript><meta http-equiv=refresh content="00,@">` | false
-  second         | `<meta http-equiv=refresh content="1; url=@">`    | true
-  minutes        | `<META content="0600.5, URL='@'" http-equiv=Refresh>` | true
-  for_ages       | `<meta http-equiv=refresh content="99999999999999999999;@">` | true
-  in_noscript    | `<NOSCRIPT><p><meta http-equiv=refresh content="0; url=@"></noscript>` | true
-}
-
-// There are three lessons, with two slots each. The second of each is named as a video, unless it's
-// a page or a playlist.
-fn is_video(slot: Int) -> Bool { slot % 2 == 1 }
-
-fn slot_path(things: [Thing], slot: Int) -> Text {
-  ending = match things[slot] {
-    :page(_, _) | :player(_, _) | :refresh(_, _, _) => ".html"
-    :playlist(_, _) => ".m3u"
-    else => if is_video(slot) { ".mp4" } else { "" }
-  }
-
-  "/school/{slot / 2}/{slot}{ending}"
-}
-
-type End = here(slot: Int) | broken | fetch(place: Text)
-
-// What the chain from `slot` ends at.
-fn model_end(things: [Thing], slot: Int) -> End {
-  var at = slot, has_video = false
-  for _ in 0..things.size {
-    if slot_path(things, at).ends_with(".mp4") { has_video = true }
-    match things[at] {
-      :nothing => return :broken
-      :real | :page(_, _) | :playlist(_, _) | :player(_, _) => return :here(at)
-      :empty => return if has_video { :fetch(slot_path(things, at)) } else { :here(at) }
-      :hollow => return :fetch(slot_path(things, at))
-      :web(page) => return :fetch("https://school.example/{page}")
-      :link(next) | :shortcut(next) => at = next
-      :refresh(refresh, next, _) => if refresh.is_page_seen { return :here(at) } else { at = next }
-    }
-  }
-
-  :broken
-}
-
-fn remaining(slots: [Int], ignored: [Slot]) -> List<Int> {
-  slots.filter(slot => not ignored.any(other => other == slot))
-}
-
-// The ends of the chains from `slots`, and from all the parts that they lead to.
-fn model_ends(things: [Thing], slots: [Int], ignored: [Slot]) -> List<End> {
-  var reached = Set.of(slots)
-  for _ in 0..things.size {
-    for slot in reached.keys() {
-      :here(at) = model_end(things, slot) else continue
-      match things[at] {
-        :page(first, second) | :playlist(first, second) | :refresh(_, first, second) => {
-          reached.extend(remaining([first, second], ignored))
-        }
-        :player(first, second) => {
-          sources = remaining([first, second], ignored)
-          if sources.is_empty() { continue }
-          reached.add(
-            sources.first_where(source => model_end(things, source) is :here(_))
-              else sources.first_where(source => model_end(things, source) is :fetch(_))
-              else sources[0]
-          )
-        }
-        else => {}
-      }
-    }
-  }
-
-  reached.map(slot => model_end(things, slot))
-}
-
-test "each lesson lacks what a plain model says" (things: [Thing; 6], clutter: [Slot; 2])
-    with FileInfo = WithHoles {} {
-  for slot, thing in things {
-    path = slot_path(things, slot)
-    match thing {
-      :nothing => {}
-      :real => put(path, "real")
-      :empty => put(path, "")
-      :hollow => put_hollow(path, 600)
-      :web(page) => put_shortcut(path, "https://school.example/{page}")
-      :link(next) => put_link(path, slot_path(things, next))
-      :shortcut(next) => put_shortcut(path, "file://{slot_path(things, next)}")
-      :page(a, b) => put(path, "<img src={slot_path(things, a)}><embed src={slot_path(things, b)}>")
-      :playlist(a, b) => put(path, "{slot_path(things, a)}\n{slot_path(things, b)}")
-      :player(a, b) => {
-        put(path, "<video src={slot_path(things, a)}><source src={slot_path(things, b)}>")
-      }
-      :refresh(refresh, a, b) => {
-        tag = refresh.markup.replace("@", slot_path(things, a))
-        put(path, "{tag}<img src={slot_path(things, b)}>")
-      }
-    }
-  }
-
-  // The patterns for slots 0 to 2 match the lessons' folders too, which the timetable gives.
-  ignored = clutter[..each(0..=2)]
-  var survey = Survey.new(given_folders(ignored.map(slot => "{slot}*"))), ids = Map<Text, NodeId>()
-  for lesson in 0..3 {
-    slots = [2 * lesson, 2 * lesson + 1].filter(slot => things[slot] is not :nothing)
-    ends = model_ends(things, remaining(slots, ignored), ignored)
-    start = survey.explore("/school", "{lesson}")
-    demand = survey.graph.demand([start], 1)
-    expect demand.is_blocked == (ends.is_empty() or ends.has(:broken))
-    expect Set.of(demand.downloads.map(download => survey.graph.nodes[download.id].place))
-      == Set.of(ends.filter_map(end => if end is :fetch(place) { Text(place) } else { none }))
-
-    // Every lesson that needs a thing has the same download for it.
-    for download in demand.downloads {
-      expect ids.get_or_insert(survey.graph.nodes[download.id].place, download.id) == download.id
     }
   }
 }
