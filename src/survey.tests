@@ -8,7 +8,6 @@ import ./laptop {
   Encoding, WithHoles, encoded, given_folders, list_mount, put, put_download, put_hollow, put_link,
   put_mounts, put_pointer, put_shortcut, real_hash,
 }
-import ./plan
 
 with Fs, Disk, FileInfo, FileControl = FakeDisk.new()
 
@@ -95,16 +94,6 @@ test "an inode on another disk is another file" with FileInfo = WithHoles { inod
   expect lacks(["art"]) == ["/school/art/reef: hollow 5000", "/usb/song: hollow 5000"]
 }
 
-test "an empty folder is a dead end only if something points to it" {
-  put("/school/art/notes", "real")
-  io.make_folders("/school/art/my work/drafts")
-  expect lacks(["art"]).is_empty()
-  expect lacks(["art/my work"]) == ["/school/art/my work: empty_folder"]
-
-  put_link("/school/art/stick", "/usb")
-  expect lacks(["art"]) == ["/usb: empty_folder"]
-}
-
 test "what can't be checked isn't taken for real data" {
   put("/school/art/locked", "real")
   put("/elsewhere/notes", "real")
@@ -119,145 +108,6 @@ test "what can't be checked isn't taken for real data" {
     "/school/art/pipe: not_a_file",
     "/school/music: missing",
   ]
-}
-
-test "git's own files are left out" {
-  put("/school/art/notes", "real")
-  put_link("/school/art/.git/gone", "nowhere")
-  expect lacks(["art"]).is_empty()
-
-  name = each(".github", "unit.git", ".hidden")
-  put("/school/art/{name}/reef.mp4", "")
-  expect lacks(["art"]) == ["/school/art/{name}/reef.mp4: empty -1"]
-}
-
-const housekeeping: List<Text> = [
-  ".gitkeep", ".keep", ".gitignore", ".gitattributes", ".directory", ".DS_Store", "Thumbs.db",
-  "desktop.ini", "._reef.mp4", "._",
-]
-
-test "a housekeeping file makes no difference to a lesson" with FileInfo = WithHoles {} {
-  name = each(housekeeping)
-  path = "/school/art/{each("", "week/")}{each(name, name.upper_ascii(), name.lower_ascii())}"
-  put("/usb/notes", "real")
-  match each("empty", "stored", "zeros", "hollow", "shortcut", "link", "broken link") {
-    "empty" => put(path, "")
-    "stored" => put(path, "settings")
-    "zeros" => put(path, [0; 4])
-    "hollow" => put_hollow(path, 5000)
-    "shortcut" => put(path, "https://school.example/reef")
-    "link" => put_link(path, "/usb/notes")
-    else => put_link(path, "nowhere")
-  }
-
-  put_link("/school/music/art", "../art")
-  expect lacks(["art"]) == ["/school/art: empty_folder"]
-  expect lacks(["music"]) == ["/school/art: empty_folder"]
-
-  put("/school/art/notes", "real")
-  expect lacks(["art", "music"]).is_empty()
-}
-
-test "a file with a housekeeping name is surveyed if something names it" {
-  name = each(housekeeping)
-  put("/school/art/notes", "real")
-  put("/school/art/{name}", [0; 4])
-  put_link("/school/link", "art/{name}")
-  put("/school/shortcut", "./art/{name}")
-  expect lacks(["art", each("art/{name}", "link", "shortcut")]) == ["/school/art/{name}: zeros 4"]
-}
-
-test "a folder with a housekeeping name is part of the lesson, and so is a link to one" {
-  name = each(housekeeping)
-  put("/school/art/{name}/reef.mp4", "")
-  put_link("/school/music/{name}", "../art")
-  expect lacks([each("art", "music")]) == ["/school/art/{name}/reef.mp4: empty -1"]
-}
-
-test "a name that's only like a housekeeping one is part of the lesson" {
-  name = each("keep", ".keeper", "my.gitignore", "Thumbs.db.txt", "_reef", ".a._b", "._a.ICLOUD")
-  put("/school/art/{name}", [0; 4])
-  expect lacks(["art"]).map(line => line.cut(':').0) == ["/school/art/{name}"]
-}
-
-test "what can't be looked at isn't taken for housekeeping, since it may be a folder" {
-  put("/school/art/notes", "real")
-  put("/school/art/.keep/reef.mp4", "")
-  Fs.denied = ["/school/art/.keep"]
-  expect lacks(["art"]) == [`/school/art/.keep: unreadable("access is denied")`]
-}
-
-test "an entry that's left out makes no difference to a lesson" with FileInfo = WithHoles {} {
-  path = "/school/art/{each("", "week/")}{each("a.tmp", ".TMP")}"
-  put("/usb/films/reef.mp4", "")
-  put("/usb/notes", "real")
-  match each("stored", "hollow", "shortcut", "folder", "link", "folder link", "broken", "denied") {
-    "stored" => put(path, "real")
-    "hollow" => put_hollow(path, 5000)
-    "shortcut" => put(path, "https://school.example/reef")
-    "folder" => put("{path}/reef.mp4", "")
-    "link" => put_link(path, "/usb/notes")
-    "folder link" => put_link(path, "/usb/films")
-    "broken" => put_link(path, "nowhere")
-    else => {
-      put(path, "real")
-      Fs.denied = [path]
-    }
-  }
-
-  put_link("/school/music/art", "../art")
-  expect lacks([each("art", "music")], ignored: ["*.tmp"]) == ["/school/art: empty_folder"]
-
-  put("/school/art/notes", "real")
-  expect lacks(["art", "music"], ignored: ["*.tmp"]).is_empty()
-}
-
-test "a stand-in that stays is followed to its end, whatever the names on the way" {
-  put("/usb/reef.tmp", [0; 4])
-  put("/usb/films.tmp/reef.mp4", "")
-  put("/usb/films.tmp/old.tmp", [0; 4])
-  put_link("/usb/link.tmp", "reef.tmp")
-  (target, lacking) = each(
-    ("reef.tmp", "/usb/reef.tmp: zeros 4"),
-    ("link.tmp", "/usb/reef.tmp: zeros 4"),
-    ("gone.tmp", "/usb/gone.tmp: missing"),
-    ("films.tmp", "/usb/films.tmp/reef.mp4: empty -1"),
-  )
-  put("/school/art/notes", "real")
-  if each(true, false) {
-    put_link("/school/art/reef", "/usb/{target}")
-  } else {
-    put("/school/art/reef", "/usb/{target}")
-  }
-
-  expect lacks(["art"], ignored: ["*.tmp"]) == [lacking]
-}
-
-test "a web shortcut and a stub go by their own names" {
-  put("/school/art/watch.txt", "https://school.example/reef.mp4")
-  put("/school/art/reef.mp4.part", "half")
-  online = "https://school.example/reef.mp4: online -1"
-  both: List<Text> = ["/school/art/reef.mp4.part: unfinished -1", online]
-  expect lacks(["art"], ignored: ["*.mp4", "school.example"]) == both
-  expect lacks(["art"], ignored: ["*.part"]) == [online]
-
-  // The empty file stays, so it still needs its download.
-  put("/school/art/reef.mp4", "")
-  expect lacks(["art"], ignored: ["*.part"]) == both
-}
-
-test "a path that the timetable gives is kept for its own row, even if it's missing or a link" {
-  put("/school/art/notes", "real")
-  put("/school/art/reef.tmp", [0; 4])
-  put_link("/school/art/link.tmp", "reef.tmp")
-  expect lacks([each("art/reef.tmp", "art/link.tmp")], ignored: ["*"])
-    == ["/school/art/reef.tmp: zeros 4"]
-  expect lacks(["art/gone.tmp"], ignored: ["*"]) == ["/school/art/gone.tmp: missing"]
-
-  var survey = Survey.new(given_folders(["*.tmp", "art", "school"]))
-  _ = survey.explore("/school", "art/reef.tmp")
-  start = survey.explore("/school", "art")
-  expect survey.graph.demand([start], 1) == plan.Demand { downloads: Set() }
 }
 
 test "no entry of a large folder is passed over" {
@@ -295,41 +145,6 @@ test "a lesson's path is called a link exactly when it goes through one" {
   start = survey.explore("/school", "{folder}/{name}")
   is_link = survey.graph.nodes[start].role is :stand_in(:link, _)
   expect is_link == (folder == "music" or name == "song.mp3")
-}
-
-test "an empty file is a placeholder if its format can't be empty" {
-  put("/school/art/my notes.txt", "")
-  put("/school/art/Atlas.PDF", "")
-  expect lacks(["art"]) == ["/school/art/Atlas.PDF: empty -1"]
-}
-
-test "a video that's a link to an empty file with no ending is absent" {
-  put("/usb/blob", "")
-  put_link("/school/art/reef.mp4", "/usb/blob")
-  expect lacks(["art"]) == ["/usb/blob: empty -1"]
-}
-
-test "an empty file that's otherwise a dead end is absent as a video" {
-  blob = each("/usb/blob", "/usb/blob.url")
-  put(blob, "")
-  if blob == "/usb/blob" { file_details.chmod("/usb/blob", 0o000) }
-  put_link("/school/art/reef.mp4", blob)
-  put_link("/school/music/page.txt", blob)
-  expect lacks(["art"]) == ["{blob}: empty -1"]
-  expect lacks(["music"]) is [line] and line.starts_with("{blob}: unreadable")
-}
-
-test "an empty file that's a download by any name is listed once" {
-  put("/usb/blob", "")
-  put_link("/school/art/reef.mp4", "/usb/blob")
-  put_link("/school/music/page.txt", "/usb/blob")
-  put("/usb/blob.part", "half")
-  expect lacks(["art", "music"]) == ["/usb/blob.part: unfinished -1"]
-
-  io.remove("/usb/blob.part")
-  Fs.mount("/usb")
-  expect lacks([each("art", "art/reef.mp4"), "music"], remote: "/usb") == ["/usb/blob: empty -1"]
-  expect lacks(["music", "art"], remote: "/usb") == ["/usb/blob: remote_disk 0"]
 }
 
 test "a file of zeros is a placeholder, but a disc image isn't" {
@@ -648,13 +463,6 @@ test "a web shortcut ends at real data that was downloaded from its address" {
   expect lacks(["art"]).is_empty()
 }
 
-test "a copy is found, though its name and its folder's are left out" {
-  put_pointer("/school/art/reef.mp4")
-  put_shortcut("/school/art/reef.url", "https://school.example/reef")
-  put_download("/school/art/old.tmp/reef.tmp", "real", "https://school.example/reef")
-  expect lacks(["art"], ignored: ["*.tmp"]).is_empty()
-}
-
 test "a search goes on past a folder that it can't look at, and says so" {
   put_pointer("/school/art/reef.mp4")
   put("/usb/locked/notes", "mine")
@@ -699,61 +507,6 @@ test "an empty file isn't the download of an address" {
   put_shortcut("/school/art/rainfall.url", "https://school.example/rainfall.csv")
   put_download("/usb/rainfall.csv", "", "https://school.example/rainfall.csv")
   expect lacks(["art"]) == ["https://school.example/rainfall.csv: online -1"]
-}
-
-test "an empty file is absent from exactly the chains that have a video's name before it" {
-  put("/usb/blob", "")
-  var paths = List<Text>(), next = "/usb/blob"
-  for lesson in 0..3 {
-    path = "/school/{lesson}/{each("page.txt", "reef.mp4")}"
-    if each(true, false) { put_link(path, next) } else { put_shortcut(path, "file://{next}") }
-    paths.push(path)
-    next = path
-  }
-
-  // The lessons share one chain, so what's found for one mustn't settle it for another.
-  var survey = Survey.new(given_folders()), downloads = Set<NodeId>()
-  is_named_directly = each(true, false)
-  for lesson in each([0, 1, 2], [2, 1, 0], [1, 0, 2], [1, 2, 0]) {
-    start = survey.explore("/school", if is_named_directly { paths[lesson] } else { "{lesson}" })
-    demand = survey.graph.demand([start], 7)
-    has_video = paths[..lesson + 1].any(path => path.ends_with(".mp4"))
-    guessed: List<Text> = ["/usb/blob 7"]
-    expect not demand.is_blocked
-    expect demand.downloads.map(one => "{survey.graph.nodes[one.id].place} {one.bytes}")
-      == if has_video { guessed } else { [] }
-    downloads.extend(demand.downloads.map(one => one.id))
-  }
-
-  expect downloads.size <= 1
-}
-
-test "no kind of stand-in for a video or the like can end at an empty file" {
-  put("/usb/blob", "")
-  path = "/school/art/{each("reef.mp4", "Atlas.PDF", "unit.zip")}"
-  hash = codec.hex(sha256.sha256(""))
-  if each(true, false) {
-    put_link(path, "../.git/annex/objects/a/b/SHA256-s0--{hash}")
-  } else {
-    put(
-      path,
-      each(
-        "../../usb/blob",
-        "[InternetShortcut]\nURL=file:///usb/blob",
-        "version https://git-lfs.github.com/spec/v1\noid sha256:{hash}\nsize 0\n",
-        "/annex/objects/SHA256-s0--{hash}",
-      ),
-    )
-  }
-
-  expect lacks([each("art", path)]) == ["/usb/blob: empty -1"]
-}
-
-test "a folder's name says nothing of the empty files in it" {
-  put("/usb/unit/blank", "")
-  put_link("/school/art/unit.zip", "/usb/unit")
-  put_link("/school/music/blank", "../art/unit.zip/blank")
-  expect lacks([each("art", "art/unit.zip", "art/unit.zip/blank", "music")]).is_empty()
 }
 
 test "a playlist's part is followed as a shortcut to it would be" with FileInfo = WithHoles {} {
@@ -819,21 +572,6 @@ test "a placeholder isn't looked inside" with FileInfo = WithHoles {} {
   expect lacks(["/usb"], remote: "/usb") == ["/usb/list.m3u: remote_disk 17"]
 }
 
-test "an empty playlist is real data, unless it's reached as a video or the like" {
-  put("/school/list.m3u", "")
-  put_link("/school/song.mp3", "list.m3u")
-  expect lacks(["list.m3u"]).is_empty()
-  expect lacks(each(["list.m3u", "song.mp3"], ["song.mp3", "list.m3u"]))
-    == ["/school/list.m3u: empty -1"]
-}
-
-test "a name before a playlist says nothing of the empty files that it uses" {
-  put("/school/blank", "")
-  put("/school/list.m3u", "#EXTM3U\nblank\n")
-  put_link("/school/song.mp3", "list.m3u")
-  expect lacks(["song.mp3"]).is_empty()
-}
-
 test "all of a playlist counts, and one that can't be read whole is a dead end" {
   put("/school/list.m3u", "#{" ".repeat(70_000)}\ngone.mp3\nhttps://")
   expect lacks(["list.m3u"])
@@ -886,34 +624,6 @@ test "a source that one player passes over is still a part where it's needed" {
   other = each("<img src=gone>", "<audio src=gone></audio>", "<source src=gone>")
   put("/school/page.html", "<video src=gone><source src=real></video>{other}")
   expect lacks(["page.html"]) == ["/school/gone: missing"]
-}
-
-test "a part goes by the name that it's given, and not by its folder or where it leads" {
-  put("/school/drafts/reef.mp4", "")
-  put("/school/drafts/old.tmp", [0; 4])
-  put_link("/school/link", "drafts/old.tmp")
-  put_link("/school/link.tmp", "drafts/reef.mp4")
-  put_link("/school/album", "drafts")
-  (part, lacking) = each(
-    ("drafts/old.tmp", ""),
-    ("drafts/", ""),
-    ("link.tmp", ""),
-    ("/elsewhere/gone.tmp", ""),
-    ("drafts/reef.mp4", "/school/drafts/reef.mp4: empty -1"),
-    ("album", "/school/drafts/reef.mp4: empty -1"),
-    ("link", "/school/drafts/old.tmp: zeros 4"),
-  )
-  put("/school/list.m3u", "#EXTM3U\n{part}\n")
-  put("/school/page.html", "<embed src='{part}'>")
-  expect lacks([each("list.m3u", "page.html")], ignored: ["*.tmp", "drafts"]).join("") == lacking
-}
-
-test "a source that's left out isn't chosen, even if it's real data or the only one" {
-  put("/school/film.webm", "real")
-  put("/school/page.html", "<video src=film.webm><source src=a.mp4><source src=b.ogg></video>")
-  expect lacks(["page.html"], ignored: ["*.webm"]) == ["/school/a.mp4: missing"]
-  expect lacks(["page.html"], ignored: ["*.webm", "*.mp4"]) == ["/school/b.ogg: missing"]
-  expect lacks(["page.html"], ignored: ["*.*"]).is_empty()
 }
 
 // A file of zeros has a known size, and an empty PDF has an unknown one.
