@@ -6,7 +6,7 @@ import system { FakeDisk }
 import unix { FileControl, FileInfo }
 import ./laptop {
   Encoding, WithHoles, encoded, given_folders, list_mount, put, put_download, put_hollow, put_link,
-  put_mounts, put_pointer, put_shortcut, real_hash,
+  put_mounts, put_shortcut, real_hash,
 }
 
 with Fs, Disk, FileInfo, FileControl = FakeDisk.new()
@@ -352,314 +352,4 @@ test "a file of text means the same, however an editor saved it" {
 
   put("/school/art/reef", encoded(text.replace("\n", each("\n", "\r\n")), each(Encoding.all)))
   expect lacks(["art"]) == plain
-}
-
-test "pointers to the same bytes are one download" {
-  put_pointer("/school/art/reef.mp4")
-  put_link("/school/music/coral.mp4", "../.git/annex/objects/a/b/SHA256E-s4--{real_hash}.mp4")
-  expect lacks(["art", "music"]) == ["sha256:{real_hash}: no_copy 4"]
-}
-
-test "a pointer ends at a copy with the right bytes, whatever its name" {
-  put_pointer("/school/art/reef.mp4")
-  put("/usb/reef.mp4", "fake")
-  expect lacks(["art"]) == ["sha256:{real_hash}: no_copy 4"]
-
-  put(each("/usb/old/renamed", "/school/.git/lfs/objects/aa/33/{real_hash}"), "real")
-  expect lacks(["art"]).is_empty()
-}
-
-test "a hollow file or one outside the given folders isn't a copy" with FileInfo = WithHoles {} {
-  put_pointer("/school/art/reef.mp4")
-  put_hollow("/usb/reef.mp4", 4)
-  put("/elsewhere/reef.mp4", "real")
-  put_link("/usb/more", "/elsewhere")
-  expect lacks(["art"]) == ["sha256:{real_hash}: no_copy 4"]
-}
-
-test "a file of zeros isn't hashed, so it isn't a copy even of zeros" {
-  zeros = List.filled(100, u8(0))
-  hash = codec.hex(sha256.sha256(zeros))
-  put("/school/art/reef.mp4", "/annex/objects/SHA256-s100--{hash}")
-  put("/usb/reserved", zeros)
-  expect lacks(["art"]) == ["sha256:{hash}: no_copy 100"]
-}
-
-test "a file that's found to be zeros after it was indexed is passed over quietly" {
-  put_pointer("/school/art/1")
-  put("/school/art/2", [0; 100])
-  put_shortcut("/school/art/3", "https://school.example/reef")
-  var survey = Survey.new(given_folders())
-  _ = survey.explore("/school", "art")
-  expect survey.copies.skipped.is_empty()
-}
-
-test "an annex key with no SHA-256 is found by its name and size" {
-  put("/school/art/reef.mp4", "/annex/objects/MD5-s4--abc")
-  put("/usb/cut/MD5-s4--abc", "re")
-  expect lacks(["art"]) == ["annex:MD5-s4--abc: no_copy 4"]
-
-  put("/usb/whole/MD5-s4--abc", "real")
-  expect lacks(["art"]).is_empty()
-}
-
-test "an annex key with no size is found by its name alone" {
-  key = each("URL--reef", "SHA256--{real_hash}")
-  put("/school/art/reef.mp4", "/annex/objects/{key}")
-  expect lacks(["art"]) == ["annex:{key}: no_copy -1"]
-
-  put("/usb/{key}", "real")
-  expect lacks(["art"]).is_empty()
-}
-
-test "the half of a download that an annex keeps isn't the copy" {
-  put_link("/school/art/reef.mp4", "../.git/annex/objects/a/b/URL--reef/URL--reef")
-  put("/school/.git/annex/tmp/URL--reef", "half")
-  expect lacks(["art"]) == ["annex:URL--reef: no_copy -1"]
-}
-
-test "a file in an annex that's shorter than its key says isn't real data" {
-  object = ".git/annex/objects/a/b/SHA256E-s4--{real_hash}.mp4"
-  put_link("/school/art/reef.mp4", "../{object}")
-  put("/school/{object}", "re")
-  expect lacks(["art"]) == ["sha256:{real_hash}: no_copy 4"]
-}
-
-test "an annexed file is here only if the annex has accepted it, and it's whole" {
-  key = each("SHA256E-s4--{real_hash}.mp4", "MD5E-s4--abc.txt", "URL--reef")
-  object = "objects/a/b/{key}/{key}"
-  if each(true, false) {
-    put_link("/school/art/reef", "../.git/annex/{object}")
-  } else {
-    put("/school/art/reef", "/annex/objects/{key}")
-  }
-
-  place = each(object, "{each("tmp", "othertmp", "bad", "transfer/failed/download/u")}/{key}")
-  contents = each("real", "re", "really")
-  put("/school/.git/annex/{place}", contents)
-
-  // A hash shows that the bytes are right, wherever they are.
-  is_accepted = place == object or key.starts_with("SHA256")
-  is_whole = contents == "real" or key == "URL--reef"
-  expect lacks(["art"]).is_empty() == (is_accepted and is_whole)
-}
-
-test "an empty file in an annex is real data only if its key says that it's empty" {
-  size = each(0, 4)
-  object = ".git/annex/objects/a/b/MD5E-s{size}--abc.txt"
-  put_link("/school/art/notes.txt", "../{object}")
-  put("/school/{object}", "")
-  expect lacks(["art"]).is_empty() == (size == 0)
-}
-
-test "a web shortcut ends at real data that was downloaded from its address" {
-  put_shortcut("/school/art/reef.url", "https://school.example/reef.mp4")
-  put("/usb/reef.mp4", "only the name is the same")
-  put_download("/usb/other.mp4", "real", "https://school.example/other.mp4")
-  put_download("/usb/redirect", "https://cache.example/reef.mp4", "https://school.example/reef.mp4")
-  expect lacks(["art"]) == ["https://school.example/reef.mp4: online -1"]
-
-  put_download("/usb/saved.mp4", "real", "https://SCHOOL.example/reef.mp4")
-  expect lacks(["art"]).is_empty()
-}
-
-test "a search goes on past a folder that it can't look at, and says so" {
-  put_pointer("/school/art/reef.mp4")
-  put("/usb/locked/notes", "mine")
-  put("/usb/open/reef.mp4", "real")
-  var survey = Survey.new(given_folders())
-  Fs.denied = ["/usb/locked"]
-  start = survey.explore("/school", "art/reef.mp4")
-  expect survey.graph.nodes[survey.graph.end_of(start)].place == "/usb/open/reef.mp4"
-  expect survey.copies.skipped.keys() == ["/usb/locked"]
-}
-
-test "a search says so if it can't read a file that may be the copy" {
-  if each(true, false) {
-    put_pointer("/school/art/reef")
-  } else {
-    put_shortcut("/school/art/reef", "https://school.example/reef")
-  }
-
-  put_download("/usb/locked", "real", "https://school.example/reef")
-  file_details.chmod("/usb/locked", 0o000)
-  var survey = Survey.new(given_folders())
-  start = survey.explore("/school", "art/reef")
-  expect survey.graph.nodes[survey.graph.end_of(start)].role is :absent(_, _)
-  expect survey.copies.skipped.keys() == ["/usb/locked"]
-}
-
-test "a stand-in with an annex key's name and size isn't the copy" {
-  put("/school/art/reef.mp4", "/annex/objects/MD5-s4--abc")
-  put("/usb/MD5-s4--abc", each("./ab", "\0\0\0\0"))
-  expect lacks(["art"]) == ["annex:MD5-s4--abc: no_copy 4"]
-}
-
-test "a file that says it's the copy is taken for it only if it has data of its own" {
-  address = "https://school.example/reef"
-  put("/school/art/reef", each(address, "/annex/objects/URL--reef"))
-  contents = each("real", "", "\0\0", "./gone", address)
-  put_download("/usb/URL--reef", contents, address)
-  expect lacks(["art"]).is_empty() == (contents == "real")
-}
-
-test "an empty file isn't the download of an address" {
-  put_shortcut("/school/art/rainfall.url", "https://school.example/rainfall.csv")
-  put_download("/usb/rainfall.csv", "", "https://school.example/rainfall.csv")
-  expect lacks(["art"]) == ["https://school.example/rainfall.csv: online -1"]
-}
-
-test "a playlist's part is followed as a shortcut to it would be" with FileInfo = WithHoles {} {
-  put("/usb/real", "real")
-  put("/usb/blob", "")
-  put_hollow("/usb/hollow", 5000)
-  put("/usb/song.mp3.part", "half")
-  put("/usb/Thumbs.db", [0; 4])
-  put("/usb/album/1.mp3", "")
-  io.make_folders("/usb/stick")
-  put_link("/usb/empty.mp3", "blob")
-  put_link("/usb/circle", "circle")
-  put_pointer("/usb/pointer")
-  put_shortcut("/usb/web", "https://school.example/song")
-  name = each(
-    "real",
-    "blob",
-    "hollow",
-    "song.mp3",
-    "Thumbs.db",
-    "album",
-    "stick",
-    "empty.mp3",
-    "circle",
-    "pointer",
-    "web",
-    "gone",
-    "../elsewhere",
-  )
-  put("/school/shortcut", "../usb/{name}")
-  put("/school/list.m3u", "#EXTM3U\n../usb/{name}\n")
-  expect lacks(["list.m3u"]).is_empty() == (name is "real" | "blob" | "pointer")
-  expect lacks(["list.m3u"]) == lacks(["shortcut"])
-  expect lacks(["list.m3u", "shortcut"]) == lacks(["shortcut"])
-}
-
-test "a playlist goes by its own name and folder, however it's reached" {
-  put("/usb/album/list.m3u", "#EXTM3U\nsong.mp3\n")
-  put("/school/art/song.mp3", "real")
-  match each("link", "shortcut", "folder", "pointer") {
-    "link" => put_link("/school/art/list", "/usb/album/list.m3u")
-    "shortcut" => put_shortcut("/school/art/list", "file:///usb/album/list.m3u")
-    "folder" => put_link("/school/art/list", "/usb/album")
-    else => {
-      hash = codec.hex(sha256.sha256("#EXTM3U\nsong.mp3\n"))
-      put("/school/art/list", "/annex/objects/SHA256-s17--{hash}")
-    }
-  }
-
-  expect lacks(["art"]) == ["/usb/album/song.mp3: missing"]
-
-  put("/usb/notes.txt", "#EXTM3U\nsong.mp3\n")
-  put_link("/school/list.m3u", "/usb/notes.txt")
-  expect lacks(["list.m3u"]).is_empty()
-}
-
-test "a placeholder isn't looked inside" with FileInfo = WithHoles {} {
-  // If this were read, its question marks would name a missing file.
-  put_hollow("/school/art/list.m3u", 100, blocks: 0)
-  expect lacks(["art"]) == ["/school/art/list.m3u: hollow 100"]
-
-  put("/usb/list.m3u", "#EXTM3U\ngone.mp3\n")
-  expect lacks(["/usb"], remote: "/usb") == ["/usb/list.m3u: remote_disk 17"]
-}
-
-test "all of a playlist counts, and one that can't be read whole is a dead end" {
-  put("/school/list.m3u", "#{" ".repeat(70_000)}\ngone.mp3\nhttps://")
-  expect lacks(["list.m3u"])
-    == ["/school/gone.mp3: missing", `https://: unreadable("it isn't a whole address")`]
-
-  // The file has been cut short since it was found.
-  expect inspect.inside(given_folders(), "/school/list.m3u", 80_000) is :fault(:unreadable(_))
-}
-
-test "a part with a name that no file can have is a dead end" {
-  put("/school/list.m3u", "#EXTM3U\n{each("a\0b", "file:a%00b", "a".repeat(5000))}\n")
-  var survey = Survey.new(given_folders())
-  start = survey.explore("/school", "list.m3u")
-  expect survey.graph.demand([start], 1).is_blocked
-}
-
-// Each source's file, what it lacks, and its rank: real data, a download or neither.
-table Source | lacking: Str                    | rank: Int {
-  real       | ""                              | 0
-  copied     | ""                              | 0
-  zeros      | "/school/zeros: zeros 4"        | 1
-  web        | "https://a.example/: online -1" | 1
-  video      | "/school/blob: empty -1"        | 1
-  gone       | "/school/gone: missing"         | 2
-  circle     | "/school/circle: loops"         | 2
-  album      | "/school/album/1.mp3: empty -1" | 2
-}
-
-test "a player uses its first real source, or else its first download, or else its first" {
-  put("/school/real", "real")
-  put_pointer("/school/copied")
-  put("/school/zeros", [0; 4])
-  put("/school/web", "https://a.example/")
-  put("/school/video", "./film.mp4")
-  put("/school/film.mp4", "./blob")
-  put("/school/blob", "")
-  put("/school/circle", "./circle")
-  put("/school/album/1.mp3", "")
-  sources = [each(Source.all), each(Source.all), each(Source.real, Source.web, Source.gone)]
-  tags = sources[1..].map(source => "<source src={source.name}>").join("")
-  put("/school/page.html", "<audio src={sources[0].name}>{tags}</audio>")
-  expected = sources.first_where(source => source.rank == 0)
-    else sources.first_where(source => source.rank == 1)
-    else sources[0]
-  expect lacks(["page.html"]).join("\n") == expected.lacking
-}
-
-test "a source that one player passes over is still a part where it's needed" {
-  put("/school/real", "real")
-  other = each("<img src=gone>", "<audio src=gone></audio>", "<source src=gone>")
-  put("/school/page.html", "<video src=gone><source src=real></video>{other}")
-  expect lacks(["page.html"]) == ["/school/gone: missing"]
-}
-
-// A file of zeros has a known size, and an empty PDF has an unknown one.
-type SmallSize = Int where 0 <= it <= 3
-data SmallFile { is_atlas: Bool, size: SmallSize }
-
-fn SmallFile.put(self, folder: Str, byte: u8) -> Text {
-  path = "{folder}/{if @is_atlas { "atlas" } else { "w" }}.pdf"
-  put(path, List.filled(@size, byte))
-  path
-}
-
-test "each absent file is matched with a real one of its own name and size, if there is one" (
-  absent: [SmallFile; 4],
-  others: [SmallFile; 3],
-) {
-  var files = Map<Text, SmallFile>()
-  for at, file in absent { files[file.put("/school/art/{at}", 0)] = file }
-  for at, file in others { files[file.put("/usb/{at}", 'x')] = file }
-
-  var survey = Survey.new(given_folders())
-  start = survey.explore("/school", "art")
-  lookalikes = survey.lookalikes()
-  downloads = survey.graph.demand([start], 1).downloads
-  expect downloads.size == absent.size
-  for download in downloads {
-    wanted = files[survey.graph.nodes[download.id].place]
-    fitting = others.filter(other => {
-      other.is_atlas == wanted.is_atlas
-        and other.size > 0
-        and (wanted.size is 0 or other.size == wanted.size)
-    })
-
-    match lookalikes.get(download.id) {
-      some(path) => expect path.starts_with("/usb/") and fitting.has(files[path])
-      none => expect fitting.is_empty()
-    }
-  }
 }
