@@ -1,4 +1,9 @@
-import ./laptop { Encoding, encoded }
+import system { FakeDisk }
+import unix { FileControl, FileInfo }
+import ./laptop { Encoding, encoded, put, put_shortcut }
+import ./survey { lacks }
+
+with Fs, Disk, FileInfo, FileControl = FakeDisk.new()
 
 const reef = Shortcut.web("https://school.example/reef.mp4?a=1&b=2")
 
@@ -287,4 +292,29 @@ test "a Mac's binary files are told apart" {
   expect read("a.webloc", concat([start, [0x5f, 0x10, 24], "https://"])) == :unreadable
   expect read("reef", "book\0\0\0\0mark\0\0\0\0") == :unreadable
   expect read("._a.webloc", [0, 5, 0x16, 7, 0, 2]) is none
+}
+
+test "a shortcut is followed if it has up to 64 KiB" {
+  put("/school/art/reef.txt", "https://school.example/reef".pad_start(65_536))
+  expect lacks(["art"]) == ["https://school.example/reef: online -1"]
+}
+
+test "shortcuts to one address are one download" {
+  put_shortcut("/school/art/reef.url", "https://school.example/reef#start")
+  put("/school/music/reef.txt", "https://School.Example/reef")
+  expect lacks(["art", "music"]) == ["https://school.example/reef: online -1"]
+}
+
+test "a link that git has written as a file is still followed" {
+  put("/school/art/reef.mp4", "films/reef.mp4")
+  put("/school/coral.mp4", ".git/annex/objects/a/b/MD5-s4--abc/MD5-s4--abc")
+  expect lacks(["art", "coral.mp4"])
+    == ["/school/art/films/reef.mp4: missing", "annex:MD5-s4--abc: no_copy 4"]
+}
+
+test "an address typed with a capital is a shortcut, and so is a Google map" {
+  put("/school/art/watch.txt", "Https://school.example/reef")
+  put("/school/art/trip.gmap", `{"doc_id": "abc"}`)
+  expect lacks(["art"])
+    == ["https://drive.google.com/open?id=abc: online -1", "https://school.example/reef: online -1"]
 }
