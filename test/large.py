@@ -3,19 +3,12 @@
 import datetime
 import hashlib
 import os
-import subprocess
 import time
+
+from helpers import put, survey
 
 LESSONS = int(os.environ.get("LESSONS", 1000))
 NOTES_PER_LESSON, LIBRARY_FILES, CHAIN_LENGTH, SHARED_VIDEOS, MB = 10, 1000, 3000, 100, 10**6
-
-
-def put(path, contents=b"", size=None):
-    os.makedirs(os.path.dirname(path), exist_ok=True)
-    with open(path, "wb") as file:
-        file.write(contents)
-        if size is not None:
-            file.truncate(size)
 
 
 def pointer_to(contents):
@@ -44,7 +37,7 @@ for n in range(LESSONS):
     put(f"school/{n}/own.mp4", size=MB)
     os.symlink("../../usb/library", f"school/{n}/library")
     os.symlink(f"../../usb/videos/{n * 37 % SHARED_VIDEOS}.mp4", f"school/{n}/video.mp4")
-put("./term.csv", ("date,lesson,path\n" + "".join(reversed(rows))).encode())
+put("term.csv", ("date,lesson,path\n" + "".join(reversed(rows))).encode())
 
 left, fetched, expected = 3000, set(), []
 for n in range(LESSONS):
@@ -56,12 +49,10 @@ for n in range(LESSONS):
         expected.append(f"Lesson {n}")
 
 started = time.monotonic()
-arguments = ["term.csv", "school", "--also", "usb", "--allowance", "3GB"]
-run = subprocess.run([os.environ["PROGRAM"], *arguments], capture_output=True, text=True, timeout=50)
+report = survey("term.csv", "school", "--also", "usb", "--allowance", "3GB")
 print(f"{LESSONS} lessons took {time.monotonic() - started:.1f} s")
-assert (run.returncode, run.stderr) == (1, ""), run.stderr
 
 ending = ": NOT READY until fetched"
-lines = [line for line in run.stdout.splitlines() if line.endswith(ending)]
+lines = [line for line in report.splitlines() if line.endswith(ending)]
 assert [line.removesuffix(ending).split(maxsplit=1)[1] for line in lines] == expected
-assert run.stdout.count("over the allowance") == LESSONS - len(expected)
+assert report.count("over the allowance") == LESSONS - len(expected)

@@ -4,17 +4,10 @@ import collections
 import ctypes
 import os
 import struct
-import subprocess
+
+from helpers import put, survey
 
 IN_ACCESS, IN_OPEN, IN_CLOSE_NOWRITE, IN_ALL_EVENTS, IN_ISDIR = 0x1, 0x20, 0x10, 0xFFF, 0x40000000
-
-
-def put(path, contents=b"", size=None):
-    os.makedirs(os.path.dirname(path), exist_ok=True)
-    with open(path, "wb") as file:
-        file.write(contents)
-        if size is not None:
-            file.truncate(size)
 
 
 def watch_run(folders, arguments):
@@ -23,8 +16,7 @@ def watch_run(folders, arguments):
     inotify = libc.inotify_init1(os.O_NONBLOCK)
     watches = {libc.inotify_add_watch(inotify, f.encode(), IN_ALL_EVENTS): f for f in folders}
     assert inotify >= 0 and -1 not in watches, os.strerror(ctypes.get_errno())
-    run = subprocess.run([os.environ["PROGRAM"], *arguments], capture_output=True, text=True)
-    assert (run.returncode, run.stderr) == (1, ""), run
+    report = survey(*arguments)
 
     events, touched = os.read(inotify, 1 << 20), collections.Counter()
     while events:
@@ -33,10 +25,10 @@ def watch_run(folders, arguments):
         assert mask & ~(IN_ACCESS | IN_OPEN | IN_CLOSE_NOWRITE | IN_ISDIR) == 0, (name, mask)
         if not mask & IN_ISDIR:
             touched[f"{watches[watch]}/{name}"] += bool(mask & IN_OPEN)
-    return run.stdout, touched
+    return report, touched
 
 
-put("./term.csv", b"date,lesson,path\n2027-02-01,Art,art\n")
+put("term.csv", b"date,lesson,path\n2027-02-01,Art,art\n")
 put("school/art/notes.txt", b"real")
 put("school/art/reef.mp4", size=50_000_000)
 put("school/art/half.mp4", b"a start", size=50_000_000)
