@@ -21,7 +21,7 @@ pub table StandIn | label: Str {
   shortcut        | "shortcut"
   pointer         | "pointer"
   local_copy      | "has a copy"
-  reserved_name   | "empty"
+  empty           | "empty"
   unfinished      | "unfinished"
   missing         | "missing"
   wrong_size      | "wrong size"
@@ -68,12 +68,14 @@ pub fn Graph.add(edit self, take place: Text, take role: Role) -> NodeId {
   @nodes.size - 1
 }
 
-// Replaces what a node is, as when a folder's entries become known.
+// Gives a folder its entries, once they're known.
 // allow(slow-guard): it only goes through the entries that are being stored.
-pub fn Graph.set_role(edit self, id: NodeId, take role: Role) {
-  require id < @nodes.size and fits(role, id, @nodes.size)
+pub fn Graph.set_entries(edit self, id: NodeId, take entries: List<NodeId>) {
+  require id < @nodes.size and @nodes[id].role is :folder(_)
+  require every entry in entries { entry < @nodes.size }
+  claim @nodes[id].role is :folder(_)
 
-  @nodes[id].role = role
+  @nodes[id].role = :folder(entries)
 }
 
 // Gives a page or a playlist its parts, once they're known.

@@ -33,11 +33,11 @@ test "a link back to its own folder is harmless, but isn't a lesson by itself" {
   var graph = Graph.new()
   lesson = graph.add("lesson", :folder([]))
   back = graph.add("back", :stand_in(:link, lesson))
-  graph.set_role(lesson, :folder([back]))
+  graph.set_entries(lesson, [back])
   expect graph.demand([lesson], 9).is_blocked
 
   notes = graph.add("notes", :local_data([]))
-  graph.set_role(lesson, :folder([back, notes]))
+  graph.set_entries(lesson, [back, notes])
   expect graph.demand([lesson], 9) == Demand { downloads: Set() }
 }
 

@@ -1,6 +1,7 @@
 // Finds out what one thing is, and where it leads if it's a stand-in.
 import ./binary_shortcuts as binary
 import ./chains { Absence, Fault, StandIn }
+import ./formats
 import ./given { FileId, Folders }
 import ./links
 import ./parts { Address, Part }
@@ -26,8 +27,8 @@ pub data Lead { target: Target, needs_data: Bool = false }
 
 // Where the chain goes on to, once the stand-in that this leads to has named `next`.
 pub fn Lead.on_to(self, take next: Lead) -> Lead {
-  is_named = placeholders.has_header(@target.place())
-  Lead { ..next, needs_data: @needs_data or is_named or next.needs_data }
+  is_like_pdf_or_video = formats.is_like_pdf_or_video(@target.place())
+  Lead { ..next, needs_data: @needs_data or is_like_pdf_or_video or next.needs_data }
 }
 
 pub type Finding =
@@ -56,7 +57,7 @@ pub fn at_path(edit folders: Folders, path: Str, needs_data: Bool = false) -> Fi
   }
 
   // Nor is it a web page under a name that no page may have.
-  claim if result is :local_data(_) and placeholders.is_never_a_page(path) {
+  claim if result is :local_data(_) and formats.is_never_a_page(path) {
     last is_web_page(_, path, _, _) returned false
   }
 
@@ -72,7 +73,7 @@ pub fn at_path(edit folders: Folders, path: Str, needs_data: Bool = false) -> Fi
   }
 
   // A file that has bytes of its own isn't passed over for a stub.
-  claim if result is :stand_in(:reserved_name, _) {
+  claim if result is :stand_in(:empty, _) {
     any Folders.look(_, looked) returned entry {
       looked == path and entry is :stored(0, _) | :placeholder(:empty, _, _)
     }
@@ -99,7 +100,7 @@ fn examine(edit folders: Folders, path: Str, needs_data: Bool) -> Finding {
 
     // A browser leaves an empty file beside its unfinished download, and they're one fetch.
     if size == 0 and stub_of(edit folders, path) is some(stub) {
-      return :stand_in(:reserved_name, Lead { target: :path(stub) })
+      return :stand_in(:empty, Lead { target: :path(stub) })
     }
   }
 
@@ -137,7 +138,7 @@ fn examine_contents(edit folders: Folders, path: Str, bytes: ByteCount, file: Fi
 
   shortcut = shortcuts.read(path, start, is_whole: bytes <= sample_size) else {
     // A server may send its sign-in page in place of the file that was asked for.
-    is_wrong = placeholders.is_never_a_page(path) and is_web_page(folders, path, bytes, start)
+    is_wrong = formats.is_never_a_page(path) and is_web_page(folders, path, bytes, start)
     return if is_wrong { :placeholder(:web_page, none, file) } else { :local_data(bytes) }
   }
 
@@ -152,7 +153,7 @@ fn is_zeros(sample: [u8]) -> Bool { not sample.is_empty() and sample.all(byte =>
 
 fn has_unfilled_end(folders: Folders, path: Str, bytes: ByteCount) -> Bool {
   bytes > sample_size
-    and placeholders.ends_with_data(path)
+    and formats.ends_with_data(path)
     and is_zeros(folders.read_end(path, sample_size))
 }
 
@@ -270,7 +271,7 @@ fn may_be_folder(edit folders: Folders, path: Str) -> Bool {
 pub fn follow(edit folders: Folders, base: Str, written: Str) -> Lead {
   var needs_data = false
   destination = links.resolve_with(edit folders, base, written, link => {
-    if placeholders.has_header(link) { needs_data = true }
+    if formats.is_like_pdf_or_video(link) { needs_data = true }
   })
 
   Lead { target: target_at(edit folders, destination), needs_data }
@@ -315,7 +316,7 @@ fn stub_of(edit folders: Folders, file: Str) -> Text? {
 pub fn awaited_by(edit folders: Folders, download: Str) -> Text? {
   // A download isn't passed over for real data, or for a link or a shortcut that may lead to some.
   claim if result is some(file) {
-    last at_path(_, file, _) returned :placeholder(_, _, _) | :stand_in(:reserved_name, _)
+    last at_path(_, file, _) returned :placeholder(_, _, _) | :stand_in(:empty, _)
   }
 
   for file in placeholders.finished_paths(download) {
@@ -326,7 +327,7 @@ pub fn awaited_by(edit folders: Folders, download: Str) -> Text? {
     // It takes a read to find zeros or a web page. An empty file may lead here instead.
     return match at_path(edit folders, file) {
       :placeholder(_, _, _) => file
-      :stand_in(:reserved_name, stub) if stub.target != :path(download) => file
+      :stand_in(:empty, stub) if stub.target != :path(download) => file
       else => none
     }
   }

@@ -53,8 +53,6 @@ claim before inspect.inside(_, path, bytes) {
   last inspect.at_path(_, path, _) returned :local_data(size) and size == bytes
 }
 
-claim before Graph.set_role(_, _, role) { role is :folder(_) }
-
 // Finds the stand-ins among your lessons, and lists what to fetch before you go offline.
 data Options {
   timetable: cli.File,        // a CSV file with the columns date, time, lesson and path

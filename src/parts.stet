@@ -2,7 +2,7 @@
 import html
 import system
 import ./binary_shortcuts as binary
-import ./placeholders
+import ./formats
 import ./places
 import ./shortcuts
 
@@ -98,7 +98,7 @@ fn address_in(tag: html.Tag, refreshes: [shortcuts.Refresh]) -> Address? {
       address = try unless_online(try tag.get("href"))
       (:path(name) | :web(name) | :unclear(name)) = address
       path = if address is :path(_) { name } else { name.cut_in(path_ends).0 }
-      if placeholders.has_header(path) { address } else { none }
+      if formats.is_like_pdf_or_video(path) { address } else { none }
     }
     else => none
   }

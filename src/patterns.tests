@@ -30,7 +30,7 @@ test "a byte that isn't UTF-8 matches itself, and no part of a character" {
   expect fits("*{stray}", "caf{stray}") and not fits("*{stray}", "café")
 }
 
-// The ticket's rule, a character at a time.
+// README.md's rule for a pattern, a character at a time.
 fn model_fits(pattern: [Char], name: [Char]) -> Bool {
   first = pattern.first() else return name.is_empty()
   if first == '*' {

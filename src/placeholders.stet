@@ -1,6 +1,7 @@
 // Decides whether a file may be a placeholder, without opening it.
 import unix { Metadata }
 import ./chains { Absence }
+import ./formats
 import ./mounts { RemoteDisks }
 import ./places
 import ./plan { ByteCount }
@@ -17,7 +18,7 @@ pub fn suspicion(path: Str, file: Metadata, remote: RemoteDisks) -> Absence? {
   extension = places.extension(path)
   if extension is "nextcloud" | "owncloud" | "icloud" { return :sync_stub }
   if extension is "part" | "crdownload" { return :unfinished }
-  if file.size == 0 and has_header(path) { return :empty }
+  if file.size == 0 and formats.is_like_pdf_or_video(path) { return :empty }
   if file.size > 0 and file.blocks == 0 { return :hollow }
   if has_gaps(file) { return :partly_stored }
   if remote.has(file.device) { return :remote_disk }
@@ -25,30 +26,6 @@ pub fn suspicion(path: Str, file: Metadata, remote: RemoteDisks) -> Absence? {
 }
 
 fn has_gaps(file: Metadata) -> Bool { file.blocks < file.size.ceil_div(512) }
-
-// A text file may be empty, or hold one line, on purpose. But these formats all have a header.
-pub fn has_header(path: Str) -> Bool { formats_with_header.has(places.extension(path)) }
-
-const formats_with_header: Set<Text> = Set.of(
-  """
-    pdf epub rtf doc docx ppt pptx pps ppsx xls xlsx odt odp ods zip h5p sb3
-    mp4 m4v mkv mov avi webm wmv mpg mpeg ogv flv 3gp
-    mp3 m4a ogg oga opus wav flac aac wma
-    jpg jpeg png gif webp svg bmp tif tiff heic avif
-    """.words()
-    .map(word => Text(word))
-)
-
-// Whether a whole file of this format wouldn't end with a long run of zeros, as a disc image's
-// padding, a recording's silence or a picture's black rows may.
-pub fn ends_with_data(path: Str) -> Bool {
-  has_header(path) and places.extension(path) is not ("wav" | "bmp" | "tif" | "tiff")
-}
-
-// Old Office programs save a page under their own endings, and open it again.
-pub fn is_never_a_page(path: Str) -> Bool {
-  has_header(path) and places.extension(path) is not ("doc" | "xls" | "ppt")
-}
 
 pub const doctype = "<!doctype html"
 

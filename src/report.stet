@@ -138,7 +138,7 @@ fn Report.add_ranking(
   if fetches.is_empty() { return }
   @line("")
   @line(heading)
-  pointers = @first_pointers()
+  wanted_by = @wanted_by()
   for at, fetch in fetches {
     rank = "{first_rank + at}.".pad_start(4)
     mark = if @found.graph.is_size_guessed(fetch.download) { "~" } else { "" }
@@ -153,8 +153,8 @@ fn Report.add_ranking(
     }
 
     @line("{detail_indent}for {title(@found.lessons[fetch.lesson].lesson)}{sharing}")
-    if pointers.get(fetch.download.id) is some(pointer) {
-      @line("{detail_indent}wanted by {@place(pointer)}")
+    if wanted_by.get(fetch.download.id) is some(file) {
+      @line("{detail_indent}wanted by {@place(file)}")
     }
 
     if @lookalikes.get(fetch.download.id) is some(path) {
@@ -163,17 +163,18 @@ fn Report.add_ranking(
   }
 }
 
-// An address or a hash means little to a pupil, so this gives a file that names each of them.
-fn Report.first_pointers(self) -> Map<NodeId, NodeId> {
+// An address or a hash means little to a pupil, so this gives the first file that names each of
+// them, which may be a pointer, a shortcut, a page or a playlist.
+fn Report.wanted_by(self) -> Map<NodeId, NodeId> {
   nodes = @found.graph.nodes
-  var pointers = Map<NodeId, NodeId>()
+  var files = Map<NodeId, NodeId>()
   for id, node in reverse nodes {
     if node.role is :stand_in(_, next) and not nodes[next].place.starts_with("/") {
-      pointers[next] = id
+      files[next] = id
     }
   }
 
-  pointers
+  files
 }
 
 const detail_indent = "                "

@@ -3,6 +3,7 @@ import html
 import json
 import system
 import ./binary_shortcuts as binary
+import ./formats
 import ./parts
 import ./placeholders
 import ./places
@@ -223,15 +224,17 @@ fn bare_address(path: Str, text: Str) -> Shortcut? {
   if text.has('\n') or placeholders.starts_as_page(text) { return none }
 
   // A line of text may be somebody's note, but not in a file that's named as a video or the like.
-  is_no_note = placeholders.has_header(path)
+  is_like_pdf_or_video = formats.is_like_pdf_or_video(path)
   if text.lower_ascii().starts_with("file:/") { return to_address(text) }
-  if is_online(text) and (is_no_note or not text.has(' ')) { return to_address(text) }
+  if is_online(text) and (is_like_pdf_or_video or not text.has(' ')) { return to_address(text) }
 
   is_path = (text.starts_with("/") and (text.get(1) else 0).is_letter() and text.count("/") > 1)
     or text.starts_with("../")
     or text.starts_with("./")
     or (text.starts_with(".git/") and pointers.annex_content(text) is not none)
-    or (is_no_note and placeholders.has_header(text) and text.bytes.all(byte => byte >= ' '))
+    or (is_like_pdf_or_video
+      and formats.is_like_pdf_or_video(text)
+      and text.bytes.all(byte => byte >= ' '))
   if is_path { :path(text) } else { none }
 }
 

@@ -47,7 +47,7 @@ fn Survey.trace_contents(edit self) {
     while @unopened.pop() is some((folder, paths)) {
       var entries = List<NodeId>()
       for path in paths { entries.push(@trace(Lead { target: :path(path) })) }
-      @graph.set_role(folder, :folder(entries))
+      @graph.set_entries(folder, entries)
     }
 
     (document, parts) = @unfollowed.pop_front() else return
