@@ -1,4 +1,5 @@
 // Reads the shortcuts of Windows and macOS that aren't text.
+import ./encodings
 
 const windows_link_start: [u8] = [0x4c, 0, 0, 0, 0x01, 0x14, 0x02, 0]
 
@@ -26,19 +27,13 @@ pub fn windows_link_path(contents: [u8]) -> Text? {
 
   count = Int(try contents.le16(at))
   written = try contents.slice(at + 2, at + 2 + char_size * count)
-  path = if char_size == 1 { Text.from_latin1(written) } else { try from_utf16(written) }
+  path = if char_size == 1 {
+    Text.from_latin1(written)
+  } else {
+    encodings.from_utf16_little(written)
+  }
+
   if path.is_empty() { none } else { path.replace(`\`, "/") }
-}
-
-fn from_utf16(bytes: [u8]) -> Text? {
-  Text.from_utf16(bytes.chunks(2).filter_map(pair => pair.le16(0)))
-}
-
-// The text of a file that Windows has saved as "Unicode", which starts with a byte-order mark.
-pub fn utf16_text(contents: [u8]) -> Text? {
-  if contents.strip_prefix([0xff, 0xfe]) is some(rest) { return from_utf16(rest) }
-  rest = try contents.strip_prefix([0xfe, 0xff])
-  Text.from_utf16(rest.chunks(2).filter_map(pair => pair.be16(0)))
 }
 
 // The address in a .webloc file. It's a binary property list whose objects start after 8 bytes:

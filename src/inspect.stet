@@ -1,6 +1,6 @@
 // Finds out what one thing is, and where it leads if it's a stand-in.
-import ./binary_shortcuts as binary
 import ./chains { Absence, Fault, StandIn }
+import ./encodings
 import ./formats
 import ./given { FileId, Folders }
 import ./links
@@ -174,14 +174,10 @@ fn is_web_page(folders: Folders, path: Str, bytes: ByteCount, start: [u8]) -> Bo
 
 // As much text as a doctype has, after any byte-order mark and white space.
 fn opening_of(sample: [u8]) -> List<u8> {
-  decoded = binary.utf16_text(sample)
-  text = if decoded is some(utf8) {
-    utf8.bytes
-  } else {
-    sample.strip_prefix("\u{feff}") else sample
-  }
-
-  copy text.trim_start().first_items(placeholders.doctype.size)
+  encodings.with_bytes(
+    sample,
+    text => copy text.trim_start().first_items(placeholders.doctype.size),
+  )
 }
 
 const max_document_size = 100_000_000

@@ -1,7 +1,7 @@
 // Reads the names of the files that a page or a playlist uses.
 import html
 import system
-import ./binary_shortcuts as binary
+import ./encodings
 import ./formats
 import ./places
 import ./shortcuts
@@ -56,12 +56,10 @@ pub data Part { address: Address, player: Size? = none }
 
 // Each part once, in the order that they're first named.
 pub fn read(format: Format, contents: [u8]) -> Set<Part> {
-  decoded = binary.utf16_text(contents) else system.decode_file_name(contents)
-  text = decoded.trim_prefix("\u{feff}").trim()
-  match format {
+  encodings.with_text(contents, text => match format {
     :page => of_page(text)
     :playlist => of_playlist(text)
-  }
+  })
 }
 
 fn of_page(text: Str) -> Set<Part> {

@@ -1,5 +1,5 @@
 // Recognizes the pointers of Git LFS and git-annex, which name a file by what's in it.
-import ./binary_shortcuts as binary
+import ./encodings
 import ./places
 import ./plan { ByteCount }
 
@@ -20,8 +20,7 @@ pub type Pointer = valid(Content) | damaged
 
 // Returns none for an ordinary file. An editor may have saved a pointer with a byte-order mark.
 pub fn read(contents: [u8]) -> Pointer? {
-  if binary.utf16_text(contents) is some(text) { return read_unmarked(text) }
-  read_unmarked(contents.strip_prefix("\u{feff}") else contents)
+  encodings.with_bytes(contents, unmarked => read_unmarked(unmarked))
 }
 
 fn read_unmarked(contents: [u8]) -> Pointer? {

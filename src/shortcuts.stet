@@ -3,6 +3,7 @@ import html
 import json
 import system
 import ./binary_shortcuts as binary
+import ./encodings
 import ./formats
 import ./parts
 import ./placeholders
@@ -27,8 +28,10 @@ pub fn read(path: Str, contents: [u8], is_whole: Bool = true) -> Shortcut? {
     return if is_named_as_shortcut(path) { :unreadable } else { none }
   }
 
-  decoded = binary.utf16_text(contents) else system.decode_file_name(contents)
-  text = decoded.trim_prefix("\u{feff}").trim()
+  encodings.with_text(contents, text => read_text(path, text))
+}
+
+fn read_text(path: Str, text: Str) -> Shortcut? {
   found = internet_shortcut(text)
     else desktop_entry(text)
     else web_location(text)
