@@ -159,6 +159,10 @@ fn Folders.open_stored(self, path: Str) -> io.File {
   file
 }
 
+// How much of a file's start or end is read to judge it. It's enough to get past the 32 KiB of
+// zeros that a disc image starts with.
+pub const sample_size = 64 * 1024
+
 // The start of a file that `look` found to be stored.
 pub fn Folders.read_start(self, path: Str, bytes: Size) -> List<u8> { @read_at(path, 0, bytes) }
 

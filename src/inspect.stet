@@ -1,8 +1,7 @@
 // Finds out what one thing is, and where it leads if it's a stand-in.
 import ./chains { Absence, Fault, StandIn }
-import ./encodings
 import ./formats
-import ./given { FileId, Folders }
+import ./given { FileId, Folders, sample_size }
 import ./links
 import ./parts { Address, Part }
 import ./placeholders
@@ -10,6 +9,7 @@ import ./places
 import ./plan { ByteCount }
 import ./pointers { Content }
 import ./shortcuts
+import ./sign_in_pages { is_web_page }
 
 // What a stand-in or the timetable names. Equal Targets are the same thing.
 pub type Target = path(Text) | web(address: Text) | content(Content) | dead_end(Text, Fault)
@@ -118,10 +118,6 @@ fn examine(edit folders: Folders, path: Str, needs_data: Bool) -> Finding {
   }
 }
 
-// How much of a file's start or end is read. It's enough to get past the 32 KiB of zeros that a
-// disc image starts with.
-const sample_size = 64 * 1024
-
 fn examine_contents(edit folders: Folders, path: Str, bytes: ByteCount, file: FileId) -> Finding {
   start = folders.read_start(path, min(bytes, sample_size))
 
@@ -137,7 +133,6 @@ fn examine_contents(edit folders: Folders, path: Str, bytes: ByteCount, file: Fi
   }
 
   shortcut = shortcuts.read(path, start, is_whole: bytes <= sample_size) else {
-    // A server may send its sign-in page in place of the file that was asked for.
     is_wrong = formats.is_never_a_page(path) and is_web_page(folders, path, bytes, start)
     return if is_wrong { :placeholder(:web_page, none, file) } else { :local_data(bytes) }
   }
@@ -155,29 +150,6 @@ fn has_unfilled_end(folders: Folders, path: Str, bytes: ByteCount) -> Bool {
   bytes > sample_size
     and formats.ends_with_data(path)
     and is_zeros(folders.read_end(path, sample_size))
-}
-
-// It reads on from `start` only while there's too much white space to tell.
-fn is_web_page(folders: Folders, path: Str, bytes: ByteCount, start: [u8]) -> Bool {
-  var opening = opening_of(start), at = 0
-  while opening.size < placeholders.doctype.size and at + sample_size < bytes {
-    // The samples overlap by the size of a doctype in UTF-16.
-    at += sample_size - 2 * placeholders.doctype.size
-    sample = folders.read_at(path, at, min(bytes - at, sample_size))
-
-    // The file's first four bytes have any byte-order mark, and otherwise only white space.
-    opening = opening_of(concat([start.first_items(4), sample]))
-  }
-
-  placeholders.starts_as_page(opening)
-}
-
-// As much text as a doctype has, after any byte-order mark and white space.
-fn opening_of(sample: [u8]) -> List<u8> {
-  encodings.with_bytes(
-    sample,
-    text => copy text.trim_start().first_items(placeholders.doctype.size),
-  )
 }
 
 const max_document_size = 100_000_000

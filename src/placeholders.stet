@@ -27,13 +27,6 @@ pub fn suspicion(path: Str, file: Metadata, remote: RemoteDisks) -> Absence? {
 
 fn has_gaps(file: Metadata) -> Bool { file.blocks < file.size.ceil_div(512) }
 
-pub const doctype = "<!doctype html"
-
-// `text` has no byte-order mark or white space at its start.
-pub fn starts_as_page(text: [u8]) -> Bool {
-  text.starts_with_no_case_ascii(doctype) or text.starts_with_no_case_ascii("<html")
-}
-
 // The size of the real file, if the placeholder's own size tells it.
 pub fn real_size(absence: Absence, file: Metadata) -> ByteCount? {
   match absence {

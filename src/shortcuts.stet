@@ -6,9 +6,9 @@ import ./binary_shortcuts as binary
 import ./encodings
 import ./formats
 import ./parts
-import ./placeholders
 import ./places
 import ./pointers
+import ./sign_in_pages
 
 pub type Shortcut =
   | web(address: Text)  // in the form that `web_address` gives
@@ -224,7 +224,11 @@ fn mac_link(text: Str) -> Shortcut? {
 // A file that holds one address or path and nothing else, as a link does when git or a zip has put
 // it on a disk that has no links.
 fn bare_address(path: Str, text: Str) -> Shortcut? {
-  if text.has('\n') or placeholders.starts_as_page(text) { return none }
+  if text.has('\n') { return none }
+
+  // A sign-in page may have one line that ends with a name such as reef.pdf. That would pass for a
+  // path below, and be a dead end instead of something to fetch.
+  if sign_in_pages.starts_as_page(text) { return none }
 
   // A line of text may be somebody's note, but not in a file that's named as a video or the like.
   is_like_pdf_or_video = formats.is_like_pdf_or_video(path)
