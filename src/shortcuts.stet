@@ -5,6 +5,7 @@ import system
 import ./binary_shortcuts as binary
 import ./encodings
 import ./formats
+import ./launchers
 import ./parts
 import ./places
 import ./pointers
@@ -69,67 +70,7 @@ fn desktop_entry(text: Str) -> Shortcut? {
     return to_address(address)
   }
 
-  written = try ini_value(text, section, "Exec")
-  command = written.replace("%%", "%")
-  if online_address_in(command) is some(address) { return to_address(address) }
-
-  for argument in arguments_of(command) {
-    if argument.starts_with("/") or argument.lower_ascii().starts_with("file:") {
-      return to_address(argument)
-    }
-  }
-
-  none
-}
-
-const quotes = ascii_set(`"'`)
-const spaces = ascii_set(" \t\r\u{c}")
-
-// The first one, even if it's within a quoted command. A quote just before it keeps its spaces.
-fn online_address_in(command: Str) -> Str? {
-  var rest = command
-  while not rest.is_empty() {
-    word = rest.cut_in(spaces).0
-    address = word.trim_start_chars(quotes).trim_prefix("--app=").trim_start_chars(quotes)
-    if is_online(address) {
-      start = word.size - address.size
-      quote = word[..start].bytes.last_where(byte => quotes.has(byte))
-        else return address.trim_end_chars(quotes)
-      return up_to_closing(rest[start..], quote)
-    }
-
-    rest = rest[word.size..].trim_start_chars(spaces)
-  }
-
-  none
-}
-
-const word_ends = ascii_set(" \t\r\u{c}\"';&|)")
-
-// A quote closes only at the end of a word, since an address may have an apostrophe.
-fn up_to_closing(text: Str, quote: u8) -> Str {
-  for at, byte in text.bytes {
-    if byte == quote and (at + 1 == text.size or word_ends.has(text[at + 1])) { return text[..at] }
-  }
-
-  text
-}
-
-// The words after a command's program. Double quotes keep a word's spaces. A shell's rules won't
-// do, since they refuse a name with an apostrophe.
-fn arguments_of(command: Str) -> List<Text> {
-  var words: List<Text> = [""], is_quoted = false
-  for char in command.chars {
-    if char == '"' {
-      is_quoted = not is_quoted
-    } else if char is ' ' | '\t' and not is_quoted {
-      words.push("")
-    } else {
-      words[words.size - 1].push_char(char)
-    }
-  }
-
-  words[1..].filter(word => not word.is_empty())
+  to_address(try launchers.opened_by(try ini_value(text, section, "Exec")))
 }
 
 fn ini_value(text: Str, section: Str, key: Str) -> Text? {
