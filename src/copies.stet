@@ -1,10 +1,10 @@
 // Searches the given folders for the real thing that a pointer or a web shortcut stands for.
+import ./addresses
 import ./given { FileId, Folders }
 import ./inspect
 import ./places
 import ./plan { ByteCount }
 import ./pointers { Content }
-import ./shortcuts
 
 data StoredFile { path: Text, bytes: ByteCount, id: FileId }
 
@@ -126,7 +126,7 @@ fn Copies.read_origins(edit self, folders: Folders) {
         continue
       }
 
-      address = shortcuts.web_address(origin else continue) else continue
+      address = addresses.web_address(origin else continue) else continue
       @by_origin.get_or_insert(address, []).push(file.path)
     }
   }

@@ -1,9 +1,10 @@
 // Finds out what one thing is, and where it leads if it's a stand-in.
+import ./addresses { Address }
 import ./chains { Absence, Fault, StandIn }
 import ./formats
 import ./given { FileId, Folders, sample_size }
 import ./links
-import ./parts { Address, Part }
+import ./parts { Part }
 import ./placeholders
 import ./places
 import ./plan { ByteCount }
@@ -137,11 +138,11 @@ fn examine_contents(edit folders: Folders, path: Str, bytes: ByteCount, file: Fi
     return if is_wrong { :placeholder(:web_page, none, file) } else { :local_data(bytes) }
   }
 
-  match shortcut {
-    :web(address) => :stand_in(:shortcut, Lead { target: :web(address) })
-    :path(written) => :stand_in(:shortcut, follow(edit folders, places.parent(path), written))
-    :unreadable => :fault(:unreadable("it's a shortcut, but where it leads isn't clear"))
+  if shortcut is :unclear(_) {
+    return :fault(:unreadable("it's a shortcut, but where it leads isn't clear"))
   }
+
+  :stand_in(:shortcut, follow_address(edit folders, path, shortcut))
 }
 
 fn is_zeros(sample: [u8]) -> Bool { not sample.is_empty() and sample.all(byte => byte == 0) }
@@ -178,11 +179,11 @@ pub fn inside(folders: Folders, path: Str, bytes: ByteCount) -> Finding {
   :document(parts.read(format, contents))
 }
 
-// What the page or playlist at `document` means by an address.
-pub fn follow_part(edit folders: Folders, document: Str, address: Address) -> Lead {
+// What the shortcut, page or playlist at `file` means by an address.
+pub fn follow_address(edit folders: Folders, file: Str, address: Address) -> Lead {
   match address {
     :web(online) => Lead { target: :web(online) }
-    :path(written) => follow(edit folders, places.parent(document), written)
+    :path(written) => follow(edit folders, places.parent(file), written)
     :unclear(written) => Lead {
       target: :dead_end(written, :unreadable("it isn't a whole address")),
     }

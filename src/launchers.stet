@@ -1,5 +1,5 @@
 // Reads the command that a .desktop launcher runs.
-import ./shortcuts
+import ./addresses
 
 // The web address that a command opens, or else the first file that it's given. Returns none if it
 // has neither. A launcher has to write % as %%.
@@ -8,7 +8,7 @@ pub fn opened_by(written: Str) -> Text? {
   if online_address_in(command) is some(address) { return address }
 
   arguments = arguments_of(command)
-  arguments.first_where(word => word.starts_with("/") or word.lower_ascii().starts_with("file:"))
+  arguments.first_where(word => word.starts_with("/") or addresses.has_file_scheme(word))
 }
 
 const quotes = ascii_set(`"'`)
@@ -20,7 +20,7 @@ fn online_address_in(command: Str) -> Str? {
   while not rest.is_empty() {
     word = rest.cut_in(spaces).0
     address = word.trim_start_chars(quotes).trim_prefix("--app=").trim_start_chars(quotes)
-    if shortcuts.is_online(address) {
+    if addresses.is_online(address) {
       start = word.size - address.size
       quote = word[..start].bytes.last_where(byte => quotes.has(byte))
         else return address.trim_end_chars(quotes)

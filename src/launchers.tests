@@ -1,6 +1,7 @@
-import ./shortcuts { Shortcut, read, url_file }
+import ./addresses { Address }
+import ./shortcuts { read, url_file }
 
-fn launcher(command: Str) -> Shortcut? {
+fn launcher(command: Str) -> Address? {
   read("/a.desktop", "[Desktop Entry]\nType=Application\nExec={command}\nIcon=/icons/a.png\n")
 }
 
@@ -97,5 +98,5 @@ test "only a launcher's command has its percent signs doubled" {
 
 test "a launcher whose file is written badly isn't taken for real data" {
   expect launcher(`vlc "/usb/coral reef`) == :path("/usb/coral reef")
-  expect launcher(each("vlc file:", "vlc file:reef.mp4")) == :unreadable
+  expect launcher(each("vlc file:", "vlc file:reef.mp4")) is some(:unclear(_))
 }

@@ -1,6 +1,7 @@
+import system
 import ./laptop { Encoding, encoded }
 
-fn addresses(format: Format, contents: [u8]) -> List<Address> {
+fn named_in(format: Format, contents: [u8]) -> List<Address> {
   read(format, contents).map(part => part.address)
 }
 
@@ -14,34 +15,34 @@ test "a page or a playlist is known by its own ending, in either case" {
 test "each line of a playlist is a part, however it was saved" {
   lines = ["one.mp3", "#EXTINF:60,Two", "", " \t", "  two words.mp3\t", "  # no", "one.mp3", "end"]
   text = lines.join(each("\n", "\r\n", "\r"))
-  expect addresses(:playlist, encoded(text, each(Encoding.all)))
+  expect named_in(:playlist, encoded(text, each(Encoding.all)))
     == [:path("one.mp3"), :path("two words.mp3"), :path("end")]
 }
 
 test "a playlist's path is taken as written, but for its backslashes" {
   line = each("a #1?.mp3", "100%25.mp3", "a&amp;b.mp3", "//host/a.mp3", "data:a.mp3", "mms://a/b")
-  expect addresses(:playlist, line) == [:path(line)]
-  expect addresses(:playlist, `..\songs\a.mp3`) == [:path("../songs/a.mp3")]
-  expect addresses(:playlist, `C:\Music\a.mp3`) == [:path("C:/Music/a.mp3")]
+  expect named_in(:playlist, line) == [:path(line)]
+  expect named_in(:playlist, `..\songs\a.mp3`) == [:path("../songs/a.mp3")]
+  expect named_in(:playlist, `C:\Music\a.mp3`) == [:path("C:/Music/a.mp3")]
 }
 
 test "a playlist's line may be an address" {
-  expect addresses(:playlist, "RTSP://School.example/a b#t=5")
+  expect named_in(:playlist, "RTSP://School.example/a b#t=5")
     == [:web("rtsp://school.example/a%20b")]
   local = each("file:///usb/a%20b", "FILE://LocalHost/usb/a b?x", "file:/usb/a%20b#t=5")
-  expect addresses(:playlist, local) == [:path("/usb/a b")]
-  expect addresses(:playlist, "file://server/a") == [:web("file://server/a")]
+  expect named_in(:playlist, local) == [:path("/usb/a b")]
+  expect named_in(:playlist, "file://server/a") == [:web("file://server/a")]
   unclear = each("https://", "https:///a.mp3", "file:", "file://")
-  expect addresses(:playlist, unclear) == [:unclear(unclear)]
+  expect named_in(:playlist, unclear) == [:unclear(unclear)]
 }
 
 test "bytes that aren't UTF-8 stand for themselves, and hide nothing after them" {
   name = concat(["/caf", [0xe9]])
-  expect addresses(:playlist, concat([each("", "file://"), name, "\nnext"]))
+  expect named_in(:playlist, concat([each("", "file://"), name, "\nnext"]))
     == [:path(system.decode_file_name(name)), :path("next")]
 
   // This has half of a surrogate pair.
-  expect addresses(:playlist, [0xff, 0xfe, '#', 0, 0, 0xd8, '\n', 0, 'a', 0]) == [:path("a")]
+  expect named_in(:playlist, [0xff, 0xfe, '#', 0, 0, 0xd8, '\n', 0, 'a', 0]) == [:path("a")]
 }
 
 // Each way to name a part, with @ for the value, and whether an online address counts there.
@@ -63,18 +64,18 @@ table Naming  | markup: Str                                  | counts_online: Bo
 test "each tag names a local part, and only some name an online one" {
   naming = each(Naming.all)
   local = each("/usb/a.pdf", "file:///usb/a.pdf#page=2")
-  expect addresses(:page, encoded(naming.markup.replace("@", local), each(Encoding.all)))
+  expect named_in(:page, encoded(naming.markup.replace("@", local), each(Encoding.all)))
     == [:path("/usb/a.pdf")]
 
   online: List<Address> = [:web("https://school.example/a.pdf")]
   value = each("HTTPS://school.example/a.pdf", "//School.example/a.pdf#page=2")
-  expect addresses(:page, naming.markup.replace("@", value))
+  expect named_in(:page, naming.markup.replace("@", value))
     == if naming.counts_online { online } else { [] }
 }
 
 test "an empty value, or one with another scheme, is no part" {
   value = each("", "?a.pdf", "#a.pdf", "data:a.pdf", "About:blank", "mailto:a.pdf", "x-1://a/b.pdf")
-  expect addresses(:page, each(Naming.all).markup.replace("@", value)).is_empty()
+  expect named_in(:page, each(Naming.all).markup.replace("@", value)).is_empty()
 }
 
 test "comments, scripts and other tags name nothing" {
@@ -87,7 +88,7 @@ test "comments, scripts and other tags name nothing" {
     `<a href="home.html?a.pdf"><a href="a.pdf/"><a name="a.pdf">`,
     `<img data-src="a.png" srcset="a.png 2x"><base href="a.png"><p src="a.png">`,
   )
-  expect addresses(:page, concat([markup, `<img src="after">`])) == [:path("after")]
+  expect named_in(:page, concat([markup, `<img src="after">`])) == [:path("after")]
 }
 
 test "only a player's own src and sources are its alternatives" {
@@ -123,18 +124,18 @@ test "a refresh's address is a part in its place, and is read as any other value
     ("//A.example/quiz#top", Address.web("https://a.example/quiz")),
   )
   page = "\n <img src=before>{refresh("5; url={value}")}<img src=after>"
-  expect addresses(:page, encoded(page, each(Encoding.all)))
+  expect named_in(:page, encoded(page, each(Encoding.all)))
     == [:path("before"), address, :path("after")]
-  expect addresses(:page, refresh(each("5", "5; url=#top", "5; url=about:blank"))).is_empty()
+  expect named_in(:page, refresh(each("5", "5; url=#top", "5; url=about:blank"))).is_empty()
 }
 
 test "a refresh is a part only if a browser may follow it, with or without scripts" {
   page = "<noscript>{refresh("0;plain")}</noscript>{refresh("0;next")}{refresh("9;never")}"
-  expect addresses(:page, page) == [:path("plain"), :path("next")]
+  expect named_in(:page, page) == [:path("plain"), :path("next")]
 }
 
 fn image_at(value: [u8]) -> Address {
-  [address] = addresses(:page, concat([`<img src="`, value, `">`])) else panic("it has one part")
+  [address] = named_in(:page, concat([`<img src="`, value, `">`])) else panic("it has one part")
   address
 }
 
@@ -158,14 +159,14 @@ test "an online value is read as a browser would read it" {
 }
 
 test "a link to a PDF goes by its decoded name" {
-  expect addresses(:page, `<a href="a%23b%2EPDF?x.html">`) == [:path("a#b.PDF")]
-  expect addresses(:page, `<a href="file://server/a.pdf?x">`) == [:web("file://server/a.pdf?x")]
+  expect named_in(:page, `<a href="a%23b%2EPDF?x.html">`) == [:path("a#b.PDF")]
+  expect named_in(:page, `<a href="file://server/a.pdf?x">`) == [:web("file://server/a.pdf?x")]
 }
 
 test "a local part goes by the last name in its path, as decoded" {
   value = each("a b", "../x/a%20b?c/d#e/f", `x\a b`, "x%2Fa b", "file:///x/a%20b", "a b/", "a b/./")
   expect image_at(value).name() == "a b"
-  expect addresses(:playlist, `x\a%20b?#1`)[0].name() == "a%20b?#1"
+  expect named_in(:playlist, `x\a%20b?#1`)[0].name() == "a%20b?#1"
   expect image_at(each("/", ".", "./", "..", "a/..", "https://")).name() == ""
 }
 
@@ -174,10 +175,10 @@ test "an online part goes by its host alone" {
   site = "{each("", "me@", "me:p@ss@")}{written}{each("", ":", ":8443")}"
   rest = each("", "/b.gif", "?u=me@b.example:1/c", "#/me@b:1", "/https://b.example/")
   expect image_at("{each("//", "ftp://", "file://")}{site}{rest}").name() == host
-  expect addresses(:playlist, "https://{site}{rest}")[0].name() == host
+  expect named_in(:playlist, "https://{site}{rest}")[0].name() == host
 }
 
 test "no page or playlist makes the reader panic" (contents: List<u8>, value: Text) {
   for part in read(each(Format.all), contents) { _ = part.address.name() }
-  _ = value_address("{each("", "file:", "file://", "//", "a:")}{value}")?.name()
+  _ = addresses.in_page("{each("", "file:", "file://", "//", "a:")}{value}")?.name()
 }

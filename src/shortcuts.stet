@@ -1,7 +1,7 @@
 // Recognizes the small files that only say where something else is.
 import html
 import json
-import system
+import ./addresses { Address }
 import ./binary_shortcuts as binary
 import ./encodings
 import ./formats
@@ -11,28 +11,27 @@ import ./places
 import ./pointers
 import ./sign_in_pages
 
-pub type Shortcut =
-  | web(address: Text)  // in the form that `web_address` gives
-  | path(Text)          // from the shortcut's own folder, unless it's absolute
-  | unreadable          // it's a shortcut, but it doesn't say where to in a way that's understood
+// For a file that's a shortcut, but has no address that can be found.
+const unclear = Address.unclear("")
 
-// Returns none for an ordinary file. Most kinds are known by their contents, whatever their name.
-pub fn read(path: Str, contents: [u8], is_whole: Bool = true) -> Shortcut? {
+// Returns where a shortcut leads, or none for an ordinary file. Most kinds are known by their
+// contents, whatever their name.
+pub fn read(path: Str, contents: [u8], is_whole: Bool = true) -> Address? {
   if binary.is_mac_sidecar(contents) { return none }
-  if binary.is_mac_alias(contents) { return :unreadable }
-  if binary.mac_web_location(contents) is some(address) { return to_address(address) }
+  if binary.is_mac_alias(contents) { return unclear }
+  if binary.mac_web_location(contents) is some(address) { return addresses.in_shortcut(address) }
   if binary.is_windows_link(contents) {
-    return :path(binary.windows_link_path(contents) else return :unreadable)
+    return :path(binary.windows_link_path(contents) else return unclear)
   }
 
   if not is_whole {
-    return if is_named_as_shortcut(path) { :unreadable } else { none }
+    return if is_named_as_shortcut(path) { unclear } else { none }
   }
 
   encodings.with_text(contents, text => read_text(path, text))
 }
 
-fn read_text(path: Str, text: Str) -> Shortcut? {
+fn read_text(path: Str, text: Str) -> Address? {
   found = internet_shortcut(text)
     else desktop_entry(text)
     else web_location(text)
@@ -40,8 +39,8 @@ fn read_text(path: Str, text: Str) -> Shortcut? {
     else mac_link(text)
     else bare_address(path, text)
   if found is some(shortcut) { return shortcut }
-  if is_google_document(path) { return google_document(text) else :unreadable }
-  if is_named_as_shortcut(path) { :unreadable } else { none }
+  if is_google_document(path) { return google_document(text) else unclear }
+  if is_named_as_shortcut(path) { unclear } else { none }
 }
 
 fn is_named_as_shortcut(path: Str) -> Bool {
@@ -54,23 +53,22 @@ fn is_google_document(path: Str) -> Bool {
 }
 
 // Windows' .url file.
-fn internet_shortcut(text: Str) -> Shortcut? {
+fn internet_shortcut(text: Str) -> Address? {
   if not text.starts_with("[") { return none }
-  to_address(try ini_value(text, "[InternetShortcut]", "URL"))
+  addresses.in_shortcut(try ini_value(text, "[InternetShortcut]", "URL"))
 }
 
 // Linux's .desktop file, if it's a link, or starts a program with an address or a file.
-fn desktop_entry(text: Str) -> Shortcut? {
+fn desktop_entry(text: Str) -> Address? {
   if not (text.starts_with("[") or text.starts_with("#")) { return none }
   section = "[Desktop Entry]"
   if ini_value(text, section, "Type") == "Link" {
-    address = ini_value(text, section, "URL")
-      else ini_value(text, section, "URL[$e]")
-      else return :unreadable
-    return to_address(address)
+    address =
+      ini_value(text, section, "URL") else ini_value(text, section, "URL[$e]") else return unclear
+    return addresses.in_shortcut(address)
   }
 
-  to_address(try launchers.opened_by(try ini_value(text, section, "Exec")))
+  addresses.in_shortcut(try launchers.opened_by(try ini_value(text, section, "Exec")))
 }
 
 fn ini_value(text: Str, section: Str, key: Str) -> Text? {
@@ -85,25 +83,25 @@ fn ini_value(text: Str, section: Str, key: Str) -> Text? {
 }
 
 // A Mac's .webloc file, in its XML form.
-fn web_location(text: Str) -> Shortcut? {
+fn web_location(text: Str) -> Address? {
   if not (text.starts_with("<") and text.contains("<plist")) { return none }
   after_key = try text.cut_text("<key>URL</key>").1
   value = try after_key.trim_start().strip_prefix("<string>")
-  to_address(html.unescape_attribute(value.cut('<').0))
+  addresses.in_shortcut(html.unescape_attribute(value.cut('<').0))
 }
 
-fn google_document(text: Str) -> Shortcut? {
+fn google_document(text: Str) -> Address? {
   document = json.parse(text) catch _ { return none }
-  if document.at("url").as_text() is some(address) { return to_address(address) }
+  if document.at("url").as_text() is some(address) { return addresses.in_shortcut(address) }
   id = try document.at("doc_id").as_text()
-  to_address("https://drive.google.com/open?id={id}")
+  addresses.in_shortcut("https://drive.google.com/open?id={id}")
 }
 
 // A longer page has something of its own to show.
 const max_redirect_size = 4096
 
 // A page with <meta http-equiv="refresh" content="0; url=ADDRESS">.
-fn redirect_page(path: Str, text: Str) -> Shortcut? {
+fn redirect_page(path: Str, text: Str) -> Address? {
   found = refreshes(text)
   refresh = try found.first()
 
@@ -111,9 +109,7 @@ fn redirect_page(path: Str, text: Str) -> Shortcut? {
   is_seen = refresh.waits or refresh.is_in_noscript
   if is_seen and parts.format_of(path) is some(:page) { return none }
 
-  address = refresh.address
-  if address.starts_with("//") { return to_address("https:{address}") }
-  if address.contains(":") { to_address(address) } else { url_path(address) }
+  addresses.in_redirect(refresh.address)
 }
 
 // It `waits` if its delay is a second or more.
@@ -157,14 +153,14 @@ fn refresh_address(content: Str) -> Text? {
 }
 
 // What a Mac writes for a link on a disk that has none: "XSym", a size, a checksum and the target.
-fn mac_link(text: Str) -> Shortcut? {
+fn mac_link(text: Str) -> Address? {
   if not text.starts_with("XSym\n") { return none }
-  :path(text.lines().get(3) else return :unreadable)
+  :path(text.lines().get(3) else return unclear)
 }
 
 // A file that holds one address or path and nothing else, as a link does when git or a zip has put
 // it on a disk that has no links.
-fn bare_address(path: Str, text: Str) -> Shortcut? {
+fn bare_address(path: Str, text: Str) -> Address? {
   if text.has('\n') { return none }
 
   // A sign-in page may have one line that ends with a name such as reef.pdf. That would pass for a
@@ -173,8 +169,10 @@ fn bare_address(path: Str, text: Str) -> Shortcut? {
 
   // A line of text may be somebody's note, but not in a file that's named as a video or the like.
   is_like_pdf_or_video = formats.is_like_pdf_or_video(path)
-  if text.lower_ascii().starts_with("file:/") { return to_address(text) }
-  if is_online(text) and (is_like_pdf_or_video or not text.has(' ')) { return to_address(text) }
+  if text.lower_ascii().starts_with("file:/") { return addresses.in_shortcut(text) }
+  if addresses.is_online(text) and (is_like_pdf_or_video or not text.has(' ')) {
+    return addresses.in_shortcut(text)
+  }
 
   is_path = (text.starts_with("/") and (text.get(1) else 0).is_letter() and text.count("/") > 1)
     or text.starts_with("../")
@@ -184,48 +182,4 @@ fn bare_address(path: Str, text: Str) -> Shortcut? {
       and formats.is_like_pdf_or_video(text)
       and text.bytes.all(byte => byte >= ' '))
   if is_path { :path(text) } else { none }
-}
-
-pub fn is_online(text: Str) -> Bool {
-  (scheme, some(_)) = text.cut_text("://") else return false
-  scheme.lower_ascii() is "http" | "https" | "ftp" | "ftps" | "sftp" | "smb" | "dav" | "davs"
-    | "rtsp" | "rtmp"
-}
-
-fn to_address(written: Str) -> Shortcut {
-  if written.is_empty() { return :unreadable }
-  if written.starts_with("/") or not written.has(':') { return :path(written) }
-  (scheme, some(rest)) = written.cut(':') else panic("it has a colon")
-  if scheme.equals_no_case_ascii("file") {
-    local = rest.strip_prefix("//localhost") else rest.trim_prefix("//")
-    if local.starts_with("/") { return url_path(local) }
-  }
-
-  :web(web_address(written) else return :unreadable)
-}
-
-const path_ends = ascii_set("?#")
-
-fn url_path(written: Str) -> Shortcut {
-  path = written[..written.find_in(path_ends) else written.size]
-  if path.is_empty() { return :unreadable }
-
-  // As in a browser, a % that isn't an escape stands for itself.
-  :path(system.decode_file_name(path.bytes.percent_decode() else copy path.bytes))
-}
-
-const host_ends = ascii_set("/?#")
-
-// One spelling for the addresses that fetch the same thing. A fragment only names a part of it,
-// unless it's a web app's route.
-pub fn web_address(written: Str) -> Text? {
-  (scheme, some(rest)) = written.cut_text("://") else return none
-  host_size = rest.find_in(host_ends) else rest.size
-  if host_size == 0 { return none }
-
-  (path, fragment) = rest[host_size..].cut('#')
-  route = if fragment is some(part) and part.contains("/") { "#{part}" } else { "" }
-  user_size = (rest[..host_size].find_last('@') else -1) + 1
-  site = "{scheme.lower_ascii()}://{rest[..user_size]}{rest[user_size..host_size].lower_ascii()}"
-  "{site}/{path.trim_prefix("/")}{route}".replace(" ", "%20")
 }

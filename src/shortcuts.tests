@@ -5,9 +5,9 @@ import ./survey { lacks }
 
 with Fs, Disk, FileInfo, FileControl = FakeDisk.new()
 
-const reef = Shortcut.web("https://school.example/reef.mp4?a=1&b=2")
+const reef = Address.web("https://school.example/reef.mp4?a=1&b=2")
 
-pub fn url_file(address: Str) -> Shortcut? {
+pub fn url_file(address: Str) -> Address? {
   read("/a.url", "[InternetShortcut]\r\nURL={address}\r\n")
 }
 
@@ -98,35 +98,17 @@ test "a page that redirects is a shortcut only if it has up to 4 KiB" {
   expect read("a.html", tag + "x".repeat(4097 - tag.size)) is none
 }
 
-test "spellings of one address are the same, and different addresses aren't" {
-  expect web_address("HTTPS://School.Example/A b#page=2") == "https://school.example/A%20b"
-  expect web_address("https://school.example") == web_address("https://school.example/")
-  expect web_address("https://school.example/#/unit/1") == "https://school.example/#/unit/1"
-}
-
-test "a name and password in an address keep their case" {
-  expect web_address("https://Pupil:PassWord@School.Example/A")
-    == "https://Pupil:PassWord@school.example/A"
-}
-
-test "only the scheme and the host of an address change case" {
-  user = each("", "Pupil@", "Pupil:Pass@Word@")
-  rest = each("/", "/A@B", "/?To=A@B", "/#/Unit")
-  expect web_address("HTTPS://{user}School.Example:8443{rest}")
-    == "https://{user}school.example:8443{rest}"
-}
-
 test "a damaged shortcut isn't taken for real data" {
-  expect read(each("a.url", "a.webloc", "a.gdoc"), each("", "nonsense", "\{}")) == :unreadable
-  expect url_file(each("", "mailto:teacher@school.example", "https://")) == :unreadable
-  expect read("a.url", "https://school.example/cut-sho", is_whole: false) == :unreadable
-  expect read("a.desktop", "[Desktop Entry]\nType=Link") == :unreadable
+  expect read(each("a.url", "a.webloc", "a.gdoc"), each("", "nonsense", "\{}")) is some(:unclear(_))
+  expect url_file(each("", "mailto:teacher@school.example", "https://")) is some(:unclear(_))
+  expect read("a.url", "https://school.example/cut-sho", is_whole: false) is some(:unclear(_))
+  expect read("a.desktop", "[Desktop Entry]\nType=Link") is some(:unclear(_))
 }
 
 test "a file with a shortcut's name is never real data" {
   endings = "url website webloc lnk gdoc gsheet gslides gdraw gform gsite gmap gjam gtable gscript glink gvid"
   name = "a.{each(endings.words().list())}"
-  expect read(name, "nonsense", is_whole: each(true, false)) == :unreadable
+  expect read(name, "nonsense", is_whole: each(true, false)) is some(:unclear(_))
 }
 
 test "a Google document with no address is known by its id" {
@@ -169,8 +151,8 @@ fn windows_link(flags: u32, path: Str) -> List<u8> {
 test "a Windows link gives its relative path, and is unreadable without one" {
   link = windows_link(0x8f, `..\films\café.mp4`)
   expect read("a.lnk", link) == :path("../films/café.mp4")
-  expect read("a.lnk", windows_link(0x87, "")) == :unreadable
-  expect read("a.lnk", link[..each(0..link.size)]) == :unreadable
+  expect read("a.lnk", windows_link(0x87, "")) is some(:unclear(_))
+  expect read("a.lnk", link[..each(0..link.size)]) is some(:unclear(_))
 }
 
 test "a Windows link may have its path in single bytes" {
@@ -191,8 +173,8 @@ test "a Mac's binary files are told apart" {
   start = concat(["bplist00", [0xd1, 1, 2], "SURL"])
   expect read("a.webloc", concat([start, [0x5f, 0x10, 24], "https://school.example/a", [8, 11]]))
     == :web("https://school.example/a")
-  expect read("a.webloc", concat([start, [0x5f, 0x10, 24], "https://"])) == :unreadable
-  expect read("reef", "book\0\0\0\0mark\0\0\0\0") == :unreadable
+  expect read("a.webloc", concat([start, [0x5f, 0x10, 24], "https://"])) is some(:unclear(_))
+  expect read("reef", "book\0\0\0\0mark\0\0\0\0") is some(:unclear(_))
   expect read("._a.webloc", [0, 5, 0x16, 7, 0, 2]) is none
 }
 

@@ -1,10 +1,11 @@
 // Builds the graph of all that the lessons lead to. Each thing is inspected once, and has one node,
 // except in a chain that may end at an empty file, which has one for each way of judging that.
+import ./addresses { Address }
 import ./chains { Absence, Graph, NodeId, Role, StandIn }
 import ./copies { Copies }
 import ./given { FileId, Folders }
 import ./inspect { Finding, Lead, Target }
-import ./parts { Address, Part }
+import ./parts { Part }
 import ./places
 
 pub type Survey {
@@ -61,7 +62,7 @@ fn Survey.trace_parts(edit self, document: NodeId, parts: Set<Part>) {
   var uses = List<NodeId>()
   for part in parts {
     if part.player is some(player) and chosen[player].address != part.address { continue }
-    used = @trace(inspect.follow_part(edit @folders, place, part.address))
+    used = @trace(inspect.follow_address(edit @folders, place, part.address))
     uses.push(@graph.add(place, :stand_in(:uses, used)))
   }
 
@@ -83,7 +84,7 @@ fn Survey.choose_alternatives(
   for part in parts {
     player = part.player else continue
     if chosen.get(player)?.prospect is some(:real_data) { continue }
-    prospect = @prospect_of(inspect.follow_part(edit @folders, document, part.address))
+    prospect = @prospect_of(inspect.follow_address(edit @folders, document, part.address))
     if chosen.get(player) is some(best) and Int(best.prospect) <= Int(prospect) { continue }
     chosen[player] = Alternative { address: part.address, prospect }
   }
