@@ -25,3 +25,14 @@ pub fn ends_with_data(path: Str) -> Bool {
 pub fn is_never_a_page(path: Str) -> Bool {
   is_like_pdf_or_video(path) and places.extension(path) is not ("doc" | "xls" | "ppt")
 }
+
+// The files that name other files as their parts.
+pub type Format = page | playlist
+
+pub fn format_of(path: Str) -> Format? {
+  match places.extension(path) {
+    "html" | "htm" => :page
+    "m3u" | "m3u8" => :playlist
+    else => none
+  }
+}

@@ -38,3 +38,10 @@ test "every rule about a PDF, video or the like holds for each such ending, and 
   if others.words().has(ending) { expected.clear() }
   expect lacks(["empty", "linked", "page", "path", "unfilled"]) == expected
 }
+
+test "a page or a playlist is known by its own ending, in either case" {
+  expect format_of(each("/a/b.html", "/a/b.HTM")) == :page
+  expect format_of(each("/a/b.xhtml", "/a/b.html.part")) is none
+  expect format_of(each("/a/b.m3u", "/a/b.M3U8", "/a/b.txt.m3U")) == :playlist
+  expect format_of(each("/a/m3u", "/a.m3u/b", "/a/b.m3u.part", "/a/b.pls")) is none
+}

@@ -159,18 +159,18 @@ const max_document_size = 100_000_000
 // search for copies has no need of those.
 pub fn inside(folders: Folders, path: Str, bytes: ByteCount) -> Finding {
   // A page or a playlist is real data only if it's empty, or its parts come from all of its bytes.
-  claim if result is :local_data(_) { bytes == 0 or parts.format_of(path) is none }
+  claim if result is :local_data(_) { bytes == 0 or formats.format_of(path) is none }
   claim if result is :document(found) {
     last Folders.read_start(_, path, bytes) returned contents
       and contents.size == bytes
-      and parts.format_of(path) is some(kind)
+      and formats.format_of(path) is some(kind)
       and last parts.read(kind, contents) returned named
       and identical(found, named)
   }
 
   claim before Folders.read_at(_, _, _, size) { size <= 100_000_000 }
 
-  format = parts.format_of(path) else return :local_data(bytes)
+  format = formats.format_of(path) else return :local_data(bytes)
 
   // It has to stay `local_data`, since another chain may judge an empty file differently.
   if bytes == 0 { return :local_data(0) }

@@ -2,19 +2,8 @@
 import html
 import ./addresses { Address }
 import ./encodings
-import ./formats
-import ./places
-import ./shortcuts
-
-pub type Format = page | playlist
-
-pub fn format_of(path: Str) -> Format? {
-  match places.extension(path) {
-    "html" | "htm" => :page
-    "m3u" | "m3u8" => :playlist
-    else => none
-  }
-}
+import ./formats { Format }
+import ./refreshes
 
 // Parts with the same `player` are the alternatives of one video or audio.
 pub data Part { address: Address, player: Size? = none }
@@ -29,8 +18,13 @@ pub fn read(format: Format, contents: [u8]) -> Set<Part> {
 
 fn of_page(text: Str) -> Set<Part> {
   var parts = Set<Part>(), open_players = List<Size>(), player_count: Size = 0
-  refreshes = shortcuts.refreshes(text)
+  var finder = refreshes.Finder.new(text)
   for token in html.tokenizer(text) {
+    if finder.refresh_at(token) is some(refresh) {
+      parts.add(Part { address: addresses.in_page(refresh.address) else continue })
+      continue
+    }
+
     if token is :end(name) and is_player(name) { _ = open_players.pop() }
     :start(tag) = token else continue
     if is_player(tag.name) {
@@ -38,7 +32,7 @@ fn of_page(text: Str) -> Set<Part> {
       player_count += 1
     }
 
-    address = address_in(tag, refreshes) else continue
+    address = address_in(tag) else continue
     is_alternative = is_player(tag.name) or tag.name == "source"
     parts.add(Part { address, player: if is_alternative { open_players.last() } else { none } })
   }
@@ -48,13 +42,12 @@ fn of_page(text: Str) -> Set<Part> {
 
 fn is_player(tag_name: Str) -> Bool { tag_name is "video" | "audio" }
 
-fn address_in(tag: html.Tag, refreshes: [shortcuts.Refresh]) -> Address? {
+fn address_in(tag: html.Tag) -> Address? {
   match tag.name {
     "img" | "video" | "audio" | "source" | "track" | "iframe" | "frame" | "embed" => {
       addresses.in_page(try tag.get("src"))
     }
     "object" => addresses.in_page(try tag.get("data"))
-    "meta" => addresses.in_page(try refreshes.first_where(refresh => refresh.tag == tag)?.address)
     "script" => unless_online(try tag.get("src"))
     "link" if is_style_sheet(tag) => unless_online(try tag.get("href"))
     "a" => {

@@ -5,13 +5,6 @@ fn named_in(format: Format, contents: [u8]) -> List<Address> {
   read(format, contents).map(part => part.address)
 }
 
-test "a page or a playlist is known by its own ending, in either case" {
-  expect format_of(each("/a/b.html", "/a/b.HTM")) == :page
-  expect format_of(each("/a/b.xhtml", "/a/b.html.part")) is none
-  expect format_of(each("/a/b.m3u", "/a/b.M3U8", "/a/b.txt.m3U")) == :playlist
-  expect format_of(each("/a/m3u", "/a.m3u/b", "/a/b.m3u.part", "/a/b.pls")) is none
-}
-
 test "each line of a playlist is a part, however it was saved" {
   lines = ["one.mp3", "#EXTINF:60,Two", "", " \t", "  two words.mp3\t", "  # no", "one.mp3", "end"]
   text = lines.join(each("\n", "\r\n", "\r"))

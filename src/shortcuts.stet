@@ -6,9 +6,9 @@ import ./binary_shortcuts as binary
 import ./encodings
 import ./formats
 import ./launchers
-import ./parts
 import ./places
 import ./pointers
+import ./refreshes
 import ./sign_in_pages
 
 // For a file that's a shortcut, but has no address that can be found.
@@ -97,59 +97,12 @@ fn google_document(text: Str) -> Address? {
   addresses.in_shortcut("https://drive.google.com/open?id={id}")
 }
 
-// A longer page has something of its own to show.
-const max_redirect_size = 4096
-
-// A page with <meta http-equiv="refresh" content="0; url=ADDRESS">.
 fn redirect_page(path: Str, text: Str) -> Address? {
-  found = refreshes(text)
-  refresh = try found.first()
+  refresh = try refreshes.first_in(text)
 
   // The pupil gets to see such a page, so it's part of the lesson and no mere stand-in.
-  is_seen = refresh.waits or refresh.is_in_noscript
-  if is_seen and parts.format_of(path) is some(:page) { return none }
-
+  if refresh.shows_page and formats.format_of(path) is some(:page) { return none }
   addresses.in_redirect(refresh.address)
-}
-
-// It `waits` if its delay is a second or more.
-pub data Refresh { tag: html.Tag, address: Text, waits: Bool, is_in_noscript: Bool }
-
-// The refreshes of a redirect page that a browser may follow, with or without scripts. Any other
-// text has none.
-pub fn refreshes(text: Str) -> List<Refresh> {
-  if text.size > max_redirect_size or not text.starts_with("<") { return [] }
-  var found = List<Refresh>(), is_in_noscript = false
-  for token in html.tokens(text) {
-    if token is :end("noscript") { is_in_noscript = false }
-    :start(tag) = token else continue
-    if tag.name == "noscript" { is_in_noscript = true }
-    is_refresh = (tag.get("http-equiv") else "").equals_no_case_ascii("refresh")
-    if tag.name != "meta" or not is_refresh { continue }
-
-    content = (tag.get("content") else "").trim()
-    address = refresh_address(content) else continue
-    waits = content.trim_start_chars("0").get(0) is some('1'..='9')
-    found.push(Refresh { tag, address, waits, is_in_noscript })
-    if not is_in_noscript { break }
-  }
-
-  found
-}
-
-const delay_digits = ascii_set("0123456789.")
-const separators = ascii_set(";, \t\r\n")
-
-// What follows the delay. It may have "url=" before it, and quotes around it.
-fn refresh_address(content: Str) -> Text? {
-  rest = content[content.skip(content.skip(0, delay_digits), separators)..]
-  if rest.is_empty() { return none }
-
-  (label, value) = rest.cut('=')
-  address = if label.trim().equals_no_case_ascii("url") { (value else "").trim() } else { rest }
-  if address.strip_prefix("'") is some(quoted) { return quoted.cut('\'').0.trim() }
-  if address.strip_prefix(`"`) is some(quoted) { return quoted.cut('"').0.trim() }
-  address
 }
 
 // What a Mac writes for a link on a disk that has none: "XSym", a size, a checksum and the target.
