@@ -1,51 +1,16 @@
 // Finds out what one thing is, and where it leads if it's a stand-in.
-import ./addresses { Address }
-import ./chains { Absence, Fault, StandIn }
+import ./findings { Finding, Lead }
 import ./formats
 import ./given { FileId, Folders, sample_size }
-import ./links
-import ./materials { is_empty_folder, materials_in }
-import ./parts { Part }
+import ./materials { materials_in }
+import ./parts
 import ./placeholders
 import ./places
 import ./plan { ByteCount }
-import ./pointers { Content }
+import ./pointers
 import ./shortcuts
 import ./sign_in_pages { is_web_page }
-
-// What a stand-in or the timetable names. Equal Targets are the same thing.
-pub type Target = path(Text) | web(address: Text) | content(Content) | dead_end(Text, Fault)
-
-pub fn Target.place(self) -> Text {
-  match self {
-    :path(place) | :web(place) | :dead_end(place, _) => place
-    :content(content) => content.place()
-  }
-}
-
-// Where a stand-in or the timetable leads. It `needs_data` if it's reached by way of a name like a
-// PDF's or a video's, since an empty file is no such thing.
-pub data Lead { target: Target, needs_data: Bool = false }
-
-// Where the chain goes on to, once the stand-in that this leads to has named `next`.
-pub fn Lead.on_to(self, take next: Lead) -> Lead {
-  is_like_pdf_or_video = formats.is_like_pdf_or_video(@target.place())
-  Lead { ..next, needs_data: @needs_data or is_like_pdf_or_video or next.needs_data }
-}
-
-pub type Finding =
-  | local_data(bytes: ByteCount)
-  | document(Set<Part>)  // real data that's a page or a playlist
-  | folder(entries: List<Text>)
-  | stand_in(StandIn, Lead)
-  | placeholder(Absence, bytes: ByteCount?, FileId)
-  | absent(Absence, bytes: ByteCount?)
-  | fault(Fault)
-
-// An empty file is unreadable if it can't be opened, or is named as a shortcut.
-pub fn Finding.may_be_empty_file(self) -> Bool {
-  self is :local_data(0) | :placeholder(:empty, _, _) | :fault(:unreadable(_))
-}
+import ./written_paths { follow, follow_address, stub_of }
 
 pub fn at_path(edit folders: Folders, path: Str, needs_data: Bool = false) -> Finding {
   // Real data is a stored file that could be read, and that neither reader took for a stand-in.
@@ -178,62 +143,6 @@ pub fn inside(folders: Folders, path: Str, bytes: ByteCount) -> Finding {
   if bytes > max_document_size { return :fault(:unreadable("it's over 100 MB")) }
   contents = folders.read_start(path, bytes) catch e { return :fault(:unreadable("{e.reason}")) }
   :document(parts.read(format, contents))
-}
-
-// What the shortcut, page or playlist at `file` means by an address.
-pub fn follow_address(edit folders: Folders, file: Str, address: Address) -> Lead {
-  match address {
-    :web(online) => Lead { target: :web(online) }
-    :path(written) => follow(edit folders, places.parent(file), written)
-    :unclear(written) => Lead {
-      target: :dead_end(written, :unreadable("it isn't a whole address")),
-    }
-  }
-}
-
-// What the path `written` names, starting from the folder `base`.
-pub fn follow(edit folders: Folders, base: Str, written: Str) -> Lead {
-  var needs_data = false
-  destination = links.resolve_with(edit folders, base, written, link => {
-    if formats.is_like_pdf_or_video(link) { needs_data = true }
-  })
-
-  Lead { target: target_at(edit folders, destination), needs_data }
-}
-
-fn target_at(edit folders: Folders, destination: links.Destination) -> Target {
-  match destination {
-    :dead_end(path, :missing) => in_place_of(edit folders, path) else :dead_end(path, :missing)
-    :dead_end(path, fault) => :dead_end(path, fault)
-    :found(path) => {
-      // This is how a memory stick looks when it's been unplugged.
-      is_empty = is_empty_folder(edit folders, path) catch e {
-        return :dead_end(path, :unreadable("{e.reason}"))
-      }
-
-      if is_empty { :dead_end(path, :empty_folder) } else { :path(path) }
-    }
-  }
-}
-
-// What a missing file stands for in an annex, or else the stub that stands for it.
-fn in_place_of(edit folders: Folders, missing: Str) -> Target? {
-  if pointers.annex_content(missing) is some(content) { return :content(content) }
-  :path(try stub_of(edit folders, missing))
-}
-
-// The path of the stub or unfinished download that stands for a missing or empty file.
-fn stub_of(edit folders: Folders, file: Str) -> Text? {
-  // A folder or a link may have a stub's name too, and what it holds isn't the file.
-  claim if result is some(stub) { last Folders.look(_, stub) returned :placeholder(_, _, _) }
-
-  for stub in placeholders.stubs_for(file) {
-    :found(path) = links.resolve(edit folders, "/", stub) else continue
-    entry = folders.look(path) catch _ { continue }
-    if entry is :placeholder(_, _, _) { return path }
-  }
-
-  none
 }
 
 // The file beside an unfinished download that it would become, if that's a placeholder too.

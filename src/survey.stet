@@ -3,10 +3,12 @@
 import ./addresses { Address }
 import ./chains { Absence, Graph, NodeId, Role, StandIn }
 import ./copies { Copies }
+import ./findings { Finding, Lead, Target }
 import ./given { FileId, Folders }
-import ./inspect { Finding, Lead, Target }
+import ./inspect
 import ./parts { Part }
 import ./places
+import ./written_paths
 
 pub type Survey {
   folders: Folders,
@@ -29,7 +31,7 @@ pub fn Survey.new(take folders: Folders) -> Survey { Survey { folders } }
 
 // Surveys all that the path `written` leads to from the folder `base`, and returns its node.
 pub fn Survey.explore(edit self, base: Str, written: Str) -> NodeId {
-  lead = inspect.follow(edit @folders, base, written)
+  lead = written_paths.follow(edit @folders, base, written)
   start = @trace(lead)
   @trace_contents()
 
@@ -62,7 +64,7 @@ fn Survey.trace_parts(edit self, document: NodeId, parts: Set<Part>) {
   var uses = List<NodeId>()
   for part in parts {
     if part.player is some(player) and chosen[player].address != part.address { continue }
-    used = @trace(inspect.follow_address(edit @folders, place, part.address))
+    used = @trace(written_paths.follow_address(edit @folders, place, part.address))
     uses.push(@graph.add(place, :stand_in(:uses, used)))
   }
 
@@ -84,7 +86,7 @@ fn Survey.choose_alternatives(
   for part in parts {
     player = part.player else continue
     if chosen.get(player)?.prospect is some(:real_data) { continue }
-    prospect = @prospect_of(inspect.follow_address(edit @folders, document, part.address))
+    prospect = @prospect_of(written_paths.follow_address(edit @folders, document, part.address))
     if chosen.get(player) is some(best) and Int(best.prospect) <= Int(prospect) { continue }
     chosen[player] = Alternative { address: part.address, prospect }
   }
