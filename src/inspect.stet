@@ -4,12 +4,12 @@ import ./formats
 import ./given { FileId, Folders, sample_size }
 import ./materials { materials_in }
 import ./parts
-import ./placeholders
 import ./places
 import ./plan { ByteCount }
 import ./pointers
 import ./shortcuts
 import ./sign_in_pages { is_web_page }
+import ./stub_names
 import ./written_paths { follow, follow_address, stub_of }
 
 pub fn at_path(edit folders: Folders, path: Str, needs_data: Bool = false) -> Finding {
@@ -152,7 +152,7 @@ pub fn awaited_by(edit folders: Folders, download: Str) -> Text? {
     last at_path(_, file, _) returned :placeholder(_, _, _) | :stand_in(:empty, _)
   }
 
-  for file in placeholders.finished_paths(download) {
+  for file in stub_names.finished_paths(download) {
     entry = folders.look(file) catch _ { return none }
     if entry is :missing { continue }
     if entry is not (:stored(_, _) | :placeholder(_, _, _)) { return none }

@@ -3,8 +3,8 @@ import unix { Metadata }
 import ./chains { Absence }
 import ./formats
 import ./mounts { RemoteDisks }
-import ./places
 import ./plan { ByteCount }
+import ./stub_names
 
 // The disk holds as many bytes for the file as it says that it has, and the disk is in the laptop.
 pub spec fn is_all_here(file: Metadata, remote: RemoteDisks) -> Bool {
@@ -15,9 +15,7 @@ pub spec fn is_all_here(file: Metadata, remote: RemoteDisks) -> Bool {
 pub fn suspicion(path: Str, file: Metadata, remote: RemoteDisks) -> Absence? {
   claim if result is none { is_all_here(file, remote) }
 
-  extension = places.extension(path)
-  if extension is "nextcloud" | "owncloud" | "icloud" { return :sync_stub }
-  if extension is "part" | "crdownload" { return :unfinished }
+  if stub_names.absence_of(path) is some(absence) { return absence }
   if file.size == 0 and formats.is_like_pdf_or_video(path) { return :empty }
   if file.size > 0 and file.blocks == 0 { return :hollow }
   if has_gaps(file) { return :partly_stored }
@@ -35,26 +33,4 @@ pub fn real_size(absence: Absence, file: Metadata) -> ByteCount? {
     :unfinished if has_gaps(file) => file.size
     :empty | :web_page | :sync_stub | :unfinished | :online | :no_copy => none
   }
-}
-
-// The paths where a placeholder would be, if it stood for the missing file at `path`.
-pub fn stubs_for(path: Str) -> List<Text> {
-  hidden = places.join(places.parent(path), ".{places.name(path)}.icloud")
-  ["{path}.nextcloud", "{path}.owncloud", hidden, "{path}.part", "{path}.crdownload"]
-}
-
-const random_chars = ascii_set_where(char => char is 'a'..='z' | 'A'..='Z' | '0'..='9' | '-' | '_')
-
-// The paths that an unfinished download may have once it's finished, with the likelier first.
-pub fn finished_paths(download: Str) -> List<Text> {
-  var paths: List<Text> = [download.cut_last('.').0]
-
-  // Firefox saves reef.mp4 as reef.Ab3dEf9h.mp4.part, with a random piece.
-  (stem, some(rest)) = places.name(download).cut('.') else return paths
-  is_random = rest.skip(0, random_chars) == 8 and rest.get(8) == '.'
-  if is_random and places.extension(download) == "part" {
-    paths.push(places.join(places.parent(download), "{stem}{rest[8..].cut_last('.').0}"))
-  }
-
-  paths
 }

@@ -8,6 +8,7 @@ import ./given { FileId, Folders }
 import ./inspect
 import ./parts { Part }
 import ./places
+import ./stub_names
 import ./written_paths
 
 pub type Survey {
@@ -247,10 +248,9 @@ pub fn Survey.lookalikes(edit self) -> Map<NodeId, Text> {
 
 // What an absent file would be called once it's fetched.
 fn usual_name(absence: Absence, place: Str) -> Text? {
-  name = places.name(place)
   match absence {
-    :hollow | :partly_stored | :zeros | :remote_disk | :empty | :web_page => name
-    :sync_stub | :unfinished => name.cut_last('.').0.trim_prefix(".")
+    :hollow | :partly_stored | :zeros | :remote_disk | :empty | :web_page => places.name(place)
+    :sync_stub | :unfinished => stub_names.name_to_suggest(place)
     :online => places.name(place.cut('?').0).percent_decode()
     :no_copy => none  // The search has shown that no file has its bytes.
   }

@@ -5,9 +5,9 @@ import ./formats
 import ./given { Folders }
 import ./links
 import ./materials { is_empty_folder }
-import ./placeholders
 import ./places
 import ./pointers
+import ./stub_names
 
 // What the shortcut, page or playlist at `file` means by an address.
 pub fn follow_address(edit folders: Folders, file: Str, address: Address) -> Lead {
@@ -56,7 +56,7 @@ pub fn stub_of(edit folders: Folders, file: Str) -> Text? {
   // A folder or a link may have a stub's name too, and what it holds isn't the file.
   claim if result is some(stub) { last Folders.look(_, stub) returned :placeholder(_, _, _) }
 
-  for stub in placeholders.stubs_for(file) {
+  for stub in stub_names.stubs_for(file) {
     :found(path) = links.resolve(edit folders, "/", stub) else continue
     entry = folders.look(path) catch _ { continue }
     if entry is :placeholder(_, _, _) { return path }
