@@ -48,7 +48,7 @@ test "a file that's found to be zeros after it was indexed is passed over quietl
   put_shortcut("/school/art/3", "https://school.example/reef")
   var survey = Survey.new(given_folders())
   _ = survey.explore("/school", "art")
-  expect survey.copies.skipped.is_empty()
+  expect survey.index.skipped.is_empty()
 }
 
 test "a web shortcut ends at real data that was downloaded from its address" {
@@ -84,7 +84,7 @@ test "a search goes on past a folder that it can't look at, and says so" {
   Fs.denied = ["/usb/locked"]
   start = survey.explore("/school", "art/reef.mp4")
   expect survey.graph.nodes[survey.graph.end_of(start)].place == "/usb/open/reef.mp4"
-  expect survey.copies.skipped.keys() == ["/usb/locked"]
+  expect survey.index.skipped.keys() == ["/usb/locked"]
 }
 
 test "a search says so if it can't read a file that may be the copy" {
@@ -99,7 +99,7 @@ test "a search says so if it can't read a file that may be the copy" {
   var survey = Survey.new(given_folders())
   start = survey.explore("/school", "art/reef")
   expect survey.graph.nodes[survey.graph.end_of(start)].role is :absent(_, _)
-  expect survey.copies.skipped.keys() == ["/usb/locked"]
+  expect survey.index.skipped.keys() == ["/usb/locked"]
 }
 
 // A file of zeros has a known size, and an empty PDF has an unknown one.

@@ -9,8 +9,8 @@ import ./plan { ByteCount }
 import ./pointers
 import ./shortcuts
 import ./sign_in_pages { is_web_page }
-import ./stub_names
-import ./written_paths { follow, follow_address, stub_of }
+import ./stubs
+import ./written_paths { follow, follow_address }
 
 pub fn at_path(edit folders: Folders, path: Str, needs_data: Bool = false) -> Finding {
   // Real data is a stored file that could be read, and that neither reader took for a stand-in.
@@ -66,7 +66,7 @@ fn examine(edit folders: Folders, path: Str, needs_data: Bool) -> Finding {
     }
 
     // A browser leaves an empty file beside its unfinished download, and they're one fetch.
-    if size == 0 and stub_of(edit folders, path) is some(stub) {
+    if size == 0 and stubs.stub_of(edit folders, path) is some(stub) {
       return :stand_in(:empty, Lead { target: :path(stub) })
     }
   }
@@ -143,27 +143,4 @@ pub fn inside(folders: Folders, path: Str, bytes: ByteCount) -> Finding {
   if bytes > max_document_size { return :fault(:unreadable("it's over 100 MB")) }
   contents = folders.read_start(path, bytes) catch e { return :fault(:unreadable("{e.reason}")) }
   :document(parts.read(format, contents))
-}
-
-// The file beside an unfinished download that it would become, if that's a placeholder too.
-pub fn awaited_by(edit folders: Folders, download: Str) -> Text? {
-  // A download isn't passed over for real data, or for a link or a shortcut that may lead to some.
-  claim if result is some(file) {
-    last at_path(_, file, _) returned :placeholder(_, _, _) | :stand_in(:empty, _)
-  }
-
-  for file in stub_names.finished_paths(download) {
-    entry = folders.look(file) catch _ { return none }
-    if entry is :missing { continue }
-    if entry is not (:stored(_, _) | :placeholder(_, _, _)) { return none }
-
-    // It takes a read to find zeros or a web page. An empty file may lead here instead.
-    return match at_path(edit folders, file) {
-      :placeholder(_, _, _) => file
-      :stand_in(:empty, stub) if stub.target != :path(download) => file
-      else => none
-    }
-  }
-
-  none
 }

@@ -175,7 +175,7 @@ fn run(options: Options) -> Exit {
 
   prove surveyed.map(each => each.lesson) == listed
   lookalikes = survey.lookalikes()
-  for path in survey.copies.skipped { complain("{path}: couldn't be searched for copies") }
+  for path in survey.index.skipped { complain("{path}: couldn't be searched for copies") }
 
   guess = options.guess?.bytes else default_guess
   found = assessment.assess(survey.graph, surveyed, options.allowance.bytes, guess)

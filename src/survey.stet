@@ -5,16 +5,19 @@ import ./chains { Absence, Graph, NodeId, Role, StandIn }
 import ./copies { Copies }
 import ./findings { Finding, Lead, Target }
 import ./given { FileId, Folders }
+import ./index { Index }
 import ./inspect
 import ./parts { Part }
 import ./places
 import ./stub_names
+import ./stubs
 import ./written_paths
 
 pub type Survey {
   folders: Folders,
   pub readonly graph: Graph = Graph.new(),
-  pub readonly copies: Copies = Copies.new(),
+  pub readonly index: Index = Index.new(),
+  copies: Copies = Copies.new(),
   nodes: Map<Lead, NodeId> = Map(),
   placeholders: Map<FileId, NodeId> = Map(),
   // The nodes whose chains may end at an empty file, so that `needs_data` makes a difference.
@@ -176,31 +179,24 @@ fn Survey.examine(edit self, lead: Lead) -> Finding {
       finding = inspect.at_path(edit @folders, path, lead.needs_data)
       match finding {
         :local_data(bytes) => inspect.inside(@folders, path, bytes)
-        :placeholder(:unfinished, _, file) => @toward_awaited(path, file) else finding
+        :placeholder(:unfinished, _, file) => {
+          stubs.toward_its_file(edit @folders, edit @index, path, file) else finding
+        }
         else => finding
       }
     }
     :web(address) => {
-      path = @copies.downloaded_from(edit @folders, address) else return :absent(:online, none)
+      path = @copies.downloaded_from(edit @folders, edit @index, address)
+        else return :absent(:online, none)
       :stand_in(:local_copy, Lead { target: :path(path) })
     }
     :content(content) => {
-      path =
-        @copies.with_content(edit @folders, content) else return :absent(:no_copy, content.bytes)
+      path = @copies.with_content(edit @folders, edit @index, content)
+        else return :absent(:no_copy, content.bytes)
       :stand_in(:local_copy, Lead { target: :path(path) })
     }
     :dead_end(_, fault) => :fault(fault)
   }
-}
-
-// An unfinished download stands in for the placeholder that it would become, by all of its names.
-fn Survey.toward_awaited(edit self, download: Str, file: FileId) -> Finding? {
-  if inspect.awaited_by(edit @folders, download) is some(awaited) {
-    return :stand_in(:unfinished, Lead { target: :path(awaited) })
-  }
-
-  other = try @copies.beside_its_file(edit @folders, file)
-  :stand_in(:hard_link, Lead { target: :path(other) })
 }
 
 fn Survey.add_folder(edit self, place: Str, take entries: List<Text>) -> NodeId {
@@ -240,7 +236,7 @@ pub fn Survey.lookalikes(edit self) -> Map<NodeId, Text> {
   for id, node in @graph.nodes {
     :absent(absence, bytes) = node.role else continue
     name = usual_name(absence, node.place) else continue
-    if @copies.named(edit @folders, name, bytes) is some(path) { found[id] = path }
+    if @copies.named(edit @folders, edit @index, name, bytes) is some(path) { found[id] = path }
   }
 
   found

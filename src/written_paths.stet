@@ -7,7 +7,7 @@ import ./links
 import ./materials { is_empty_folder }
 import ./places
 import ./pointers
-import ./stub_names
+import ./stubs
 
 // What the shortcut, page or playlist at `file` means by an address.
 pub fn follow_address(edit folders: Folders, file: Str, address: Address) -> Lead {
@@ -48,19 +48,5 @@ fn target_at(edit folders: Folders, destination: links.Destination) -> Target {
 // What a missing file stands for in an annex, or else the stub that stands for it.
 fn in_place_of(edit folders: Folders, missing: Str) -> Target? {
   if pointers.annex_content(missing) is some(content) { return :content(content) }
-  :path(try stub_of(edit folders, missing))
-}
-
-// The path of the stub or unfinished download that stands for a missing or empty file.
-pub fn stub_of(edit folders: Folders, file: Str) -> Text? {
-  // A folder or a link may have a stub's name too, and what it holds isn't the file.
-  claim if result is some(stub) { last Folders.look(_, stub) returned :placeholder(_, _, _) }
-
-  for stub in stub_names.stubs_for(file) {
-    :found(path) = links.resolve(edit folders, "/", stub) else continue
-    entry = folders.look(path) catch _ { continue }
-    if entry is :placeholder(_, _, _) { return path }
-  }
-
-  none
+  :path(try stubs.stub_of(edit folders, missing))
 }
