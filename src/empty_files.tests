@@ -4,7 +4,6 @@ import io
 import sha256
 import system { FakeDisk }
 import unix { FileControl, FileInfo }
-import ./chains { NodeId }
 import ./laptop { given_folders, put, put_link, put_shortcut }
 import ./survey { Survey, lacks }
 

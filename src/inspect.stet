@@ -1,4 +1,5 @@
 // Finds out what one thing is, and where it leads if it's a stand-in.
+import ./empty_files
 import ./findings { Finding, Lead }
 import ./formats
 import ./given { FileId, Folders, sample_size }
@@ -71,10 +72,11 @@ fn examine(edit folders: Folders, path: Str, needs_data: Bool) -> Finding {
     }
   }
 
+  if empty_files.wrongly_empty(entry, needs_data) is some(file) {
+    return :placeholder(:empty, none, file)
+  }
+
   match entry {
-    :stored(0, file) | :placeholder(:remote_disk, some(0), file) if needs_data => {
-      :placeholder(:empty, none, file)
-    }
     :stored(bytes, file) => examine_contents(edit folders, path, bytes, file)
     :placeholder(absence, bytes, file) => :placeholder(absence, bytes, file)
     :folder => :folder(materials_in(edit folders, path))
@@ -138,7 +140,7 @@ pub fn inside(folders: Folders, path: Str, bytes: ByteCount) -> Finding {
 
   format = formats.format_of(path) else return :local_data(bytes)
 
-  // It has to stay `local_data`, since another chain may judge an empty file differently.
+  // It has to stay `local_data(0)`, which is how empty_files.stet knows that it has two verdicts.
   if bytes == 0 { return :local_data(0) }
   if bytes > max_document_size { return :fault(:unreadable("it's over 100 MB")) }
   contents = folders.read_start(path, bytes) catch e { return :fault(:unreadable("{e.reason}")) }

@@ -1,8 +1,9 @@
 // Builds the graph of all that the lessons lead to. Each thing is inspected once, and has one node,
-// except in a chain that may end at an empty file, which has one for each way of judging that.
+// except in a chain that may end at an empty file (see empty_files.stet).
 import ./addresses { Address }
 import ./chains { Absence, Graph, NodeId, Role, StandIn }
 import ./copies { Copies }
+import ./empty_files { KnownNodes }
 import ./findings { Finding, Lead, Target }
 import ./given { FileId, Folders }
 import ./index { Index }
@@ -18,10 +19,8 @@ pub type Survey {
   pub readonly graph: Graph = Graph.new(),
   pub readonly index: Index = Index.new(),
   copies: Copies = Copies.new(),
-  nodes: Map<Lead, NodeId> = Map(),
+  known: KnownNodes = KnownNodes.new(),
   placeholders: Map<FileId, NodeId> = Map(),
-  // The nodes whose chains may end at an empty file, so that `needs_data` makes a difference.
-  empty_ends: Set<NodeId> = Set(),
   // Folders whose entries haven't been traced yet.
   unopened: List<(NodeId, List<Text>)> = [],
   // Pages and playlists whose parts haven't been traced yet.
@@ -111,7 +110,7 @@ fn Survey.look_ahead(edit self, take start: Lead, edit passed: Set<Lead>) -> Pro
     if @prospects.get(lead) is some(known) { return known }
     passed.add(lead)
     match @examine(lead) {
-      :stand_in(_, next) => lead = lead.on_to(next)
+      :stand_in(_, next) => lead = empty_files.onward(lead, next)
       :local_data(_) | :document(_) => return :real_data
       :placeholder(_, _, _) | :absent(_, _) => return :download
       :folder(_) | :fault(_) => return :neither
@@ -128,11 +127,10 @@ data Step { kind: StandIn, needs_data: Bool }
 fn Survey.trace(edit self, start: Lead) -> NodeId {
   var steps = Map<Target, Step>()
   var id = @follow_to_end(start, edit steps)
-  may_end_empty = @empty_ends.has(id)
   for step in reverse steps.entry_list() {
-    id = @graph.add(step.key.place(), :stand_in(step.value.kind, id))
-    @nodes[Lead { target: step.key, needs_data: step.value.needs_data }] = id
-    if may_end_empty { @empty_ends.add(id) }
+    next = id
+    id = @graph.add(step.key.place(), :stand_in(step.value.kind, next))
+    @known.add_stand_in(Lead { target: step.key, needs_data: step.value.needs_data }, id, next)
   }
 
   id
@@ -141,7 +139,7 @@ fn Survey.trace(edit self, start: Lead) -> NodeId {
 fn Survey.follow_to_end(edit self, take start: Lead, edit passed: Map<Target, Step>) -> NodeId {
   var lead = start
   loop {
-    if @known(lead) is some(known) { return known }
+    if @known.get(lead) is some(known) { return known }
     place = lead.target.place()
     if passed.has(lead.target) { return @graph.add(place, :fault(:loops)) }
 
@@ -149,7 +147,7 @@ fn Survey.follow_to_end(edit self, take start: Lead, edit passed: Map<Target, St
     id = match finding {
       :stand_in(kind, next) => {
         passed[lead.target] = Step { kind, needs_data: lead.needs_data }
-        lead = lead.on_to(next)
+        lead = empty_files.onward(lead, next)
         continue
       }
       :local_data(_) => @graph.add(place, :local_data([]))
@@ -160,17 +158,9 @@ fn Survey.follow_to_end(edit self, take start: Lead, edit passed: Map<Target, St
       :placeholder(absence, bytes, file) => @add_placeholder(place, :absent(absence, bytes), file)
     }
 
-    @nodes[lead] = id
-    if finding.may_be_empty_file() { @empty_ends.add(id) }
+    @known.add_end(lead, id, finding)
     return id
   }
-}
-
-// The node that an earlier chain made for the same target, if it holds for this one too.
-fn Survey.known(self, lead: Lead) -> NodeId? {
-  if @nodes.get(lead) is some(id) { return id }
-  other = try @nodes.get(Lead { ..lead, needs_data: not lead.needs_data })
-  if @empty_ends.has(other) { none } else { other }
 }
 
 fn Survey.examine(edit self, lead: Lead) -> Finding {
