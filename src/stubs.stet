@@ -2,8 +2,8 @@
 // what's fetched, and the others stand in for it:
 //
 // - A missing or empty file leads to the stub or download beside it (`stub_of`).
-// - A download leads to its file, if that's a placeholder of any other kind, since the file may
-//   give the size (`awaited_by`).
+// - A download leads to its file, if that's a placeholder or is empty with another stub. The file
+//   comes first, since it may give the size (`awaited_by`).
 // - A download with no such file leads to a hard link to it that has one (`name_beside_its_file`).
 //
 // The rule runs both ways, so this module and `inspect` use each other: what an empty file is
