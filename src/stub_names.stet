@@ -22,9 +22,8 @@ pub fn absence_of(path: Str) -> Absence? { ending_of(path)?.absence }
 
 // The paths where a stub or an unfinished download of `file` would be.
 pub fn stubs_for(file: Str) -> List<Text> {
-  Ending.all.map(ending => {
-    places.join(places.parent(file), "{ending.prefix}{places.name(file)}.{ending.name}")
-  })
+  (folder, some(name)) = file.cut_last('/') else panic("the path is absolute")
+  Ending.all.map(ending => "{folder}/{ending.prefix}{name}.{ending.name}")
 }
 
 const random_chars = ascii_set_where(char => char is 'a'..='z' | 'A'..='Z' | '0'..='9' | '-' | '_')
