@@ -1,6 +1,9 @@
 # Notes
 
 ## Rules that must always hold
+Rules 2 and 3 reach only as far as the survey recognizes a stand-in, a part, or two names for one
+file. README.md's limits have the known cases where it doesn't.
+
 1. The survey never opens or reads a file that it suspects is a placeholder, even one that's named
    as a page or playlist.
 2. A lesson is called ready only when it has real material, and every chain of stand-ins in it ends
@@ -29,16 +32,20 @@
   damaged shortcut or pointer, a Mac alias, a `.lnk` with no relative path, a file that can't be
   read, a page or playlist of over 100 MB, and a part whose address lacks a host or a path.
 - Downloads are the same if they have the same inode, the same hash and size, or the same address
-  apart from its fragment, the case of its host and `%20` for a space. A fragment with a `/` is a
-  web app's route, and does count.
+  apart from its fragment, the case of its host and `%20` for a space, which is how the report shows
+  one. A fragment with a `/` is a web app's route, and does count.
 - A kB is 1,000 bytes, and a KiB is 1,024.
 
 ### Folders
 - A link, a shortcut or a part that leads to a folder makes all of that folder part of the lesson. A
   link to real data inside the lesson's own folder isn't reported.
-- `.git` folders aren't part of a lesson, but are searched for copies. A link with a housekeeping
-  name is housekeeping too, unless it leads to a folder in the given folders. An entry with such a
-  name that can't be checked is a dead end, since it may be a folder.
+- `.git` folders aren't part of a lesson, but are searched for copies.
+- Housekeeping files are the files, not folders, named `.gitkeep`, `.keep`, `.gitignore`,
+  `.gitattributes`, `.directory`, `.DS_Store`, `Thumbs.db` or `desktop.ini`, in either case, and
+  those whose name starts with `._` and doesn't end with `.icloud`. One is surveyed only if the
+  timetable, a stand-in, a page or a playlist names it. A link with such a name is housekeeping too,
+  unless it leads to a folder in the given folders. An entry with such a name that can't be checked
+  is a dead end, since it may be a folder.
 - A folder with no files, or only housekeeping files and names that are left out, is a dead end if
   the timetable, a stand-in, a page or a playlist names it, even if the lesson has real data
   elsewhere.
@@ -54,28 +61,38 @@
   file that's hollow, partly stored, remote, zeros, wrongly empty or a web page by its own name, or
   empty with another stub. Failing that, it leads to such a file beside a hard link to it, if that
   link is in the given folders and has an unfinished download's name too. It then adds nothing to
-  that file's charge. On its own it's charged the guess, or in full if it's partly stored. The
-  letters in Firefox's piece of eight are A to Z, in either case.
+  that file's charge. On its own it's charged the guess, or in full if it's partly stored.
+- An unfinished download's file has its name without `.part` or `.crdownload`. If nothing has that
+  name, a `.part` also loses a piece of exactly eight digits, `-`, `_` or letters from A to Z
+  between its first two dots, as in Firefox's `reef.Ab3dEf9h.mp4.part`.
 - A file of zeros looks stored, so it takes a read of its start or end to find. The end isn't
-  checked for a disc image or an unknown format, which may be padded.
-- A web page that's named as a PDF, video or the like has no parts, and may be opened again. If it
-  ends with zeros too, it's a file of zeros.
+  checked for a `.wav`, `.bmp`, `.tif` or `.tiff`, a disc image or an unknown format, since a whole
+  one may end with zeros.
+- A web page that's named as a PDF, video or the like may start in either case, and after white
+  space. It's charged the guess, is no copy of anything, has no parts, and may be opened again. If
+  it ends with zeros too, it's a file of zeros, and if it's a redirect page, it's a shortcut.
 - A disk's kind is looked up when the survey first meets a file on it, so one that's mounted on
   demand is known too. A disk that isn't listed, such as a Btrfs subvolume, is local. A FUSE disk is
   remote unless it's a known local kind, such as gocryptfs or NTFS. If the list of mounts is damaged
   or can't be read, a file on a disk not yet met is a dead end, and such a timetable is refused.
 
 ### Shortcuts, pointers and copies
-- A pointer, a shortcut or a misnamed web page may be in UTF-8, or in UTF-16 with a byte-order mark.
+- A pointer, a shortcut, a page or a playlist may be in UTF-8, with or without a byte-order mark, or
+  in UTF-16 with one.
 - A file with only a path is a link if that starts with `./` or `../`, or leads into an annex, or
   starts with `/` and a letter from A to Z and has another `/`. Any other path counts only if both
   it and the file are named as a PDF, video or the like.
-- A launcher's program is its first word, so `env /usr/bin/vlc` leads to /usr/bin/vlc. A quote
-  that's left open runs to the end of the command, and a backslash escapes nothing. A quote around a
-  web address closes only at the end of a word, so the address may have an apostrophe.
+- A launcher leads to the first web address in its command, alone or after `--app=`, even within a
+  quoted command such as `sh -c "firefox https://x.example/b --kiosk"`. One in double or single
+  quotes is read whole, and its quote closes only at the end of a word, so it may have an
+  apostrophe. With no web address, it leads to the first word after the program that starts with `/`
+  or `file:`, where double quotes keep a word's spaces. The program is the first word, so
+  `env /usr/bin/vlc` leads to /usr/bin/vlc. A quote that's left open runs to the end of the command,
+  a backslash escapes nothing, and `%%` means `%`.
 - A redirect page starts with `<`, and has up to 4 KiB without the white space around it. Its first
-  refresh with an address decides whether it's a shortcut. If it isn't one, its parts include each
-  refresh up to the first that's outside `noscript`, read as any other value in a page is.
+  refresh with an address makes it a shortcut, unless it's named as a page and that refresh waits a
+  second or more or is inside `noscript`. Then its parts include each refresh up to the first that's
+  outside `noscript`, read as any other value in a page is.
 - An annex's unfinished or rejected file counts as a copy only by its SHA-256. The file that a link
   leads to in an annex has to have the size in its key, but isn't hashed.
 - A file with the same name elsewhere isn't the real thing without a hash or a recorded address to
@@ -83,48 +100,39 @@
 - A place that can't be searched for copies is named on standard error, and the survey goes on.
 
 ### Pages and playlists
-- A part is followed as a shortcut to it would be, so `..` after a link leads where Linux would go.
-  A file that's itself a shortcut, such as a playlist with only an address, has no parts.
-- As in a browser, a page's value loses the spaces around it and the tabs and line breaks in it, its
-  `\` is `/`, and a `%` that isn't an escape stands for itself. Tags in `noscript` count.
-- A playlist's line may end with LF or CR LF. CR alone ends one too, unless the playlist has no LF
-  before its end and passes for a file with only a path or an address.
-- Bytes that aren't UTF-8 stand for the same bytes in a file's name, whatever charset a page
+- A page or playlist is real data with such an ending on its own name, in either case. A file that's
+  itself a shortcut, such as a playlist with only an address, has no parts.
+- A page's parts are the `src` of `img`, `video`, `audio`, `source`, `track`, `iframe`, `frame` and
+  `embed`, and the `data` of `object`. Unless they're online addresses, so are the `src` of
+  `script`, the `href` of a style sheet's `link`, and the `href` of an `a` that names a PDF, video
+  or the like. Tags in `noscript` count, and text in comments and scripts doesn't.
+- Only one of the `src` and the `source`s of a `video` or `audio` is a part. It's the first whose
+  chain ends at real data, or else the first that can be fetched, or else the first. A folder is
+  neither. The others are never named in the report, and its line comes where the page names it.
+- A page's value is read as a browser would. It loses the spaces around it and the tabs and line
+  breaks in it, `&amp;` is decoded, `\` is `/`, and `//host/x` means https. A local one loses
+  everything from `?` or `#`, and has its escapes decoded, while a bare `%` stands for itself. One
+  that's then empty is no part, nor is one whose scheme is neither `file:` nor online.
+- A playlist's parts are its lines, trimmed, unless they're blank or start with `#`. Each is an
+  online or `file:` address, or else a path as written, with `\` read as `/`. A line may end with LF
+  or CR LF. CR alone ends one too, unless the whole playlist then passes for a shortcut.
+- Bytes that aren't UTF-8 stand for the same bytes in a part's name, whatever charset a page
   declares. A damaged character in UTF-16 doesn't hide the rest.
-- A video's or an audio's alternatives are judged by the ends of their chains, and a folder is
-  neither real data nor something to fetch. One that isn't chosen is never named in the report, and
-  the chosen one's line comes where the page names it.
+- A relative path starts from the folder that really holds the page or playlist. A part is followed
+  as a shortcut to it would be, so `..` after a link leads where Linux would go.
 
 ### `--ignore`
-- Each thing goes by its own name. So `*.mp4` doesn't leave `reef.mp4.part` out of a folder, or the
-  placeholder `reef.mp4` that it leads to. A path that the timetable gives is kept only for its own
-  row, and a folder that holds it still leaves it out.
-- A local part's name is taken before any link is followed, and without a `/` or `/.` at the end. An
-  online part's host has no user name, and keeps an IPv6 address's brackets. A `file:` address on
-  another computer goes by its host too. A part that ends with `..`, or has no name or host at all,
-  matches only a pattern of stars.
-- A pattern may start with a dash. The report shows a control character in one as it does in a name.
-
-## Limits that the owner has accepted
-- A download of unknown size is charged the guess, since the survey never goes online to ask.
-- A hollow file and a pointer to the same bytes are charged separately, since only reading the file
-  could show that they match.
-- A file that's only partly stored is a placeholder. So a real file that's sparse, or on a disk that
-  reports compressed sizes (ZFS), is listed as something to fetch.
-- The last name in a chain gives the format of a file that isn't empty. So a `.gdoc` pointer whose
-  copy in Git LFS's store has no ending is ready.
-- A page that redirects by a script, or has over 4 KiB, isn't a shortcut. So it's ready if its
-  parts are, though a browser may leave it at once.
-- A one-line script such as `./game --level 1` is taken for a path, and is a dead end.
-- 9p, virtiofs, and a local FUSE kind on top of a cloud disk count as local, so their files are read
-  and may be called ready.
-- A link that's on a network disk counts if it leads to local data. Offline, the pupil has to open
-  the file where the report shows it.
-- The survey doesn't read the working folder. So if a given folder is itself a link, other links can
-  go through that name only if the user gives it as an absolute path. Otherwise they're called
-  outside.
-- A page goes by its own name and by the folder that really holds it. So the pictures of a page in
-  git-annex are looked for inside the annex, and are called missing. A copy in Git LFS's store has
-  no ending and isn't a page at all, so its lesson may be ready with its parts unseen.
-- A video's source that's a playlist is real data even if its own parts are absent. So it's chosen
-  ahead of a whole film after it, and the lesson isn't ready.
+- A pattern has to match the whole of a name. Only `*` is special, and may match nothing, and A to Z
+  match in either case. A pattern may start with a dash, but is refused if it's empty or has a `/`.
+  The report's last line gives the patterns, and shows a control character as it does in a name.
+- A folder's file, link or folder goes by its own name, and isn't reported or charged if that
+  matches. What stays is followed to its end, even to a name that matches. So `*.mp4` leaves out
+  neither `reef.mp4.part` nor the placeholder `reef.mp4` that it leads to. Copies are still searched
+  for under every name.
+- A path that the timetable gives is never left out of its own row, though what it holds may be, and
+  a folder that holds it still leaves it out.
+- A local part goes by the last name in its path, as decoded, whether or not it exists. That's taken
+  before any link is followed, and without a `/` or `/.` at the end. An online part, or a `file:`
+  address on another computer, goes by its host alone, with no user name or port, but with an IPv6
+  address's brackets. A part that ends with `..`, or has no name or host, matches only a pattern of
+  stars. A video's or an audio's source is chosen from the parts that remain.
